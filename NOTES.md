@@ -1,0 +1,14 @@
+# Notes
+
+## Open questions about the spec
+- **When do the loops "single out one grid"?** Here, when more than half of the separate routes between its two dates, counting the grid itself as one, agree that it's off by the same number of steps, and all of its loops close once the cell's corrections are made. No rule can see past a wrong majority: if two of a date's three grids are off by the same step, the loops look exactly as they would if the third were.
+- **Is a grid that lies on no loop "trustworthy"?** Nothing speaks against it, so it's chained, and each height that depends on it is marked as unchecked.
+- **How near to zero must a loop total?** Real grids are noisy, so each stack has a tolerance, which is less than half a step.
+
+## Rules that must always hold
+1. A correction is always a whole number of steps.
+2. A grid is corrected only where the loops single it out.
+3. Dates with no chain of measurements between them are never joined.
+4. My measured values remain untouched, even if the power fails.
+5. No height is built on a measurement that the loops leave in doubt.
+6. A damaged file is refused, and never read as ground movement.
