@@ -1,0 +1,44 @@
+import ./samples { Flaws, Sample, earliest_joined, flawed, sample }
+
+// The dates that each of a grid's detours arrives at.
+fn stops(cell: Sample, grid: Size) -> Text {
+  "{cell.loops().detours[grid].map(detour => detour.legs.map(leg => leg.to))}"
+}
+
+test "a triangle is one loop, and a grid that hangs from it is on none" {
+  cell = sample([(0, 1, 0), (0, 2, 0), (1, 2, 0), (2, 3, 0)])
+  expect stops(cell, 0) == "[[2, 1]]"
+  expect stops(cell, 1) == "[[1, 2]]"
+  expect stops(cell, 3) == "[]"
+}
+
+test "a gap makes a loop go the long way around" {
+  cell = sample([(0, 1, 0), (0, 2, none), (0, 3, 0), (1, 2, 0), (2, 3, 0)])
+  expect stops(cell, 0) == "[[3, 2, 1]]"
+  expect stops(cell, 1) == "[]"
+}
+
+test "detours join their grid's dates, share no grid, and leave no other route" (flaws: Flaws) {
+  cell = flawed(flaws)
+  loops = cell.loops()
+  for grid, pair in cell.network.pairs {
+    if cell.values[grid] is none { continue }
+    var is_left = cell.values.map(value => value is not none)
+    is_left[grid] = false
+    for detour in loops.detours[grid] {
+      var date = pair.from
+      for leg in detour.legs {
+        followed = cell.network.pairs[leg.grid]
+        expect (followed.from, followed.to) == (min(date, leg.to), max(date, leg.to))
+        expect leg.from == date and is_left[leg.grid]
+        is_left[leg.grid] = false
+        date = leg.to
+      }
+
+      expect date == pair.to
+    }
+
+    labels = earliest_joined(cell.network, is_left)
+    expect labels[pair.from] != labels[pair.to]
+  }
+}

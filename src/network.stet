@@ -1,0 +1,36 @@
+// The dates of a stack, and the grids that join them. Both are known by their positions, and dates
+// are in order of time.
+
+// A change in height, in micrometers. It's negative where the ground sank.
+pub type Change = i32 where it > i32.min_value()
+
+// The two dates of a grid, which gives the height at `to` minus the height at `from`.
+pub data Pair { from: u32, to: u32 } where from < to
+
+// A grid, followed either forward or backward in time.
+pub data Leg { grid: u32, from: u32, to: u32 }
+
+pub type Network {
+  pub readonly pairs: List<Pair>,
+  pub readonly legs_from: List<List<Leg>>,  // for each date, in the order of the grids
+}
+
+pub fn Network.new(date_count: Size, take pairs: List<Pair>) -> Network {
+  require every pair in pairs { pair.to < date_count }
+
+  var legs_from = List.filled(date_count, List<Leg>())
+  for grid, pair in pairs {
+    legs_from[pair.from].push(Leg { grid: u32(grid), from: pair.from, to: pair.to })
+    legs_from[pair.to].push(Leg { grid: u32(grid), from: pair.to, to: pair.from })
+  }
+
+  Network { pairs, legs_from }
+}
+
+pub fn Network.date_count(self) -> Size { @legs_from.size }
+
+// The change along this leg, in a cell that has these values, one for each grid.
+pub fn Leg.change(self, values: [Change?]) -> Int {
+  value = values[@grid] else panic("only a grid with a value is followed")
+  if @from < @to { Int(value) } else { -Int(value) }
+}
