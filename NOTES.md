@@ -1,7 +1,7 @@
 # Notes
 
 ## Open questions about the spec
-- **When do the loops "single out one grid"?** Here, when more than half of the separate routes between its two dates, counting the grid itself as one, agree that it's off by the same number of steps, and all of its loops close once the cell's corrections are made. No rule can see past a wrong majority: if two of a date's three grids are off by the same step, the loops look exactly as they would if the third were.
+- **When do the loops "single out one grid"?** Here, when the other routes between its dates outvote it, no other grids account for the open loops as simply, and correcting it opens no loop that was closed. No rule can see errors that cancel around a loop: if two of a date's three grids are off by the same step, the loops look exactly as they would if the third were.
 - **Is a grid that lies on no loop "trustworthy"?** Nothing speaks against it, so it's chained, and each height that depends on it is marked as unchecked.
 - **How near to zero must a loop total?** Real grids are noisy, so each stack has a tolerance, which is less than half a step.
 

@@ -1,6 +1,9 @@
 // Small networks and cells for the other tests.
+import ./closure { Scale }
 import ./loops { Loops }
 import ./network { Change, Network, Pair }
+
+pub const scale = Scale { step: 100, tolerance: 10 }
 
 pub data Sample { network: Network, values: List<Change?> }
 
@@ -15,7 +18,7 @@ pub fn sample(grids: [(Int, Int, Int?)]) -> Sample {
 
 pub fn Sample.loops(self) -> Loops { Loops(@network, @values.map(value => value is not none)) }
 
-// What a grid of a generated cell is like, where a step is 100 and the tolerance is 10.
+// What a grid of a generated cell is like.
 pub table Flaw | error: Int? {
   exact        | 0
   noisy        | 1

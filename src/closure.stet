@@ -1,0 +1,50 @@
+// Adds up one cell's changes around each of its loops.
+import ./loops { Detour, Loops }
+import ./network { Change }
+
+// The size of a step, and how near to zero a loop has to total, in micrometers.
+pub data Scale { step: Change, tolerance: Change } where 0 <= 2 * Int(tolerance) < step
+
+// The whole number of steps that's within the tolerance of this amount, if there is one.
+pub fn Scale.steps_in(self, amount: Int) -> Int? {
+  if amount.abs() <= @tolerance { return 0 }  // Most loops close, and this spares them a division.
+  steps = (amount + @tolerance).floor_div(@step)
+  if amount - steps * @step <= @tolerance { steps } else { none }
+}
+
+// Returns none if the sum is too large to be a change.
+pub fn Scale.add_steps(self, value: Change, steps: Int) -> Change? {
+  Change.of(try Int(value).checked_add(try steps.checked_mul(@step)))
+}
+
+// The total around a loop: the change along the detour, less the grid's own.
+pub fn misclosure(grid: Size, detour: Detour, values: [Change?]) -> Int {
+  value = values[grid] else panic("only a grid with a value has detours")
+  detour.legs.sum(leg => leg.change(values)) - value
+}
+
+// A grid and one of its detours, which don't total zero.
+pub data OpenLoop {
+  grid: Size,
+  detour: Detour,
+  steps: Int?,  // what the grid would need to close it, or none if no whole number would do
+}
+
+pub fn OpenLoop.has(self, grid: Size) -> Bool {
+  grid == @grid or @detour.legs.any(leg => leg.grid == grid)
+}
+
+pub fn OpenLoop.grids(self) -> List<Size> { [@grid] + @detour.legs.map(leg => Size(leg.grid)) }
+
+// Returns the loops that fail to total zero, in the order of their grids.
+pub fn open_loops(loops: Loops, scale: Scale, values: [Change?]) -> List<OpenLoop> {
+  var open = List<OpenLoop>()
+  for grid, detours in loops.detours {
+    for detour in detours {
+      steps = scale.steps_in(misclosure(grid, detour, values))
+      if steps != 0 { open.push(OpenLoop { grid, detour, steps }) }
+    }
+  }
+
+  open
+}

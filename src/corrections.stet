@@ -1,0 +1,93 @@
+// Decides which grids of one cell the open loops single out.
+import ./closure { OpenLoop, Scale }
+import ./loops { Loops }
+import ./network { Change }
+
+// The number of steps to add to a grid's value.
+pub data Correction { grid: Size, steps: Int }
+
+// Returns the corrections in the order of their grids.
+pub fn find(loops: Loops, scale: Scale, measured: [Change?]) -> List<Correction> {
+  var corrections = propose(loops, scale, measured)
+
+  // A loop that totaled zero vouches for its grids, so any correction that opens one is withdrawn.
+  // That may open another loop, in which two corrections had canceled out.
+  while not corrections.is_empty() {
+    opened = closure.open_loops(loops, scale, apply(scale, measured, corrections))
+      .filter(each => scale.steps_in(closure.misclosure(each.grid, each.detour, measured)) == 0)
+    if opened.is_empty() { break }
+    corrections.retain(correction => not opened.any(each => each.has(correction.grid)))
+  }
+
+  corrections
+}
+
+fn propose(loops: Loops, scale: Scale, measured: [Change?]) -> List<Correction> {
+  open = closure.open_loops(loops, scale, measured)
+  suspects = likeliest_causes(open, measured.size)
+  var corrections = List<Correction>()
+  for own in open.chunks_by(each => each.grid) {
+    grid = own[0].grid
+    steps = majority(own, loops.detours[grid].size) else continue
+    witnesses = own.filter(each => each.steps == steps)
+    if not is_simplest_cause(grid, witnesses, open, suspects) { continue }
+    if measured[grid] is some(value) and scale.add_steps(value, steps) is not none {
+      corrections.push(Correction { grid, steps })
+    }
+  }
+
+  corrections
+}
+
+// The steps that more than half of the routes between a grid's dates call for. The grid is one of
+// those routes, and calls for none, so it takes at least two detours to outvote it.
+fn majority(own: [OpenLoop], detour_count: Size) -> Int? {
+  for candidate in own {
+    votes = own.count(each => each.steps == candidate.steps)
+    if 2 * votes > detour_count + 1 { return candidate.steps }
+  }
+
+  none
+}
+
+// For each open loop, the grid on it that lies on the most open loops.
+fn likeliest_causes(open: [OpenLoop], grid_count: Size) -> List<Size> {
+  var counts = List.filled(grid_count, 0)
+  for each in open {
+    for grid in each.grids() { counts[grid] += 1 }
+  }
+
+  open.map(each => each.grids().max_by(grid => counts[grid]) else panic("a loop has grids"))
+}
+
+// Whether the open loops can be blamed on fewer grids with this one than without it.
+//
+// If it's sound, then each witness's detour holds a wrong grid, and those might account for other
+// open loops as well. Blaming it instead takes one grid, and at most the suspects of those others.
+fn is_simplest_cause(
+  grid: Size,
+  witnesses: [OpenLoop],
+  open: [OpenLoop],
+  suspects: [Size],
+) -> Bool {
+  nearby = Set.of(witnesses.flat_map(each => each.grids()))
+  var blamed = Set.of([grid])
+  for i, other in open {
+    if not other.has(grid) and other.grids().any(each => nearby.has(each)) {
+      blamed.add(suspects[i])
+    }
+  }
+
+  blamed.size < witnesses.size
+}
+
+// Returns a corrected copy of a cell's values.
+pub fn apply(scale: Scale, measured: [Change?], corrections: [Correction]) -> List<Change?> {
+  var values = copy measured
+  for each in corrections {
+    value = measured[each.grid] else panic("only a measured value is corrected")
+    values[each.grid] = scale.add_steps(value, each.steps) else panic("a corrected value fits")
+  }
+
+  values
+}

@@ -1,0 +1,101 @@
+import ./samples { Flaw, Flaws, Sample, flawed, sample, scale }
+
+fn found(cell: Sample) -> List<(Int, Int)> {
+  find(cell.loops(), scale, cell.values).map(each => (Int(each.grid), each.steps))
+}
+
+// Exact grids, apart from these.
+fn flaws_at(wrong: [(Int, Flaw)], gaps: [Int] = []) -> Flaws {
+  var flaws = [Flaw.exact; 15]
+  for grid in gaps { flaws[grid] = :gap }
+  for (grid, flaw) in wrong { flaws[grid] = flaw }
+  flaws
+}
+
+test "any one wrong grid is found among noisy ones" {
+  grid = each(0..15)
+  (flaw, steps) = each((Flaw.step_up, -1), (Flaw.step_down, 1), (Flaw.two_steps, -2))
+  var flaws = [Flaw.noisy; 15]
+  flaws[grid] = flaw
+  expect found(flawed(flaws)) == [(grid, steps)]
+}
+
+test "two wrong grids are both found, even on the same loop" {
+  first = each(0..15)
+  for second in first + 1..15 {
+    flaws = flaws_at([(first, :step_up), (second, :step_down)])
+    expect found(flawed(flaws)) == [(first, -1), (second, 1)]
+  }
+}
+
+test "one loop can't single out any of its grids" {
+  expect found(sample([(0, 1, 100), (0, 2, 0), (1, 2, 0)])) == []
+}
+
+test "two loops of four dates can" {
+  cell = sample([(0, 1, 300), (0, 2, 0), (2, 3, 0), (1, 3, 0), (0, 4, 0), (4, 5, 0), (1, 5, 0)])
+  expect found(cell) == [(0, -3)]
+}
+
+test "an error that isn't whole steps is left alone, and doesn't hide one that is" {
+  expect found(flawed(flaws_at([(0, :blunder)]))) == []
+  expect found(flawed(flaws_at([(0, :blunder), (1, :step_up)]))) == [(1, -1)]
+}
+
+test "a majority isn't enough if two other grids would explain the loops as well" {
+  flaws = flaws_at([(7, :step_down), (9, :step_up)], gaps: [1, 5, 8, 11, 14])
+  expect found(flawed(flaws)) == []
+}
+
+test "a sound grid between two wrong ones is saved by a loop that closes" {
+  flaws = flaws_at([(8, :step_up), (14, :step_up)], gaps: [0, 1, 5, 7, 10, 13])
+  cell = flawed(flaws)
+  expect propose(cell.loops(), scale, cell.values) == [Correction { grid: 4, steps: 1 }]
+  expect found(cell) == []
+}
+
+test "a correction whose result wouldn't fit isn't made" {
+  far = 2_000_000_000
+  expect found(sample([(0, 3, 0), (0, 1, far), (1, 3, far), (0, 2, far), (2, 3, far)])) == []
+}
+
+// The ways to close every loop by changing the fewest grids, as the steps that each grid needs.
+// It knows nothing of detours, and tries moving each date by up to two steps.
+fn simplest_repairs(flaws: Flaws) -> List<[Int; 15]> {
+  pairs = flawed(flaws).network.pairs
+  var repairs = List<[Int; 15]>(), fewest = 15
+  for n in 0..3125 {
+    moves = [2, n % 5, n / 5 % 5, n / 25 % 5, n / 125 % 5, n / 625]
+    var repair = [0; 15], changed = 0
+    for grid, pair in pairs {
+      error = flaws[grid].error else continue
+      repair[grid] = moves[pair.to] - moves[pair.from] - error / 100
+      if repair[grid] != 0 { changed += 1 }
+      if changed > fewest { break }
+    }
+
+    if changed < fewest { repairs.clear() }
+    fewest = min(fewest, changed)
+    if changed == fewest { repairs.push(repair) }
+  }
+
+  repairs
+}
+
+type GridNumber = Int where 0 <= it < 15
+
+test "with two wrong grids and any gaps, each correction is part of every simplest repair" (
+  gaps: [GridNumber; 7],
+  first: GridNumber,
+  second: GridNumber,
+  is_up: Bool,
+) {
+  flaws = flaws_at(
+    [(first, :step_up), (second, if is_up { :step_up } else { :step_down })],
+    gaps.map(grid => Int(grid)),
+  )
+
+  for (grid, steps) in found(flawed(flaws)) {
+    expect simplest_repairs(flaws).all(repair => repair[grid] == steps)
+  }
+}
