@@ -1,0 +1,40 @@
+import ./samples { Flaw, Sample, flawed, sample, scale }
+
+fn standings_of(cell: Sample) -> List<Standing> { assess(cell.loops(), scale, cell.values) }
+
+test "a closed loop confirms its grids, and says nothing of others" {
+  cell = sample([(0, 1, 5), (0, 2, 0), (1, 2, 5), (1, 3, none), (2, 3, 900)])
+  expect standings_of(cell) == [:confirmed, :confirmed, :confirmed, :missing, :unchecked]
+}
+
+test "a lone open loop puts all of its grids in doubt" {
+  cell = sample([(0, 1, each(11, 100)), (0, 2, 0), (1, 2, 0)])
+  expect standings_of(cell) == [:doubtful, :doubtful, :doubtful]
+}
+
+test "among many loops, only the wrong grid is doubted" {
+  wrong = each(0..15)
+  var flaws = [Flaw.noisy; 15]
+  flaws[wrong] = each(Flaw.blunder, Flaw.step_up)
+  for grid, standing in standings_of(flawed(flaws)) {
+    expect standing == if grid == wrong { Standing.doubtful } else { Standing.confirmed }
+  }
+}
+
+// Each of 12 dates is joined to the next two, around a ring, and all three grids that cross one
+// place in it are off by the same amount. Only a loop around the whole ring shows that.
+fn ring(error: Int) -> Sample {
+  var grids = List<(Int, Int, Int?)>()
+  for from in 0..12 {
+    for to in from + 1..=from + 2 {
+      grids.push(if to < 12 { (from, to, 0) } else { (to - 12, from, error) })
+    }
+  }
+
+  sample(grids)
+}
+
+test "a step that only a long loop shows is doubted, but noise there isn't" {
+  expect standings_of(ring(100)).last_items(3) == [:doubtful, :doubtful, :doubtful]
+  expect standings_of(ring(30)).all(standing => standing == :confirmed)
+}
