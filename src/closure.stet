@@ -5,6 +5,11 @@ import ./network { Change }
 // The size of a step, and how near to zero a loop has to total, in micrometers.
 pub data Scale { step: Change, tolerance: Change } where 0 <= 2 * Int(tolerance) < step
 
+// Returns none unless the tolerance is under half a step, so that a total has only one reading.
+pub fn Scale.of(step: i32, tolerance: i32) -> Scale? {
+  if 0 <= 2 * Int(tolerance) < step { Scale { step, tolerance } } else { none }
+}
+
 // The whole number of steps that's within the tolerance of this amount, if there is one.
 pub fn Scale.steps_in(self, amount: Int) -> Int? {
   if amount.abs() <= @tolerance { return 0 }  // Most loops close, and this spares them a division.

@@ -1,0 +1,29 @@
+# The stack file
+Numbers are little-endian, lengths are in micrometers, and everything is counted from 0.
+
+A stack is the 8 bytes `SINKSTK1`, a `HEAD` section, and a `TILE` section for each tile. Every section has the same frame:
+
+| Bytes | Holds |
+|-|-|
+| 4 | the section's name |
+| 8 | the size of its body, as a u64 |
+| that size | the body |
+| 4 | the CRC-32 (as in gzip) of all of the above |
+
+## HEAD
+| Type | Holds |
+|-|-|
+| u32, u32 | the rows and columns of a grid, each at least 1 |
+| u32 | the side of a tile, in cells, at least 1 |
+| i32, i32 | the step and the tolerance, where 0 ≤ tolerance < step / 2 |
+| i32, i32 for each grid | its earlier and its later date, in days from 1970-01-01 |
+
+There's at least one grid. They're sorted by their dates, and no two have the same pair.
+
+## TILE
+Tiles go left to right and then top to bottom, and so do the cells in one. The tiles at the right and bottom edges are cut to fit. A cell's values lie together, since they're checked together.
+
+| Type | Holds |
+|-|-|
+| u64 | the tile's number |
+| i32 for each cell, for each grid | the height at the later date minus the height at the earlier one, or -2³¹ if it wasn't measured |

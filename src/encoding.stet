@@ -1,0 +1,153 @@
+// The bytes of a stack file, as FORMAT.md describes them.
+import crc
+import time { Date }
+import ./closure { Scale }
+import ./header { Extent, Grid, Header }
+import ./network { Change }
+
+pub const magic = "SINKSTK1"
+pub const prefix_size = 12  // A section begins with its name and the size of its body.
+const frame_size = prefix_size + 4
+const fixed_header_size = 20
+const not_measured = i32.min_value()
+
+pub type Damage = not_a_stack | cut_short | header | tile(Int)
+
+pub Damage is Shown {
+  fn text(self) -> Text {
+    match self {
+      :not_a_stack => "this isn't a stack file"
+      :cut_short => "the stack is cut short"
+      :header => "the stack's header is damaged"
+      :tile(number) => "tile {number} is damaged"
+    }
+  }
+}
+
+fn section(name: Str, body: [u8]) -> List<u8> {
+  var bytes = concat([name, u64(body.size).le_bytes(), body])
+  bytes.put_le32(crc.crc32(0, bytes))
+  bytes
+}
+
+// Returns none unless the bytes are exactly one sound section with this name.
+fn body_of(name: Str, bytes: [u8]) -> [u8]? {
+  from bytes
+
+  end = bytes.size - 4
+  body = try bytes.slice(prefix_size, end)
+  is_sound = bytes.starts_with(name)
+    and bytes.le64(4) == u64(body.size)
+    and bytes.le32(end) == crc.crc32(0, bytes[..end])
+  if is_sound { body } else { none }
+}
+
+fn signed_at(bytes: [u8], at: Int) -> i32 { i32.wrap(bytes.load_le32(at)) }
+
+fn encode_header(header: Header) -> List<u8> {
+  var body = List<u8>()
+  for extent in [header.rows, header.columns, header.tile_side] { body.put_le32(u32(extent)) }
+  body.put_le32(u32(header.scale.step))
+  body.put_le32(u32(header.scale.tolerance))
+  for grid in header.grids {
+    body.put_le32(u32.wrap(grid.from.day_number()))
+    body.put_le32(u32.wrap(grid.to.day_number()))
+  }
+
+  section("HEAD", body)
+}
+
+// The size of the header's section, given the first bytes of a file of this size.
+pub fn header_size(start: [u8], file_size: Size) -> Int {
+  if not start.starts_with(magic) { fail Damage.not_a_stack }
+  body_size = start.le64(magic.size + 4) else fail Damage.cut_short
+  if i128(body_size) > file_size - magic.size - frame_size { fail Damage.cut_short }
+  Int(body_size) + frame_size
+}
+
+// Also checks that a file of this size has room for the tiles that the header promises.
+pub fn decode_header(bytes: [u8], file_size: Size) -> Header {
+  header = parse_header(bytes) else fail Damage.header
+  value_count = i128(header.rows) * header.columns * header.grids.size
+  if value_count > file_size or measured_size(header) > file_size { fail Damage.cut_short }
+  header
+}
+
+fn parse_header(bytes: [u8]) -> Header? {
+  body = try body_of("HEAD", bytes)
+  if body.size <= fixed_header_size or (body.size - fixed_header_size) % 8 != 0 { return none }
+  var grids = List<Grid>()
+  for record in body[fixed_header_size..].chunks(8) {
+    (from, to) = (try date_at(record, 0), try date_at(record, 4))
+    if from >= to { return none }
+    grid = Grid { from, to }
+    if grids.last() is some(previous) and previous >= grid { return none }
+    grids.push(grid)
+  }
+
+  Header {
+    rows: try Extent.of(body.load_le32(0)),
+    columns: try Extent.of(body.load_le32(4)),
+    tile_side: try Extent.of(body.load_le32(8)),
+    scale: try Scale.of(signed_at(body, 12), signed_at(body, 16)),
+    grids,
+  }
+}
+
+fn date_at(bytes: [u8], at: Int) -> Date? {
+  Date.from_day_number(try time.DayNumber.of(signed_at(bytes, at)))
+}
+
+// The size of the file up to a point where this many tiles, with this many cells, have gone by.
+fn size_with(header: Header, tiles: Int, cells: Int) -> Int {
+  header_end = magic.size + frame_size + fixed_header_size + 8 * header.grids.size
+  header_end + tiles * (frame_size + 8) + cells * header.grids.size * 4
+}
+
+// Where the last tile ends.
+pub fn measured_size(header: Header) -> Int {
+  size_with(header, header.tile_count(), header.rows * header.columns)
+}
+
+// Where a tile's section starts, and its size.
+pub fn tile_place(header: Header, tile: Int) -> (Int, Int) {
+  area = header.area(tile)
+  cells_before = area.top * header.columns + area.rows * area.left
+  start = size_with(header, tile, cells_before)
+  (start, size_with(header, tile + 1, cells_before + area.rows * area.columns) - start)
+}
+
+fn encode_tile(tile: Int, values: [Change?]) -> List<u8> {
+  var body = List<u8>()
+  body.put_le64(u64(tile))
+  for value in values {
+    body.put_le32(u32.wrap(if value is some(change) { i32(change) } else { not_measured }))
+  }
+
+  section("TILE", body)
+}
+
+pub fn decode_tile(tile: Int, bytes: [u8]) -> List<Change?> {
+  body = body_of("TILE", bytes) else fail Damage.tile(tile)
+  if body.le64(0) != u64(tile) { fail Damage.tile(tile) }
+  List.filled_by((body.size - 8) / 4, i => Change.of(signed_at(body, 8 + 4 * i)))
+}
+
+// Encodes a whole stack. `value_at` is given a row, a column and a grid.
+pub fn encode_stack(header: Header, value_at: fn(Int, Int, Int) -> Change?) -> List<u8> {
+  var bytes = concat([magic, encode_header(header)])
+  bytes.reserve(measured_size(header))
+  for tile in 0..header.tile_count() {
+    area = header.area(tile)
+    var values = List<Change?>()
+    for row in area.top..area.top + area.rows {
+      for column in area.left..area.left + area.columns {
+        for grid in 0..header.grids.size { values.push(value_at(row, column, grid)) }
+      }
+    }
+
+    bytes.append(encode_tile(tile, values))
+  }
+
+  bytes
+}

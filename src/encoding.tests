@@ -1,0 +1,78 @@
+import codec
+import ./samples { scale }
+
+fn grid_between(from: time.DayNumber, to: time.DayNumber) -> Grid {
+  Grid { from: Date.from_day_number(from), to: Date.from_day_number(to) }
+}
+
+fn header_of(rows: Extent, columns: Extent, tile_side: Extent) -> Header {
+  Header { rows, columns, tile_side, scale, grids: [grid_between(-1, 12), grid_between(12, 24)] }
+}
+
+fn read_header(file: [u8]) -> Header {
+  decode_header(file[magic.size..magic.size + header_size(file, file.size)], file.size)
+}
+
+test "the format, worked by hand" {
+  header = Header { ..header_of(1, 2, 2), grids: [grid_between(-1, 12)] }
+  file = encode_stack(header, (_, column, _) => if column == 0 { -2 } else { none })
+  expected = """
+    53494e4b53544b31
+    48454144 1c00000000000000
+    01000000 02000000 02000000 64000000 0a000000 ffffffff 0c000000 8b4259f0
+    54494c45 1000000000000000
+    0000000000000000 feffffff 00000080 8b32f264
+    """
+  expect codec.hex(file) == expected.words().list().join("")
+}
+
+test "every value reads back, however the tiles are cut" {
+  header = header_of(each(1, 4, 5), each(1, 4, 7), each(1, 2, 3, 32))
+  file = encode_stack(header, (row, column, grid) => Change.of(100 * row - 10 * column + grid))
+  expect read_header(file) == header and file.size == measured_size(header)
+  for row in 0..header.rows {
+    for column in 0..header.columns {
+      tile = header.tile_at(row, column)
+      area = header.area(tile)
+      (start, size) = tile_place(header, tile)
+      cell = (row - area.top) * area.columns + column - area.left
+      values = decode_tile(tile, file[start..start + size])
+      expect values[2 * cell + 1] == Change.of(100 * row - 10 * column + 1)
+    }
+  }
+}
+
+test "a tile in the wrong place is refused" {
+  expect decode_tile(1, encode_tile(2, [5])) fails :tile(1)
+}
+
+// A header's section with one number replaced, and a checksum to match.
+fn forged_header(at: Int, number: Int) -> List<u8> {
+  sound = encode_header(header_of(u32.max_value(), 1, 1))
+  var body = copy sound[prefix_size..sound.size - 4]
+  body.store_le32(at, u32.wrap(number))
+  section("HEAD", body)
+}
+
+test "an impossible header is refused, even with the right checksum" {
+  (at, number) = each(
+    (0, 0),    // no rows
+    (8, 0),    // empty tiles
+    (12, 0),   // no step
+    (16, 50),  // a tolerance of half a step
+    (16, -1),
+    (24, -1),       // a grid from a date to itself
+    (28, -2),       // grids out of order
+    (32, 1 << 30),  // not a date
+  )
+  expect decode_header(forged_header(at, number), 1 << 50) fails :header
+}
+
+test "a header can't promise more than its file holds" {
+  expect decode_header(forged_header(4, each(1, 0xffff_ffff)), 1000) fails :cut_short
+}
+
+test "no number in a header makes the reader panic" (field: u8, number: u32) {
+  header = decode_header(forged_header(4 * (field % 9), number), 1 << 40) catch _ { return }
+  expect measured_size(header) <= 1 << 40
+}
