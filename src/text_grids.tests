@@ -1,0 +1,39 @@
+import ./samples { scale }
+
+fn packed(text: Str) -> List<u8> {
+  var reader = Reader()
+  for line in text.lines() { reader.add_line(line) }
+  reader.pack(scale, 8)
+}
+
+const first = "grid 2026-01-05 2026-01-17\n"
+const second = "grid 2026-01-17 2026-01-29\n"
+
+test "values are stored exactly, with the grids in order of their dates" {
+  file = packed("# Pluit\n{second}-0.001 NaN\n\n{first}  2147483.647\t-12.5  # the coast\n")
+  expect encoding.decode_tile(0, file.last_items(40)) == [2_147_483_647, -1, -12_500, none]
+}
+
+test "each mistake is reported with its line" {
+  cases: List<(Text, Int, Problem)> = [
+    ("", 1, :no_grid),
+    ("1 2", 1, :no_grid),
+    ("grid 2026-02-30 2026-03-05", 1, :no_grid),
+    ("grid 2026-01-05 2026-01-05", 1, :bad_order),
+    ("{first}1\n{first}1", 3, :repeated),
+    ("{first}0.0001", 2, :bad_value),
+    ("{first}-2147483.648", 2, :too_large),
+    ("{first}1 2\n{second}3", 4, :wrong_width),
+    ("{first}{second}1", 1, :no_rows),
+    ("{first}1\n2\n{second}3", 4, :wrong_height),
+  ]
+
+  for (text, line, problem) in cases {
+    _ = packed(text) catch mistake {
+      expect mistake == Mistake { line, problem }
+      continue
+    }
+
+    panic("this was accepted: {text}")
+  }
+}
