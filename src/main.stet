@@ -1,15 +1,19 @@
 import cli
 import io
 import system
+import ./analysis { Analysis }
 import ./closure { Scale }
+import ./encoding
 import ./header { Extent }
 import ./millimeters { Millimeters }
+import ./stack { Stack }
 import ./text_grids
 
 // Checks a stack of ground movement grids around loops of dates, and chains the trustworthy ones
 // into a history for each cell.
 type Command =
   | pack(text: cli.FileOrDash, stack: cli.File, Pack)  // make a new stack from grids in text
+  | history(stack: cli.File, History)                  // write each cell's heights as CSV
 
 Command is cli.Cli
 
@@ -23,6 +27,14 @@ Pack is cli.Cli {
   step as "--step MM", tolerance as "--tolerance MM", tile as "--tile CELLS"
 }
 
+data History {
+  out: cli.File?,  // write to this file, and not to standard output
+  row: Size?,      // with --column, write just this cell
+  column: Size?,
+} where (row is none) == (column is none), "--row and --column go together"
+
+History is cli.Cli
+
 // The command line asks for something that can't be done.
 type Refusal { message: Text }
 
@@ -31,20 +43,45 @@ fn Pack.scale(self) -> Scale? {
   Scale.of(try millimeters.to_change(@step), try millimeters.to_change(tolerance))
 }
 
-fn pack(text: Path?, stack: Path, options: Pack) -> u8 {
+fn pack(text: Path?, path: Path, options: Pack) -> u8 {
   scale = options.scale() else fail Refusal {
     message: "the step has to be from 0.001 to 2147483.647 mm, and the tolerance from 0 to under half of it",
   }
 
   var reader = text_grids.Reader()
   io.reader_or_stdin(text).each_line(line => reader.add_line(line))
-  io.save_new(stack, reader.pack(scale, options.tile))
+  io.save_new(path, reader.pack(scale, options.tile))
+  0
+}
+
+fn history(path: Path, options: History) -> u8 {
+  out = options.out?.path()
+  if out is some(target) and io.is_same_file(target, path) {
+    fail Refusal { message: "--out is the stack itself" }
+  }
+
+  stack = Stack.open(path)
+  rules = Analysis(stack.header)
+  if (options.row, options.column) is (some(row), some(column)) {
+    cell = stack.cell(row, column) else fail Refusal {
+      message: "the last cell is row {stack.header.rows - 1}, column {stack.header.columns - 1}",
+    }
+
+    io.save_or_print(out, add => add(analysis.csv_heading + rules.histories([cell])))
+  } else {
+    io.save_or_print(out, add => {
+      add(analysis.csv_heading)
+      stack.each_row(cells => rules.histories(cells), csv => add(csv))
+    })
+  }
+
   0
 }
 
 fn run(command: Command) -> u8 {
   match command {
     :pack(text, stack, options) => pack(text.path(), stack.path(), options)
+    :history(stack, options) => history(stack.path(), options)
   }
 }
 
@@ -53,6 +90,7 @@ fn main() -> u8 {
   run(command) catch failure {
     message: Text = match failure {
       io.Error(e) => "{e}"
+      encoding.Damage(damage) => "{damage}"
       text_grids.Mistake(mistake) => "line {mistake.line}: {mistake.problem.message}"
       Refusal(refusal) => refusal.message
     }

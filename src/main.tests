@@ -1,5 +1,7 @@
 // These tests run the real main on a simulated machine.
-import server/scenarios { CommandResult, check_all_or_nothing, read_file_bytes, run_command }
+import server/scenarios {
+  CommandResult, check_all_or_nothing, read_file, read_file_bytes, run_command, write_file,
+}
 
 const example: Str = embed "../example/pluit.txt"
 
@@ -42,4 +44,57 @@ test "pack never replaces a file, and makes none from bad input" with scenarios 
 
 test "whatever fails, pack makes the whole stack or none of it" with scenarios {
   with_stack(() => check_all_or_nothing("pack text other --step 5"))
+}
+
+test "history starts again where no grid crosses a gap" with scenarios {
+  with_stack(() => {
+    expect run_command("history stack --row 3 --column 0").stdout == """
+      row,column,date,since,height_mm,checked
+      3,0,2026-01-05,2026-01-05,0.000,yes
+      3,0,2026-02-22,2026-01-05,-5.700,no
+      3,0,2026-04-11,2026-04-11,0.000,yes
+      3,0,2026-05-29,2026-04-11,-5.500,yes
+      3,0,2026-07-16,2026-04-11,-11.400,yes
+
+      """
+  })
+}
+
+test "history has every cell and date in order, however the tiles are cut" with scenarios {
+  with_stack(() => {
+    var expected = copy analysis.csv_heading
+    for cell in 0..24 {
+      one = run_command("history stack --row {cell / 6} --column {cell % 6}").stdout
+      expected.add(one.trim_prefix(analysis.csv_heading))
+    }
+
+    expect expected.lines().size == 1 + 24 * 5
+    for tile in [1, 3, 32] {
+      _ = run_command("pack text by{tile} --step 27.733 --tile {tile}")
+      expect run_command("history by{tile} --out csv").exit_code == 0
+      expect read_file("csv") == expected
+    }
+  })
+}
+
+test "history refuses to write over its stack, or to look outside it" with scenarios {
+  with_stack(() => {
+    expect run_command("history stack --out ./stack") == refused("--out is the stack itself")
+    expect run_command("history stack --row 0 --column 6")
+      == refused("the last cell is row 3, column 5")
+    expect run_command("history stack --row 0").exit_code == 2
+    expect run_command("history text") == refused("this isn't a stack file")
+  })
+}
+
+test "a stack with a changed byte or a lost end gives no history" (position: u16, flipped_bit: u8?)
+    with scenarios {
+  with_stack(() => {
+    var bytes = bytes_of("stack")
+    at = Int(position) % bytes.size
+    if flipped_bit is some(bit) { bytes[at] ^= u8(1) << (bit % 8) } else { bytes.truncate(at) }
+    write_file("stack", bytes)
+    expect run_command("history stack --out csv").exit_code == 2
+    expect read_file("csv") is none
+  })
 }

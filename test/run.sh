@@ -18,3 +18,5 @@ expect_exit() {
 
 expect_exit 0 pack "$example" pluit.stack --step 27.733
 expect_exit 2 pack "$example" pluit.stack --step 27.733
+expect_exit 0 history pluit.stack --out heights.csv
+[ "$(wc -l < heights.csv)" -eq 121 ]

@@ -1,0 +1,55 @@
+// An open stack file. It's read a row of tiles at a time, so it needn't fit in memory.
+import io
+import parallel
+import ./encoding { Damage }
+import ./header { Header }
+import ./network { Change }
+
+pub type Stack { file: io.File, pub readonly header: Header }
+
+pub data Cell { row: Int, column: Int, measured: List<Change?> }
+
+pub fn Stack.open(path: Path) -> Stack {
+  file = io.open(path)
+  size = file.size()
+  start = read(file, 0, min(size, encoding.magic.size + encoding.prefix_size))
+  bytes = read(file, encoding.magic.size, encoding.header_size(start, size))
+  Stack { file, header: encoding.decode_header(bytes, size) }
+}
+
+fn read(file: io.File, at: Int, size: Int) -> List<u8> {
+  file.read_exact(at, size) else fail Damage.cut_short
+}
+
+fn Stack.tile(self, number: Int) -> List<Cell> {
+  (start, size) = encoding.tile_place(@header, number)
+  values = encoding.decode_tile(number, read(@file, start, size))
+  area = @header.area(number)
+  grid_count = @header.grids.size
+  List.filled_by(area.rows * area.columns, i => Cell {
+    row: area.top + i / area.columns,
+    column: area.left + i % area.columns,
+    measured: values[i * grid_count..(i + 1) * grid_count],
+  })
+}
+
+// Reads just the tile that the cell is in. Returns none if it's outside the grids.
+pub fn Stack.cell(self, row: Int, column: Int) -> Cell? {
+  if not (0 <= row < @header.rows and 0 <= column < @header.columns) { return none }
+  @tile(@header.tile_at(row, column)).first_where(cell => cell.row == row and cell.column == column)
+}
+
+// Does `work` on each row of cells, on all cores, and passes the results to `emit` in order.
+pub fn Stack.each_row<T: Owned, E>(self, work: pure fn([Cell]) -> T, emit: fn(T) fails E) {
+  across = @header.tiles_across()
+  for band in 0..@header.tile_count() / across {
+    first = band * across
+    area = @header.area(first)
+    var rows = List.filled(area.rows, List<Cell>())
+    for number in first..first + across {
+      for cell in take @tile(number) { rows[cell.row - area.top].push(cell) }
+    }
+
+    for outcome in parallel.map(rows, cells => work(cells)) { emit(outcome) }
+  }
+}
