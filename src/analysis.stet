@@ -1,12 +1,14 @@
 // Runs the rules for one cell over a row of cells.
 import ./closure { Scale }
+import ./corrections
 import ./header { Header }
 import ./history
 import ./loops { Loops }
 import ./millimeters { Millimeters }
 import ./network { Network }
+import ./patches { Finding }
 import ./stack { Cell }
-import ./trust
+import ./trust { Standing }
 
 pub const csv_heading = "row,column,date,since,height_mm,checked\n"
 
@@ -24,6 +26,33 @@ fn Analysis.each_cell(self, cells: [Cell], visit: fn(Cell, Loops)) {
   for cell in cells {
     visit(cell, Loops(@network, cell.measured.map(value => value is not none)))
   }
+}
+
+pub data Findings {
+  list: List<Finding> = [],
+  standing_counts: List<Int> = List.filled(Standing.all.size, 0),
+}
+
+// Finds the values to correct, and those that would still be in doubt afterward.
+pub fn Analysis.examine(self, cells: [Cell]) -> Findings {
+  var findings = Findings {}
+  @each_cell(cells, (cell, loops) => {
+    (row, column) = (cell.row, cell.column)
+    found = corrections.find(loops, @scale, cell.measured)
+    for each in found {
+      findings.list.push(Finding { row, column, grid: each.grid, verdict: :needs(each.steps) })
+    }
+
+    values = corrections.apply(@scale, cell.measured, found)
+    for grid, standing in trust.assess(loops, @scale, values) {
+      findings.standing_counts[Int(standing)] += 1
+      if standing == :doubtful {
+        findings.list.push(Finding { row, column, grid, verdict: :doubtful })
+      }
+    }
+  })
+
+  findings
 }
 
 // Returns a line of CSV for each cell and date.

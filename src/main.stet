@@ -7,13 +7,15 @@ import ./encoding
 import ./header { Extent }
 import ./millimeters { Millimeters }
 import ./stack { Stack }
+import ./survey { Survey }
 import ./text_grids
 
 // Checks a stack of ground movement grids around loops of dates, and chains the trustworthy ones
 // into a history for each cell.
 type Command =
   | pack(text: cli.FileOrDash, stack: cli.File, Pack)  // make a new stack from grids in text
-  | history(stack: cli.File, History)                  // write each cell's heights as CSV
+  | check(stack: cli.File)  // list the patches that are wrong or in doubt
+  | history(stack: cli.File, History)  // write each cell's heights as CSV
 
 Command is cli.Cli
 
@@ -54,6 +56,13 @@ fn pack(text: Path?, path: Path, options: Pack) -> u8 {
   0
 }
 
+fn check(path: Path) -> u8 {
+  stack = Stack.open(path)
+  found = Survey.of(stack)
+  io.write_stdout(found.report(stack.header))
+  if found.correction_count > 0 or found.has_doubts() { 1 } else { 0 }
+}
+
 fn history(path: Path, options: History) -> u8 {
   out = options.out?.path()
   if out is some(target) and io.is_same_file(target, path) {
@@ -81,6 +90,7 @@ fn history(path: Path, options: History) -> u8 {
 fn run(command: Command) -> u8 {
   match command {
     :pack(text, stack, options) => pack(text.path(), stack.path(), options)
+    :check(stack) => check(stack.path())
     :history(stack, options) => history(stack.path(), options)
   }
 }

@@ -46,6 +46,32 @@ test "whatever fails, pack makes the whole stack or none of it" with scenarios {
   with_stack(() => check_all_or_nothing("pack text other --step 5"))
 }
 
+const example_report = """
+  8 grids over 5 dates, 4 rows by 6 columns
+  2026-01-05 to 2026-04-11: 6 cells in rows 1-2, columns 1-3: 1 step too high
+  2026-04-11 to 2026-07-16: 2 cells in row 0, columns 4-5: doubtful
+  2026-05-29 to 2026-07-16: 2 cells in row 0, columns 4-5: doubtful
+  values after 6 corrections: 4 missing, 1 unchecked, 183 confirmed, 4 doubtful
+
+  """
+
+test "check locates the example's patches, and changes nothing" with scenarios {
+  with_stack(() => {
+    before = bytes_of("stack")
+    expect run_command("check stack") == CommandResult { exit_code: 1, stdout: example_report }
+    expect bytes_of("stack") == before
+  })
+}
+
+test "check passes a stack that no loop speaks against" with scenarios {
+  with_stack(() => {
+    _ = run_command("pack - lone --step 5", input: "grid 2026-01-05 2026-01-17\n-3 nan")
+    outcome = run_command("check lone")
+    expect outcome.exit_code == 0
+    expect outcome.stdout.contains("1 missing, 1 unchecked, 0 confirmed, 0 doubtful")
+  })
+}
+
 test "history starts again where no grid crosses a gap" with scenarios {
   with_stack(() => {
     expect run_command("history stack --row 3 --column 0").stdout == """
@@ -87,7 +113,7 @@ test "history refuses to write over its stack, or to look outside it" with scena
   })
 }
 
-test "a stack with a changed byte or a lost end gives no history" (position: u16, flipped_bit: u8?)
+test "a stack with a changed byte or a lost end is refused" (position: u16, flipped_bit: u8?)
     with scenarios {
   with_stack(() => {
     var bytes = bytes_of("stack")
@@ -96,5 +122,6 @@ test "a stack with a changed byte or a lost end gives no history" (position: u16
     write_file("stack", bytes)
     expect run_command("history stack --out csv").exit_code == 2
     expect read_file("csv") is none
+    expect run_command("check stack").exit_code == 2
   })
 }

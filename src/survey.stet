@@ -1,0 +1,52 @@
+// What the loops say about a whole stack, and the report of it.
+import ./analysis { Analysis, Findings }
+import ./header { Header }
+import ./patches { Patch }
+import ./stack { Stack }
+import ./trust { Standing }
+
+pub type Survey {
+  finder: patches.Finder = patches.Finder(),
+  standing_counts: List<Int> = List.filled(Standing.all.size, 0),
+  pub readonly correction_count: Int = 0,
+}
+
+pub fn Survey.of(stack: Stack) -> Survey {
+  rules = Analysis(stack.header)
+  var survey = Survey {}
+  stack.each_row(cells => rules.examine(cells), findings => survey.add(findings))
+  survey
+}
+
+fn Survey.add(edit self, findings: Findings) {
+  for i, count in findings.standing_counts { @standing_counts[i] += count }
+  for finding in findings.list {
+    @finder.add(finding)
+    if finding.verdict is :needs(_) { @correction_count += 1 }
+  }
+}
+
+pub fn Survey.has_doubts(self) -> Bool { @standing_counts[Int(Standing.doubtful)] > 0 }
+
+pub fn Survey.report(self, header: Header) -> Text {
+  var text = "{header.grids.size.with_noun("grid")} over {header.dates().size.with_noun("date")}, "
+  text.add("{header.rows.with_noun("row")} by {header.columns.with_noun("column")}\n")
+  for patch in @finder.patches() { text.add(describe(patch, header)) }
+  counts = Standing.all.map(each => "{@standing_counts[Int(each)].with_commas()} {each.name}")
+  text + "values after {@correction_count.with_noun("correction")}: {counts.join(", ")}\n"
+}
+
+fn describe(patch: Patch, header: Header) -> Text {
+  grid = header.grids[patch.grid]
+  place = "{span("row", patch.top, patch.bottom)}, {span("column", patch.left, patch.right)}"
+  verdict: Text = match patch.verdict {
+    :needs(steps) => "{steps.abs().with_noun("step")} too {if steps > 0 { "low" } else { "high" }}"
+    :doubtful => "doubtful"
+  }
+
+  "{grid.from} to {grid.to}: {patch.cells.with_noun("cell")} in {place}: {verdict}\n"
+}
+
+fn span(noun: Str, first: Int, last: Int) -> Text {
+  if first == last { "{noun} {first}" } else { "{noun}s {first}-{last}" }
+}
