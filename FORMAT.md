@@ -1,7 +1,7 @@
 # The stack file
 Numbers are little-endian, lengths are in micrometers, and everything is counted from 0.
 
-A stack is the 8 bytes `SINKSTK1`, a `HEAD` section, and a `TILE` section for each tile. Every section has the same frame:
+A stack is the 8 bytes `SINKSTK1`, a `HEAD` section, a `TILE` section for each tile and, once it has been corrected, a `CORR` section. Every section has the same frame:
 
 | Bytes | Holds |
 |-|-|
@@ -27,3 +27,13 @@ Tiles go left to right and then top to bottom, and so do the cells in one. The t
 |-|-|
 | u64 | the tile's number |
 | i32 for each cell, for each grid | the height at the later date minus the height at the earlier one, or -2³¹ if it wasn't measured |
+
+## CORR
+It has a record for each corrected value, sorted by row, column and grid. It may have none.
+
+| Type | Holds |
+|-|-|
+| u32, u32, u32 | the row, the column and the grid |
+| i64 | the number of steps to add to the measured value, which isn't 0 |
+
+Everything after the last tile counts as this section, and `correct` replaces it.

@@ -6,6 +6,14 @@ import ./network { Change }
 // The number of steps to add to a grid's value.
 pub data Correction { grid: Size, steps: Int }
 
+// The corrections of each cell that has any, by its row and column, in that order.
+pub type ByCell = Map<(Int, Int), List<Correction>>
+
+// Whether there's a value to correct, and the result is small enough to be a change.
+pub fn Correction.fits(self, scale: Scale, measured: [Change?]) -> Bool {
+  measured[@grid] is some(value) and scale.add_steps(value, @steps) is not none
+}
+
 // Returns the corrections in the order of their grids.
 pub fn find(loops: Loops, scale: Scale, measured: [Change?]) -> List<Correction> {
   var corrections = propose(loops, scale, measured)
@@ -30,9 +38,9 @@ fn propose(loops: Loops, scale: Scale, measured: [Change?]) -> List<Correction> 
     grid = own[0].grid
     steps = majority(own, loops.detours[grid].size) else continue
     witnesses = own.filter(each => each.steps == steps)
-    if not is_simplest_cause(grid, witnesses, open, suspects) { continue }
-    if measured[grid] is some(value) and scale.add_steps(value, steps) is not none {
-      corrections.push(Correction { grid, steps })
+    correction = Correction { grid, steps }
+    if is_simplest_cause(grid, witnesses, open, suspects) and correction.fits(scale, measured) {
+      corrections.push(correction)
     }
   }
 

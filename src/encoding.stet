@@ -2,6 +2,7 @@
 import crc
 import time { Date }
 import ./closure { Scale }
+import ./corrections { ByCell, Correction }
 import ./header { Extent, Grid, Header }
 import ./network { Change }
 
@@ -9,9 +10,10 @@ pub const magic = "SINKSTK1"
 pub const prefix_size = 12  // A section begins with its name and the size of its body.
 const frame_size = prefix_size + 4
 const fixed_header_size = 20
+const correction_size = 20
 const not_measured = i32.min_value()
 
-pub type Damage = not_a_stack | cut_short | header | tile(Int)
+pub type Damage = not_a_stack | cut_short | header | tile(Int) | corrections
 
 pub Damage is Shown {
   fn text(self) -> Text {
@@ -20,6 +22,7 @@ pub Damage is Shown {
       :cut_short => "the stack is cut short"
       :header => "the stack's header is damaged"
       :tile(number) => "tile {number} is damaged"
+      :corrections => "the corrections are damaged or unfinished, so run correct again"
     }
   }
 }
@@ -150,4 +153,33 @@ pub fn encode_stack(header: Header, value_at: fn(Int, Int, Int) -> Change?) -> L
   }
 
   bytes
+}
+
+pub fn encode_corrections(by_cell: ByCell) -> List<u8> {
+  var body = List<u8>()
+  for (row, column), list in by_cell {
+    for correction in list {
+      for number in [row, column, correction.grid] { body.put_le32(u32(number)) }
+      body.put_le64(u64.wrap(correction.steps))
+    }
+  }
+
+  section("CORR", body)
+}
+
+pub fn decode_corrections(header: Header, bytes: [u8]) -> ByCell {
+  body = body_of("CORR", bytes) else fail Damage.corrections
+  if body.size % correction_size != 0 { fail Damage.corrections }
+  var by_cell: ByCell = Map(), previous = (-1, 0, 0)
+  for record in body.chunks(correction_size) {
+    place = (Int(record.load_le32(0)), Int(record.load_le32(4)), Int(record.load_le32(8)))
+    (row, column, grid) = place
+    steps = Int.wrap(record.load_le64(12))
+    is_inside = row < header.rows and column < header.columns and grid < header.grids.size
+    if not is_inside or place <= previous or steps == 0 { fail Damage.corrections }
+    by_cell.get_or_insert((row, column), []).push(Correction { grid, steps })
+    previous = place
+  }
+
+  by_cell
 }

@@ -76,3 +76,22 @@ test "no number in a header makes the reader panic" (field: u8, number: u32) {
   header = decode_header(forged_header(4 * (field % 9), number), 1 << 40) catch _ { return }
   expect measured_size(header) <= 1 << 40
 }
+
+test "corrections read back" (steps: Int) {
+  if steps == 0 { return }
+  by_cell: ByCell = Map.of_pairs([
+    ((0, 2), [Correction { grid: 0, steps }, Correction { grid: 1, steps: 1 }]),
+    ((1, 2), [Correction { grid: 0, steps: -2 }]),
+  ])
+
+  bytes = encode_corrections(by_cell)
+  expect codec.hex(bytes[52..72]) == "010000000200000000000000feffffffffffffff"
+  expect decode_corrections(header_of(2, 3, 1), bytes) == by_cell
+}
+
+test "a correction that's outside the stack, empty or repeated is refused" {
+  (row, column, grid, steps, copies) =
+    each((2, 0, 0, 1, 1), (0, 3, 0, 1, 1), (0, 0, 2, 1, 1), (0, 0, 0, 0, 1), (0, 0, 0, 1, 2))
+  by_cell: ByCell = Map.of_pairs([((row, column), List.filled(copies, Correction { grid, steps }))])
+  expect decode_corrections(header_of(2, 3, 1), encode_corrections(by_cell)) fails :corrections
+}
