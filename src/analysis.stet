@@ -1,6 +1,7 @@
 // Runs the rules for one cell over a row of cells.
 import ./closure { Scale }
-import ./corrections
+import ./corrections { ByCell }
+import ./encoding { Damage }
 import ./header { Header }
 import ./history
 import ./loops { Loops }
@@ -22,7 +23,7 @@ pub fn Analysis.new(header: Header) -> Analysis {
   }
 }
 
-fn Analysis.each_cell(self, cells: [Cell], visit: fn(Cell, Loops)) {
+fn Analysis.each_cell<E>(self, cells: [Cell], visit: fn(Cell, Loops) fails E) {
   for cell in cells {
     visit(cell, Loops(@network, cell.measured.map(value => value is not none)))
   }
@@ -56,10 +57,12 @@ pub fn Analysis.examine(self, cells: [Cell]) -> Findings {
 }
 
 // Returns a line of CSV for each cell and date.
-pub fn Analysis.histories(self, cells: [Cell]) -> Text {
+pub fn Analysis.histories(self, cells: [Cell], stored: ByCell) -> Text {
   var csv = ""
   @each_cell(cells, (cell, loops) => {
-    values = cell.measured
+    own = stored.get((cell.row, cell.column)) else []
+    if not own.all(each => each.fits(@scale, cell.measured)) { fail Damage.corrections }
+    values = corrections.apply(@scale, cell.measured, own)
     for date, entry in history.chain(@network, values, trust.assess(loops, @scale, values)) {
       csv.add("{cell.row},{cell.column},{@dates[date]},")
       if entry is some(height) {

@@ -3,6 +3,7 @@ import io
 import system
 import ./analysis { Analysis }
 import ./closure { Scale }
+import ./corrections { ByCell }
 import ./encoding
 import ./header { Extent }
 import ./millimeters { Millimeters }
@@ -15,6 +16,7 @@ import ./text_grids
 type Command =
   | pack(text: cli.FileOrDash, stack: cli.File, Pack)  // make a new stack from grids in text
   | check(stack: cli.File)  // list the patches that are wrong or in doubt
+  | correct(stack: cli.File)  // list them, and store the corrections
   | history(stack: cli.File, History)  // write each cell's heights as CSV
 
 Command is cli.Cli
@@ -58,39 +60,64 @@ fn pack(text: Path?, path: Path, options: Pack) -> u8 {
 
 fn check(path: Path) -> u8 {
   stack = Stack.open(path)
+  stored = stack.stored_corrections() else Map()
   found = Survey.of(stack)
-  io.write_stdout(found.report(stack.header))
-  if found.correction_count > 0 or found.has_doubts() { 1 } else { 0 }
+  is_up_to_date = stored == found.corrections
+  advice = if is_up_to_date {
+    "nothing is left to store"
+  } else {
+    "run correct to store the corrections"
+  }
+
+  io.write_stdout("{found.report(stack.header)}{advice}\n")
+  if is_up_to_date and not found.has_doubts() { 0 } else { 1 }
+}
+
+fn correct(path: Path) -> u8 {
+  stack = Stack.open_to_correct(path)
+  found = Survey.of(stack)
+  stack.store(found.corrections)
+  io.write_stdout("{found.report(stack.header)}the corrections are stored\n")
+  0
 }
 
 fn history(path: Path, options: History) -> u8 {
-  out = options.out?.path()
-  if out is some(target) and io.is_same_file(target, path) {
+  if options.out is some(out) and io.is_same_file(out.path(), path) {
     fail Refusal { message: "--out is the stack itself" }
   }
 
   stack = Stack.open(path)
+  stored = stack.stored_corrections()
+  write_history(stack, stored else Map(), options)
+  if stored is none {
+    io.print_error("sinkstack: this stack hasn't been corrected, so wrong patches were left out")
+  }
+
+  0
+}
+
+fn write_history(stack: Stack, stored: ByCell, options: History) {
+  out = options.out?.path()
   rules = Analysis(stack.header)
   if (options.row, options.column) is (some(row), some(column)) {
     cell = stack.cell(row, column) else fail Refusal {
       message: "the last cell is row {stack.header.rows - 1}, column {stack.header.columns - 1}",
     }
 
-    io.save_or_print(out, add => add(analysis.csv_heading + rules.histories([cell])))
+    io.save_or_print(out, add => add(analysis.csv_heading + rules.histories([cell], stored)))
   } else {
     io.save_or_print(out, add => {
       add(analysis.csv_heading)
-      stack.each_row(cells => rules.histories(cells), csv => add(csv))
+      stack.each_row(cells => rules.histories(cells, stored), csv => add(csv))
     })
   }
-
-  0
 }
 
 fn run(command: Command) -> u8 {
   match command {
     :pack(text, stack, options) => pack(text.path(), stack.path(), options)
     :check(stack) => check(stack.path())
+    :correct(stack) => correct(stack.path())
     :history(stack, options) => history(stack.path(), options)
   }
 }

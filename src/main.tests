@@ -1,6 +1,7 @@
 // These tests run the real main on a simulated machine.
 import server/scenarios {
-  CommandResult, check_all_or_nothing, read_file, read_file_bytes, run_command, write_file,
+  CommandResult, check_all_or_nothing, check_concurrent, read_file, read_file_bytes, run_command,
+  write_file,
 }
 
 const example: Str = embed "../example/pluit.txt"
@@ -58,7 +59,11 @@ const example_report = """
 test "check locates the example's patches, and changes nothing" with scenarios {
   with_stack(() => {
     before = bytes_of("stack")
-    expect run_command("check stack") == CommandResult { exit_code: 1, stdout: example_report }
+    expect run_command("check stack") == CommandResult {
+      exit_code: 1,
+      stdout: "{example_report}run correct to store the corrections\n",
+    }
+
     expect bytes_of("stack") == before
   })
 }
@@ -116,12 +121,84 @@ test "history refuses to write over its stack, or to look outside it" with scena
 test "a stack with a changed byte or a lost end is refused" (position: u16, flipped_bit: u8?)
     with scenarios {
   with_stack(() => {
+    uncorrected = bytes_of("stack")
+    _ = run_command("correct stack")
     var bytes = bytes_of("stack")
     at = Int(position) % bytes.size
     if flipped_bit is some(bit) { bytes[at] ^= u8(1) << (bit % 8) } else { bytes.truncate(at) }
+    if bytes == uncorrected { return }  // Without its corrections, it's a sound stack.
     write_file("stack", bytes)
     expect run_command("history stack --out csv").exit_code == 2
     expect read_file("csv") is none
     expect run_command("check stack").exit_code == 2
   })
+}
+
+test "correct adds one section, and a second run changes nothing" with scenarios {
+  with_stack(() => {
+    measured = bytes_of("stack")
+    expect run_command("correct stack")
+      == CommandResult { stdout: "{example_report}the corrections are stored\n" }
+    corrected = bytes_of("stack")
+    expect corrected.starts_with(measured) and corrected.size == measured.size + 16 + 6 * 20
+    expect run_command("correct stack").exit_code == 0
+    expect bytes_of("stack") == corrected
+    expect run_command("check stack")
+      == CommandResult { exit_code: 1, stdout: "{example_report}nothing is left to store\n" }
+  })
+}
+
+test "correct writes only to a stack" with scenarios {
+  with_stack(() => {
+    expect run_command("correct text") == refused("this isn't a stack file")
+    expect run_command("correct absent") == refused(`"absent": no such file or folder`)
+    expect read_file("text") == example and read_file("absent") is none
+  })
+}
+
+test "history goes around a wrong grid until its correction is stored" with scenarios {
+  with_stack(() => {
+    before = run_command("history stack --row 1 --column 1")
+    expect before.stdout.contains("2026-04-11,2026-01-05,-18.800,yes")  // -9.5 and then -9.3
+    expect before.stderr.contains("hasn't been corrected")
+    _ = run_command("correct stack")
+    after = run_command("history stack --row 1 --column 1")
+    expect after.stdout.contains("2026-04-11,2026-01-05,-19.733,yes")  // 8.0, less a step
+    expect after.stderr == ""
+  })
+}
+
+test "a stored correction of a value that wasn't measured is refused" with scenarios {
+  with_stack(() => {
+    forged = Map.of_pairs([((3, 0), List.filled(1, corrections.Correction { grid: 1, steps: 1 }))])
+    write_file("stack", bytes_of("stack") + encoding.encode_corrections(forged))
+    expect run_command("history stack --out csv") == refused("{encoding.Damage.corrections}")
+  })
+}
+
+test "whatever stops correct, the measured values survive and a second run finishes"
+    with scenarios {
+  with_stack(() => {
+    measured = bytes_of("stack")
+    write_file("spare", measured)
+    _ = run_command("correct spare")
+    simulate(() => { _ = run_command("correct stack") })
+    expect bytes_of("stack").starts_with(measured)
+    expect run_command("correct stack").exit_code == 0
+    scenarios.power_loss()
+    expect bytes_of("stack") == bytes_of("spare")
+  })
+}
+
+table Concurrent | arguments: Str {
+  check          | "check stack"
+  correct        | "correct stack"
+  history        | "history stack"
+}
+
+test "two commands at once act as if one ran after the other" (
+  first: Concurrent,
+  second: Concurrent,
+) with scenarios {
+  with_stack(() => check_concurrent(first.arguments, second.arguments))
 }

@@ -1,6 +1,7 @@
 // An open stack file. It's read a row of tiles at a time, so it needn't fit in memory.
 import io
 import parallel
+import ./corrections { ByCell }
 import ./encoding { Damage }
 import ./header { Header }
 import ./network { Change }
@@ -11,6 +12,18 @@ pub data Cell { row: Int, column: Int, measured: List<Change?> }
 
 pub fn Stack.open(path: Path) -> Stack {
   file = io.open(path)
+  file.lock(shared: true)
+  Stack.of(file)
+}
+
+// Other runs wait until this stack is closed, so none of them sees half of the corrections.
+pub fn Stack.open_to_correct(path: Path) -> Stack {
+  file = io.open_to_write(path, create: false)
+  file.lock()
+  Stack.of(file)
+}
+
+fn Stack.of(take file: io.File) -> Stack {
   size = file.size()
   start = read(file, 0, min(size, encoding.magic.size + encoding.prefix_size))
   bytes = read(file, encoding.magic.size, encoding.header_size(start, size))
@@ -40,7 +53,11 @@ pub fn Stack.cell(self, row: Int, column: Int) -> Cell? {
 }
 
 // Does `work` on each row of cells, on all cores, and passes the results to `emit` in order.
-pub fn Stack.each_row<T: Owned, E>(self, work: pure fn([Cell]) -> T, emit: fn(T) fails E) {
+pub fn Stack.each_row<T: Owned, E>(
+  self,
+  work: pure fn([Cell]) -> T fails Damage,
+  emit: fn(T) fails E,
+) {
   across = @header.tiles_across()
   for band in 0..@header.tile_count() / across {
     first = band * across
@@ -52,4 +69,27 @@ pub fn Stack.each_row<T: Owned, E>(self, work: pure fn([Cell]) -> T, emit: fn(T)
 
     for outcome in parallel.map(rows, cells => work(cells)) { emit(outcome) }
   }
+}
+
+// Returns none if the stack hasn't been corrected.
+pub fn Stack.stored_corrections(self) -> ByCell? {
+  start = encoding.measured_size(@header)
+  size = @file.size() - start
+  if size == 0 {
+    none
+  } else {
+    encoding.decode_corrections(@header, read(@file, start, size))
+  }
+}
+
+// Writes in place, and only past the measured values, which may be gigabytes. If that's cut short,
+// the section's checksum shows it, and the corrections can be worked out again.
+pub fn Stack.store(self, by_cell: ByCell) {
+  start = encoding.measured_size(@header)
+  bytes = encoding.encode_corrections(by_cell)
+
+  // The old section is cut off first, since writing over one whose sync failed may not last.
+  @file.resize(start)
+  @file.write_at(start, bytes)
+  @file.sync()
 }

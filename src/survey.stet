@@ -1,5 +1,6 @@
 // What the loops say about a whole stack, and the report of it.
 import ./analysis { Analysis, Findings }
+import ./corrections { ByCell, Correction }
 import ./header { Header }
 import ./patches { Patch }
 import ./stack { Stack }
@@ -8,7 +9,7 @@ import ./trust { Standing }
 pub type Survey {
   finder: patches.Finder = patches.Finder(),
   standing_counts: List<Int> = List.filled(Standing.all.size, 0),
-  pub readonly correction_count: Int = 0,
+  pub readonly corrections: ByCell = Map(),
 }
 
 pub fn Survey.of(stack: Stack) -> Survey {
@@ -22,7 +23,10 @@ fn Survey.add(edit self, findings: Findings) {
   for i, count in findings.standing_counts { @standing_counts[i] += count }
   for finding in findings.list {
     @finder.add(finding)
-    if finding.verdict is :needs(_) { @correction_count += 1 }
+    if finding.verdict is :needs(steps) {
+      edit in_cell = @corrections.get_or_insert((finding.row, finding.column), [])
+      in_cell.push(Correction { grid: finding.grid, steps })
+    }
   }
 }
 
@@ -33,7 +37,8 @@ pub fn Survey.report(self, header: Header) -> Text {
   text.add("{header.rows.with_noun("row")} by {header.columns.with_noun("column")}\n")
   for patch in @finder.patches() { text.add(describe(patch, header)) }
   counts = Standing.all.map(each => "{@standing_counts[Int(each)].with_commas()} {each.name}")
-  text + "values after {@correction_count.with_noun("correction")}: {counts.join(", ")}\n"
+  corrected = @corrections.map((_, in_cell) => in_cell.size).sum()
+  text + "values after {corrected.with_noun("correction")}: {counts.join(", ")}\n"
 }
 
 fn describe(patch: Patch, header: Header) -> Text {

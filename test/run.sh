@@ -20,5 +20,8 @@ expect_exit 0 pack "$example" pluit.stack --step 27.733
 expect_exit 2 pack "$example" pluit.stack --step 27.733
 expect_exit 1 check pluit.stack
 grep -q '6 cells in rows 1-2, columns 1-3: 1 step too high' out
+cp pluit.stack measured
+expect_exit 0 correct pluit.stack
+head -c "$(wc -c < measured)" pluit.stack | cmp - measured
 expect_exit 0 history pluit.stack --out heights.csv
 [ "$(wc -l < heights.csv)" -eq 121 ]
