@@ -1,0 +1,84 @@
+#!/usr/bin/env python3
+"""Runs $PROGRAM on a noisy stack with planted errors, and compares what it finds with the truth.
+
+The arguments are the side of a grid in cells, the number of dates, and the share of missing values.
+"""
+import datetime
+import os
+import random
+import struct
+import subprocess
+import sys
+import time
+
+side, date_count, gap_share = sys.argv[1:] or (70, 60, 0.02)
+side, date_count, gap_share = int(side), int(date_count), float(gap_share)
+STEP = 27.733
+NOISE = 0.5
+
+random.seed(1)
+dates = [datetime.date(2023, 1, 2) + datetime.timedelta(12 * i) for i in range(date_count)]
+pairs = [(a, b) for a in range(date_count) for b in range(a + 1, min(a + 4, date_count))]
+
+
+def height(row, column, date):
+    return -date * (1 + 4 * (side - row) / side + column / side)
+
+
+def run(*arguments):
+    start = time.monotonic()
+    subprocess.run([os.environ["PROGRAM"], *arguments], check=True, stdout=subprocess.DEVNULL)
+    print(f"{arguments[0]} took {time.monotonic() - start:.1f} s")
+
+
+# One grid in ten has a square patch that's off by whole steps.
+planted = {}
+with open("city.txt", "w") as text:
+    for grid, (a, b) in enumerate(pairs):
+        print("grid", dates[a], dates[b], file=text)
+        steps = random.choice([-2, -1, 1]) if random.random() < 0.1 else 0
+        top, left = random.randrange(side), random.randrange(side)
+        for row in range(side):
+            words = []
+            for column in range(side):
+                if random.random() < gap_share:
+                    words.append("nan")
+                    continue
+                change = height(row, column, b) - height(row, column, a)
+                if steps and 0 <= row - top < side // 4 and 0 <= column - left < side // 4:
+                    change += steps * STEP
+                    planted[row, column, grid] = steps
+                words.append(f"{change + random.uniform(-NOISE, NOISE):.3f}")
+            print(*words, file=text)
+
+run("pack", "city.txt", "city.stack", "--step", str(STEP))
+with open("city.stack", "rb") as file:
+    measured = file.read()
+
+run("correct", "city.stack")
+with open("city.stack", "rb") as file:
+    assert file.read(len(measured)) == measured, "the measured values changed"
+    corrections = list(struct.iter_unpack("<IIIq", file.read()[12:-4]))
+
+for row, column, grid, steps in corrections:
+    assert planted.get((row, column, grid)) == -steps, f"a false correction at {row, column, grid}"
+
+# The rest lie beside a gap or another error, where the loops don't single them out.
+print(f"corrected {len(corrections)} of {len(planted)} wrong values")
+assert len(corrections) >= 0.95 * len(planted)
+
+run("history", "city.stack", "--out", "city.csv")
+positions = {str(date): i for i, date in enumerate(dates)}
+joined = 0
+with open("city.csv") as csv:
+    next(csv)
+    for line in csv:
+        row, column, date, since, found, checked = line.strip().split(",")
+        if checked != "yes":
+            continue
+        row, column, date, since = int(row), int(column), positions[date], positions[since]
+        expected = height(row, column, date) - height(row, column, since)
+        assert abs(float(found) - expected) < STEP / 2, f"a height is off by a step: {line}"
+        joined += since == 0
+
+assert joined >= 0.99 * side * side * date_count, f"only {joined} heights reach the first date"
