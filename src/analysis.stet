@@ -13,19 +13,23 @@ import ./trust { Standing }
 
 pub const csv_heading = "row,column,date,since,height_mm,checked\n"
 
-pub type Analysis { network: Network, scale: Scale, dates: List<Text> }
+pub type Analysis { network: Network, complete: Loops, scale: Scale, dates: List<Text> }
 
 pub fn Analysis.new(header: Header) -> Analysis {
+  network = header.network()
   Analysis {
-    network: header.network(),
+    complete: Loops(network, List.filled(header.grids.size, true)),
+    network,
     scale: header.scale,
     dates: header.dates().map(date => "{date}"),
   }
 }
 
 fn Analysis.each_cell<E>(self, cells: [Cell], visit: fn(Cell, Loops) fails E) {
+  var loops = copy @complete
   for cell in cells {
-    visit(cell, Loops(@network, cell.measured.map(value => value is not none)))
+    loops.refit(@network, @complete, cell.measured.map(value => value is not none))
+    visit(cell, loops)
   }
 }
 

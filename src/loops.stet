@@ -24,6 +24,23 @@ pub fn Loops.new(network: Network, take has_value: List<Bool>) -> Loops {
   Loops { has_value, detours }
 }
 
+// Becomes what `Loops.new` would make, with far fewer searches. `complete` has the loops of a cell
+// with no gaps, and a grid keeps those detours unless one of them crosses a gap.
+pub fn Loops.refit(edit self, network: Network, complete: Loops, take has_value: List<Bool>) {
+  if has_value == @has_value { return }
+  for grid, usual in complete.detours {
+    if not has_value[grid] {
+      @detours[grid] = []
+    } else if not usual.all(detour => detour.legs.all(leg => has_value[leg.grid])) {
+      @detours[grid] = find_detours(network, has_value, grid)
+    } else if @detours[grid] != usual {
+      @detours[grid] = usual
+    }
+  }
+
+  @has_value = has_value
+}
+
 // Takes the shortest detour, then the shortest among the grids that are left, and so on.
 fn find_detours(network: Network, has_value: [Bool], grid: Size) -> List<Detour> {
   pair = network.pairs[grid]
@@ -39,6 +56,9 @@ fn find_detours(network: Network, has_value: [Bool], grid: Size) -> List<Detour>
 
 // A breadth-first search over the free grids.
 fn shortest_route(network: Network, is_free: [Bool], start: u32, goal: u32) -> List<Leg>? {
+  // Most searches that fail would only learn this after visiting every date.
+  if not network.legs_from[goal].any(leg => is_free[leg.grid]) { return none }
+
   var arrivals = List<Leg?>.filled(network.date_count(), none)
   var queue: List<u32> = [start], next = 0
   while arrivals[goal] is none {

@@ -42,3 +42,14 @@ test "detours join their grid's dates, share no grid, and leave no other route" 
     expect labels[pair.from] != labels[pair.to]
   }
 }
+
+test "refitting gives the same loops as a fresh search" (first: Flaws, second: Flaws) {
+  network = flawed(first).network
+  complete = Loops(network, List.filled(15, true))
+  var loops = copy complete
+  for flaws in [first, second, second] {
+    fresh = flawed(flaws).loops()
+    loops.refit(network, complete, fresh.has_value)
+    expect loops == fresh
+  }
+}
