@@ -1,6 +1,6 @@
 // Adds up one cell's changes around each of its loops.
 import ./loops { Detour, Loops }
-import ./network { Change }
+import ./network { Change, value_of }
 
 // The size of a step, and how near to zero a loop has to total, in micrometers.
 pub data Scale { step: Change, tolerance: Change } where 0 <= 2 * Int(tolerance) < step
@@ -10,8 +10,14 @@ pub fn Scale.of(step: i32, tolerance: i32) -> Scale? {
   if 0 <= 2 * Int(tolerance) < step { Scale { step, tolerance } } else { none }
 }
 
+pub spec fn Scale.is_near(self, amount: Int, steps: Int) -> Bool {
+  -@tolerance <= amount - steps * @step <= @tolerance
+}
+
 // The whole number of steps that's within the tolerance of this amount, if there is one.
 pub fn Scale.steps_in(self, amount: Int) -> Int? {
+  claim every steps: Int { (result == steps) == @is_near(amount, steps) }
+
   if amount.abs() <= @tolerance { return 0 }  // Most loops close, and this spares them a division.
   steps = (amount + @tolerance).floor_div(@step)
   if amount - steps * @step <= @tolerance { steps } else { none }
@@ -19,11 +25,19 @@ pub fn Scale.steps_in(self, amount: Int) -> Int? {
 
 // Returns none if the sum is too large to be a change.
 pub fn Scale.add_steps(self, value: Change, steps: Int) -> Change? {
+  claim if result is some(sum) { sum == value + steps * @step }
+
   Change.of(try Int(value).checked_add(try steps.checked_mul(@step)))
 }
 
 // The total around a loop: the change along the detour, less the grid's own.
+pub spec fn total(grid: Int, detour: Detour, values: [Change?]) -> Int {
+  detour.legs.sum(leg => leg.rise(values)) - value_of(values, grid)
+}
+
 pub fn misclosure(grid: Size, detour: Detour, values: [Change?]) -> Int {
+  claim result == total(grid, detour, values)
+
   value = values[grid] else panic("only a grid with a value has detours")
   detour.legs.sum(leg => leg.change(values)) - value
 }

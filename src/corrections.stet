@@ -16,6 +16,8 @@ pub fn Correction.fits(self, scale: Scale, measured: [Change?]) -> Bool {
 
 // Returns the corrections in the order of their grids.
 pub fn find(loops: Loops, scale: Scale, measured: [Change?]) -> List<Correction> {
+  claim every correction in result { correction.has_majority(loops, scale, measured) }
+
   var corrections = propose(loops, scale, measured)
 
   // A loop that totaled zero vouches for its grids, so any correction that opens one is withdrawn.
@@ -31,31 +33,42 @@ pub fn find(loops: Loops, scale: Scale, measured: [Change?]) -> List<Correction>
 }
 
 fn propose(loops: Loops, scale: Scale, measured: [Change?]) -> List<Correction> {
+  claim every correction in result { correction.has_majority(loops, scale, measured) }
+
   open = closure.open_loops(loops, scale, measured)
   suspects = likeliest_causes(open, measured.size)
   var corrections = List<Correction>()
   for own in open.chunks_by(each => each.grid) {
     grid = own[0].grid
-    steps = majority(own, loops.detours[grid].size) else continue
-    witnesses = own.filter(each => each.steps == steps)
+    witnesses = own.filter(each => 2 * own.count(other => other.steps == each.steps) > own.size)
+    steps = witnesses.first()?.steps else continue
     correction = Correction { grid, steps }
-    if is_simplest_cause(grid, witnesses, open, suspects) and correction.fits(scale, measured) {
-      corrections.push(correction)
-    }
+    is_singled_out = correction.wins_vote(loops, scale, measured)
+      and is_simplest_cause(grid, witnesses, open, suspects)
+    if is_singled_out and correction.fits(scale, measured) { corrections.push(correction) }
   }
 
   corrections
 }
 
-// The steps that more than half of the routes between a grid's dates call for. The grid is one of
-// those routes, and calls for none, so it takes at least two detours to outvote it.
-fn majority(own: [OpenLoop], detour_count: Size) -> Int? {
-  for candidate in own {
-    votes = own.count(each => each.steps == candidate.steps)
-    if 2 * votes > detour_count + 1 { return candidate.steps }
+// Whether more than half of the routes between a grid's dates call for this correction. The grid
+// is one of those routes, and calls for none, so it takes at least two detours to outvote it.
+spec fn Correction.has_majority(self, loops: Loops, scale: Scale, measured: [Change?]) -> Bool {
+  detours = loops.detours.get(@grid) else return false
+  votes = detours.count(detour => scale.is_near(closure.total(@grid, detour, measured), @steps))
+  @steps != 0 and 2 * votes > detours.size + 1
+}
+
+fn Correction.wins_vote(self, loops: Loops, scale: Scale, measured: [Change?]) -> Bool {
+  claim result == @has_majority(loops, scale, measured)
+
+  detours = loops.detours[@grid]
+  var votes = 0
+  for detour in detours {
+    if scale.steps_in(closure.misclosure(@grid, detour, measured)) == @steps { votes += 1 }
   }
 
-  none
+  @steps != 0 and 2 * votes > detours.size + 1
 }
 
 // For each open loop, the grid on it that lies on the most open loops.
@@ -91,6 +104,15 @@ fn is_simplest_cause(
 
 // Returns a corrected copy of a cell's values.
 pub fn apply(scale: Scale, measured: [Change?], corrections: [Correction]) -> List<Change?> {
+  // No value appears or vanishes, and one that moves does so by a correction's whole steps.
+  claim result.size == measured.size
+  claim every grid, value in result {
+    value == measured[grid]
+      or (value is some(now)
+        and measured[grid] is some(was)
+        and any each in corrections { each.grid == grid and now == was + each.steps * scale.step })
+  }
+
   var values = copy measured
   for each in corrections {
     value = measured[each.grid] else panic("only a measured value is corrected")

@@ -31,6 +31,17 @@ pub fn Network.date_count(self) -> Size { @legs_from.size }
 
 // The change along this leg, in a cell that has these values, one for each grid.
 pub fn Leg.change(self, values: [Change?]) -> Int {
+  claim result == @rise(values)
+
   value = values[@grid] else panic("only a grid with a value is followed")
   if @from < @to { Int(value) } else { -Int(value) }
+}
+
+pub spec fn Leg.rise(self, values: [Change?]) -> Int {
+  if @from < @to { value_of(values, @grid) } else { -value_of(values, @grid) }
+}
+
+// A claim needs a number for every grid, but the code panics sooner than follow a missing one.
+pub spec fn value_of(values: [Change?], grid: Int) -> Int {
+  if 0 <= grid < values.size and values[grid] is some(value) { value } else { 0 }
 }
