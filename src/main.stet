@@ -48,6 +48,8 @@ fn Pack.scale(self) -> Scale? {
 }
 
 fn pack(text: Path?, path: Path, options: Pack) -> u8 {
+  claim never uses files except [files.read, io.save_new]
+
   scale = options.scale() else fail Refusal {
     message: "the step has to be from 0.001 to 2147483.647 mm, and the tolerance from 0 to under half of it",
   }
@@ -59,6 +61,8 @@ fn pack(text: Path?, path: Path, options: Pack) -> u8 {
 }
 
 fn check(path: Path) -> u8 {
+  claim never uses files except [files.read, io.File.lock]
+
   stack = Stack.open(path)
   stored = stack.stored_corrections() else Map()
   found = Survey.of(stack)
@@ -74,6 +78,8 @@ fn check(path: Path) -> u8 {
 }
 
 fn correct(path: Path) -> u8 {
+  claim never uses files except [files.read, io.open_to_write, io.File.lock, Stack.store]
+
   stack = Stack.open_to_correct(path)
   found = Survey.of(stack)
   stack.store(found.corrections)

@@ -10,10 +10,20 @@ pub data Pair { from: u32, to: u32 } where from < to
 // A grid, followed either forward or backward in time.
 pub data Leg { grid: u32, from: u32, to: u32 }
 
+pub spec fn Leg.follows(self, pairs: [Pair]) -> Bool {
+  pair = pairs.get(@grid) else return false
+  (@from == pair.from and @to == pair.to) or (@from == pair.to and @to == pair.from)
+}
+
 pub type Network {
   pub readonly pairs: List<Pair>,
   pub readonly legs_from: List<List<Leg>>,  // for each date, in the order of the grids
 }
+  claim every date, legs in @legs_from {
+    every leg in legs {
+      leg.from == date and leg.to < @legs_from.size and leg.follows(@pairs)
+    }
+  }
 
 pub fn Network.new(date_count: Size, take pairs: List<Pair>) -> Network {
   require every pair in pairs { pair.to < date_count }
@@ -44,4 +54,9 @@ pub spec fn Leg.rise(self, values: [Change?]) -> Int {
 // A claim needs a number for every grid, but the code panics sooner than follow a missing one.
 pub spec fn value_of(values: [Change?], grid: Int) -> Int {
   if 0 <= grid < values.size and values[grid] is some(value) { value } else { 0 }
+}
+
+// The change between two dates, where `ground` has the real height on each.
+pub spec fn true_change(ground: [Int], from: Int, to: Int) -> Int {
+  (ground.get(to) else 0) - (ground.get(from) else 0)
 }

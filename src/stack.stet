@@ -85,6 +85,10 @@ pub fn Stack.stored_corrections(self) -> ByCell? {
 // Writes in place, and only past the measured values, which may be gigabytes. If that's cut short,
 // the section's checksum shows it, and the corrections can be worked out again.
 pub fn Stack.store(self, by_cell: ByCell) {
+  claim before io.File.resize(_, size) { size >= encoding.measured_size(@header) }
+  claim before io.File.write_at(_, at, _) { at >= encoding.measured_size(@header) }
+  claim never uses files except [io.File.resize, io.File.write_at, io.File.sync]
+
   start = encoding.measured_size(@header)
   bytes = encoding.encode_corrections(by_cell)
 

@@ -12,6 +12,11 @@ pub table Standing | is_trusted: Bool {
 
 // Returns the standing of each grid, given the cell's values after any corrections.
 pub fn assess(loops: Loops, scale: Scale, values: [Change?]) -> List<Standing> {
+  claim result.size == values.size
+  claim every grid, standing in result {
+    if standing.is_trusted { values[grid] is not none }
+  }
+
   open = closure.open_loops(loops, scale, values)
   var open_counts = List.filled(values.size, 0)
   for each in open { open_counts[each.grid] += 1 }
