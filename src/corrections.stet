@@ -1,7 +1,7 @@
 // Decides which grids of one cell the open loops single out.
 import ./closure { OpenLoop, Scale }
-import ./loops { Loops }
-import ./network { Change }
+import ./loops { Loops, uses_of }
+import ./network { Change, Leg, Network, true_change, value_of }
 
 // The number of steps to add to a grid's value.
 pub data Correction { grid: Size, steps: Int }
@@ -120,4 +120,78 @@ pub fn apply(scale: Scale, measured: [Change?], corrections: [Correction]) -> Li
   }
 
   values
+}
+
+// If just one of a cell's grids is wrong, by any amount, no other grid takes the blame.
+pub proof fn spares_sound_grids(
+  network: Network,
+  loops: Loops,
+  scale: Scale,
+  measured: [Change?],
+  ground: [Int],
+  wrong: Int,
+) {
+  require measured.size == network.pairs.size
+  require loops.are_sound(network), is_exact_except(wrong, network, loops, measured, ground)
+
+  claim every correction in find(loops, scale, measured) { correction.grid == wrong }
+
+  prove every grid, detours in loops.detours {
+    every detour in detours {
+      if grid != wrong and not detour.crosses(wrong) { closure.total(grid, detour, measured) == 0 }
+    }
+  } by {
+    exact_legs_add_up(detour.legs, measured, ground)
+  }
+
+  prove every correction: Correction {
+    if correction.grid != wrong and correction.grid < loops.detours.size {
+      not correction.has_majority(loops, scale, measured)
+    }
+  } by {
+    one_detour_is_no_majority(correction, loops, scale, measured, wrong)
+  }
+}
+
+proof fn one_detour_is_no_majority(
+  correction: Correction,
+  loops: Loops,
+  scale: Scale,
+  measured: [Change?],
+  wrong: Int,
+) {
+  require correction.grid < loops.detours.size
+  require uses_of(wrong, loops.detours[correction.grid]) <= 1
+  require every detour in loops.detours[correction.grid] {
+    detour.crosses(wrong) or closure.total(correction.grid, detour, measured) == 0
+  }
+
+  claim not correction.has_majority(loops, scale, measured)
+
+  prove correction.steps == 0 or not scale.is_near(0, correction.steps)
+}
+
+spec fn is_exact_except(
+  wrong: Int,
+  network: Network,
+  loops: Loops,
+  measured: [Change?],
+  ground: [Int],
+) -> Bool {
+  every grid, pair in network.pairs {
+    if grid != wrong and loops.has_value.get(grid) == true {
+      value_of(measured, grid) == true_change(ground, pair.from, pair.to)
+    }
+  }
+}
+
+proof fn exact_legs_add_up(legs: [Leg], measured: [Change?], ground: [Int]) {
+  require every leg in legs { leg.rise(measured) == true_change(ground, leg.from, leg.to) }
+  require every i in 1..legs.size { legs[i - 1].to == legs[i].from }
+
+  claim if legs.size > 0 {
+    legs.sum(leg => leg.rise(measured)) == true_change(ground, legs[0].from, legs[legs.size - 1].to)
+  }
+
+  if legs.size > 1 { exact_legs_add_up(legs[..legs.size - 1], measured, ground) }
 }

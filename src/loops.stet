@@ -15,6 +15,7 @@ pub type Loops {
 
 pub fn Loops.new(network: Network, take has_value: List<Bool>) -> Loops {
   require has_value.size == network.pairs.size
+  claim result.are_sound(network) and result.has_value == old has_value
 
   var detours = List<List<Detour>>()
   for grid in 0..has_value.size {
@@ -27,6 +28,13 @@ pub fn Loops.new(network: Network, take has_value: List<Bool>) -> Loops {
 // Becomes what `Loops.new` would make, with far fewer searches. `complete` has the loops of a cell
 // with no gaps, and a grid keeps those detours unless one of them crosses a gap.
 pub fn Loops.refit(edit self, network: Network, complete: Loops, take has_value: List<Bool>) {
+  claim @has_value == old has_value
+  claim if (old self).are_sound(network)
+      and complete.are_sound(network)
+      and @has_value.size == network.pairs.size {
+    @are_sound(network)
+  }
+
   if has_value == @has_value { return }
   for grid, usual in complete.detours {
     if not has_value[grid] {
@@ -43,10 +51,21 @@ pub fn Loops.refit(edit self, network: Network, complete: Loops, take has_value:
 
 // Takes the shortest detour, then the shortest among the grids that are left, and so on.
 fn find_detours(network: Network, has_value: [Bool], grid: Size) -> List<Detour> {
+  claim are_separate_routes(result, network, has_value, grid)
+
   pair = network.pairs[grid]
   var is_free = copy has_value, detours = List<Detour>()
   is_free[grid] = false
   while shortest_route(network, is_free, pair.from, pair.to) is some(legs) {
+    invariant is_free.size == has_value.size
+    invariant every other, free in is_free {
+      if free { has_value[other] }
+    }
+
+    invariant every other: Int {
+      uses_of(other, detours) <= if is_free.get(other) == true { 0 } else { 1 }
+    }
+
     for leg in legs { is_free[leg.grid] = false }
     detours.push(Detour { legs })
   }
@@ -56,15 +75,21 @@ fn find_detours(network: Network, has_value: [Bool], grid: Size) -> List<Detour>
 
 // A breadth-first search over the free grids.
 fn shortest_route(network: Network, is_free: [Bool], start: u32, goal: u32) -> List<Leg>? {
+  claim if result is some(route) { is_route(route, network, is_free, start, goal) }
+
   // Most searches that fail would only learn this after visiting every date.
   if not network.legs_from[goal].any(leg => is_free[leg.grid]) { return none }
 
   var arrivals = List<Leg?>.filled(network.date_count(), none)
   var queue: List<u32> = [start], next = 0
   while arrivals[goal] is none {
+    invariant are_arrivals(arrivals, network, is_free)
+
     date = try queue.get(next)
     next += 1
     for leg in network.legs_from[date] {
+      invariant are_arrivals(arrivals, network, is_free)
+
       if is_free[leg.grid] and leg.to != start and arrivals[leg.to] is none {
         arrivals[leg.to] = leg
         queue.push(leg.to)
@@ -73,10 +98,69 @@ fn shortest_route(network: Network, is_free: [Bool], start: u32, goal: u32) -> L
   }
 
   var legs = List<Leg>(), date = goal
-  while arrivals[date] is some(leg) {
-    legs.push(leg)
+  while date != start {
+    invariant is_route(legs, network, is_free, date, goal)
+
+    leg = arrivals[date] else panic("the search reached each date on the route")
+    legs.insert(0, leg)
     date = leg.from
   }
 
-  legs.reversed()
+  legs
+}
+
+// Whether each grid's detours really are separate routes between its dates.
+pub spec fn Loops.are_sound(self, network: Network) -> Bool {
+  @detours.size == network.pairs.size
+    and @has_value.size == network.pairs.size
+    and every grid, detours in @detours {
+      are_separate_routes(detours, network, @has_value, grid)
+        and (@has_value[grid] or detours.size == 0)
+    }
+}
+
+pub spec fn are_separate_routes(
+  detours: [Detour],
+  network: Network,
+  has_value: [Bool],
+  grid: Int,
+) -> Bool {
+  pair = network.pairs.get(grid) else return false
+  (every detour in detours {
+    is_route(detour.legs, network, has_value, pair.from, pair.to)
+  }) and every other: Int { uses_of(other, detours) <= 1 }
+}
+
+pub spec fn uses_of(grid: Int, detours: [Detour]) -> Int {
+  detours.count(detour => detour.crosses(grid))
+}
+
+pub spec fn Detour.crosses(self, grid: Int) -> Bool {
+  any leg in @legs { leg.grid == grid }
+}
+
+pub spec fn is_route(
+  legs: [Leg],
+  network: Network,
+  is_allowed: [Bool],
+  start: Int,
+  goal: Int,
+) -> Bool {
+  (if legs.size == 0 {
+    start == goal
+  } else {
+    legs[0].from == start and legs[legs.size - 1].to == goal
+  })
+    and (every i in 1..legs.size { legs[i - 1].to == legs[i].from })
+    and every leg in legs {
+      leg.follows(network.pairs) and is_allowed.get(leg.grid) == true
+    }
+}
+
+spec fn are_arrivals(arrivals: [Leg?], network: Network, is_free: [Bool]) -> Bool {
+  every date, arrival in arrivals {
+    if arrival is some(leg) {
+      leg.to == date and leg.follows(network.pairs) and is_free.get(leg.grid) == true
+    }
+  }
 }
