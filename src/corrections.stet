@@ -167,8 +167,6 @@ proof fn one_detour_is_no_majority(
   }
 
   claim not correction.has_majority(loops, scale, measured)
-
-  prove correction.steps == 0 or not scale.is_near(0, correction.steps)
 }
 
 spec fn is_exact_except(

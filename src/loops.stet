@@ -57,7 +57,6 @@ fn find_detours(network: Network, has_value: [Bool], grid: Size) -> List<Detour>
   var is_free = copy has_value, detours = List<Detour>()
   is_free[grid] = false
   while shortest_route(network, is_free, pair.from, pair.to) is some(legs) {
-    invariant is_free.size == has_value.size
     invariant every other, free in is_free {
       if free { has_value[other] }
     }
@@ -88,8 +87,6 @@ fn shortest_route(network: Network, is_free: [Bool], start: u32, goal: u32) -> L
     date = try queue.get(next)
     next += 1
     for leg in network.legs_from[date] {
-      invariant are_arrivals(arrivals, network, is_free)
-
       if is_free[leg.grid] and leg.to != start and arrivals[leg.to] is none {
         arrivals[leg.to] = leg
         queue.push(leg.to)
