@@ -1,5 +1,6 @@
 // Decides which grids of one cell the open loops single out.
-import ./closure { OpenLoop, Scale }
+import ./blame { Blame }
+import ./closure { Scale }
 import ./loops { Loops, uses_of }
 import ./network { Change, Leg, Network, true_change, value_of }
 
@@ -36,15 +37,15 @@ fn propose(loops: Loops, scale: Scale, measured: [Change?]) -> List<Correction> 
   claim every correction in result { correction.has_majority(loops, scale, measured) }
 
   open = closure.open_loops(loops, scale, measured)
-  suspects = likeliest_causes(open, measured.size)
+  blame = Blame(open, measured.size)
   var corrections = List<Correction>()
   for own in open.chunks_by(each => each.grid) {
     grid = own[0].grid
     witnesses = own.filter(each => 2 * own.count(other => other.steps == each.steps) > own.size)
     steps = witnesses.first()?.steps else continue
     correction = Correction { grid, steps }
-    is_singled_out = correction.wins_vote(loops, scale, measured)
-      and is_simplest_cause(grid, witnesses, open, suspects)
+    is_singled_out =
+      correction.wins_vote(loops, scale, measured) and blame.is_simplest_cause(grid, witnesses)
     if is_singled_out and correction.fits(scale, measured) { corrections.push(correction) }
   }
 
@@ -69,37 +70,6 @@ fn Correction.wins_vote(self, loops: Loops, scale: Scale, measured: [Change?]) -
   }
 
   @steps != 0 and 2 * votes > detours.size + 1
-}
-
-// For each open loop, the grid on it that lies on the most open loops.
-fn likeliest_causes(open: [OpenLoop], grid_count: Size) -> List<Size> {
-  var counts = List.filled(grid_count, 0)
-  for each in open {
-    for grid in each.grids() { counts[grid] += 1 }
-  }
-
-  open.map(each => each.grids().max_by(grid => counts[grid]) else panic("a loop has grids"))
-}
-
-// Whether the open loops can be blamed on fewer grids with this one than without it.
-//
-// If it's sound, then each witness's detour holds a wrong grid, and those might account for other
-// open loops as well. Blaming it instead takes one grid, and at most the suspects of those others.
-fn is_simplest_cause(
-  grid: Size,
-  witnesses: [OpenLoop],
-  open: [OpenLoop],
-  suspects: [Size],
-) -> Bool {
-  nearby = Set.of(witnesses.flat_map(each => each.grids()))
-  var blamed = Set.of([grid])
-  for i, other in open {
-    if not other.has(grid) and other.grids().any(each => nearby.has(each)) {
-      blamed.add(suspects[i])
-    }
-  }
-
-  blamed.size < witnesses.size
 }
 
 // Returns a corrected copy of a cell's values.
@@ -131,7 +101,7 @@ pub proof fn spares_sound_grids(
   ground: [Int],
   wrong: Int,
 ) {
-  require measured.size == network.pairs.size
+  require loops.has_value == measured.map(value => value is not none)
   require loops.are_sound(network), is_exact_except(wrong, network, loops, measured, ground)
 
   claim every correction in find(loops, scale, measured) { correction.grid == wrong }

@@ -1,3 +1,4 @@
+import ./trust
 import ./samples { Flaw, Flaws, Sample, flawed, sample, scale }
 
 fn found(cell: Sample) -> List<(Int, Int)> {
@@ -82,9 +83,21 @@ fn simplest_repairs(flaws: Flaws) -> List<[Int; 15]> {
   repairs
 }
 
+// Every simplest repair has to agree about each grid that's corrected or trusted.
+fn expect_no_guesses(flaws: Flaws) {
+  cell = flawed(flaws)
+  made = find(cell.loops(), scale, cell.values)
+  repairs = simplest_repairs(flaws)
+  for grid, standing in trust.assess(cell.loops(), scale, apply(scale, cell.values, made)) {
+    steps = made.first_where(each => each.grid == grid)?.steps else 0
+    is_left_out = steps == 0 and not standing.is_trusted
+    expect is_left_out or repairs.all(repair => repair[grid] == steps)
+  }
+}
+
 type GridNumber = Int where 0 <= it < 15
 
-test "with two wrong grids and any gaps, each correction is part of every simplest repair" (
+test "with two wrong grids and any gaps, nothing is corrected or trusted on a guess" (
   gaps: [GridNumber; 7],
   first: GridNumber,
   second: GridNumber,
@@ -95,7 +108,13 @@ test "with two wrong grids and any gaps, each correction is part of every simple
     gaps.map(grid => Int(grid)),
   )
 
-  for (grid, steps) in found(flawed(flaws)) {
-    expect simplest_repairs(flaws).all(repair => repair[grid] == steps)
-  }
+  expect_no_guesses(flaws)
+}
+
+test "a grid that's outvoted doesn't clear its rivals unless it's the simplest cause" {
+  expect_no_guesses(flaws_at([(5, :step_down), (12, :step_down)], gaps: [2, 4, 7, 9, 10, 13]))
+}
+
+test "a loop that closes through a doubtful grid confirms nothing" {
+  expect_no_guesses(flaws_at([(9, :step_down), (13, :step_up)], gaps: [0, 2, 3, 4, 10, 11, 14]))
 }

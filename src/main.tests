@@ -50,9 +50,10 @@ test "whatever fails, pack makes the whole stack or none of it" with scenarios {
 const example_report = """
   8 grids over 5 dates, 4 rows by 6 columns
   2026-01-05 to 2026-04-11: 6 cells in rows 1-2, columns 1-3: 1 step too high
+  2026-04-11 to 2026-05-29: 2 cells in row 0, columns 4-5: doubtful
   2026-04-11 to 2026-07-16: 2 cells in row 0, columns 4-5: doubtful
   2026-05-29 to 2026-07-16: 2 cells in row 0, columns 4-5: doubtful
-  values after 6 corrections: 4 missing, 1 unchecked, 183 confirmed, 4 doubtful
+  values after 6 corrections: 4 missing, 1 unchecked, 181 confirmed, 6 doubtful
 
   """
 

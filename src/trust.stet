@@ -1,5 +1,6 @@
 // Decides which of one cell's values a history may be built on.
-import ./closure { Scale }
+import ./blame { Blame }
+import ./closure { OpenLoop, Scale }
 import ./loops { Loops }
 import ./network { Change }
 
@@ -20,22 +21,14 @@ pub fn assess(loops: Loops, scale: Scale, values: [Change?]) -> List<Standing> {
   open = closure.open_loops(loops, scale, values)
   var open_counts = List.filled(values.size, 0)
   for each in open { open_counts[each.grid] += 1 }
-  voted = List.filled_by(values.size, grid => {
+  var standings = List.filled_by(values.size, grid => {
     if values[grid] is none { return Standing.missing }
     vote(loops.detours[grid].size, open_counts[grid])
   })
 
-  // Noise alone may open a long loop. But one that's off by a step holds a wrong grid, and if the
-  // votes haven't said which, then it could be any of them.
-  var standings = copy voted
-  for each in open {
-    off_by = closure.misclosure(each.grid, each.detour, values).abs()
-    grids = each.grids()
-    if off_by >= scale.step - scale.tolerance and not grids.any(grid => voted[grid] == :doubtful) {
-      for grid in grids { standings[grid] = :doubtful }
-    }
-  }
-
+  if open.is_empty() { return standings }
+  doubt_unexplained(loops, scale, values, open, open_counts, edit standings)
+  doubt_unsupported(loops, scale, values, edit standings)
   standings
 }
 
@@ -43,4 +36,53 @@ pub fn assess(loops: Loops, scale: Scale, values: [Change?]) -> List<Standing> {
 fn vote(detour_count: Size, open_count: Int) -> Standing {
   if detour_count == 0 { return :unchecked }
   if 2 * open_count <= detour_count { :confirmed } else { :doubtful }
+}
+
+// Noise alone may open a long loop. But one that's off by a step holds a wrong grid, and unless one
+// of its grids is plainly the cause, that could be any of them.
+fn doubt_unexplained(
+  loops: Loops,
+  scale: Scale,
+  values: [Change?],
+  open: [OpenLoop],
+  open_counts: [Int],
+  edit standings: [Standing],
+) {
+  blame = Blame(open, values.size)
+  var is_cause = Map<Size, Bool>()
+  for each in open {
+    off_by = closure.misclosure(each.grid, each.detour, values).abs()
+    grids = each.grids()
+    if off_by < scale.step - scale.tolerance { continue }
+    if grids.all(grid => standings[grid] == :doubtful) { continue }
+    is_explained = grids.any(grid => {
+      is_outvoted = 2 * open_counts[grid] > loops.detours[grid].size + 1
+      is_outvoted and is_cause.get_or_insert_by(grid, () => {
+        blame.is_simplest_cause(grid, open.filter(other => other.grid == grid))
+      })
+    })
+
+    if is_explained { continue }
+    for grid in grids { standings[grid] = :doubtful }
+  }
+}
+
+// A loop that closes through a doubtful grid may hide two errors that cancel. So a grid stays
+// confirmed only while it lies on a closed loop of confirmed grids.
+fn doubt_unsupported(loops: Loops, scale: Scale, values: [Change?], edit standings: [Standing]) {
+  var is_settled = false
+  while not is_settled {
+    is_settled = true
+    for grid, detours in loops.detours {
+      if standings[grid] != :confirmed { continue }
+      is_supported = detours.any(detour => {
+        detour.legs.all(leg => standings[leg.grid] == :confirmed)
+          and scale.steps_in(closure.misclosure(grid, detour, values)) == 0
+      })
+
+      if is_supported { continue }
+      standings[grid] = :doubtful
+      is_settled = false
+    }
+  }
 }

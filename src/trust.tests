@@ -38,3 +38,19 @@ test "a step that only a long loop shows is doubted, but noise there isn't" {
   expect standings_of(ring(100)).last_items(3) == [:doubtful, :doubtful, :doubtful]
   expect standings_of(ring(30)).all(standing => standing == :confirmed)
 }
+
+// This cell came from a large run of test/city.py.
+test "where two of a date's grids disagree with the other two, none of them is trusted" {
+  gaps = [(3, 5), (3, 6), (4, 7), (5, 6), (7, 9)]
+  errors = Map.of_pairs([((4, 6), -100), ((6, 7), 100)])
+  var grids = List<(Int, Int, Int?)>()
+  for from in 0..13 {
+    for to in from + 1..min(from + 4, 13) {
+      if not gaps.has((from, to)) { grids.push((from, to, errors.get((from, to)) else 0)) }
+    }
+  }
+
+  for grid, standing in standings_of(sample(grids)) {
+    if grids[grid].0 == 6 or grids[grid].1 == 6 { expect standing == :doubtful }
+  }
+}
