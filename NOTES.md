@@ -12,3 +12,13 @@
 4. My measured values remain untouched, even if the power fails.
 5. No height is built on a measurement that the loops leave in doubt.
 6. A damaged file is refused, and never read as ground movement.
+
+## Other rules
+- A height follows the chain with the fewest grids. Other chains aren't averaged in.
+- Corrections are always worked out from the measured values, so a second `correct` stores the same ones.
+- A patch is the cells of one grid that share a side and a verdict. Its rows and columns are those of the box around it.
+- A value is at most 2147483.647 mm either way, and a correction that would take it further isn't made.
+- `history` works on a stack that hasn't been corrected. It leaves the wrong patches out, and says so on standard error.
+- `check` and `history` refuse a damaged or unfinished corrections section, and `correct` replaces it.
+- At a damaged tile, `history` stops. Earlier rows may already be on standard output, but `--out` is left as it was.
+- `pack` reads standard input if TEXT is `-`, and ignores blank lines and anything after a `#`.
