@@ -1,4 +1,5 @@
 import ./trust
+import ./repairs { simplest_repairs }
 import ./samples { Flaw, Flaws, Sample, flawed, sample, scale }
 
 fn found(cell: Sample) -> List<(Int, Int)> {
@@ -60,38 +61,15 @@ test "a correction whose result wouldn't fit isn't made" {
   expect found(sample([(0, 3, 0), (0, 1, far), (1, 3, far), (0, 2, far), (2, 3, far)])) == []
 }
 
-// The ways to close every loop by changing the fewest grids, as the steps that each grid needs.
-// It knows nothing of detours, and tries moving each date by up to two steps.
-fn simplest_repairs(flaws: Flaws) -> List<[Int; 15]> {
-  pairs = flawed(flaws).network.pairs
-  var repairs = List<[Int; 15]>(), fewest = 15
-  for n in 0..3125 {
-    moves = [2, n % 5, n / 5 % 5, n / 25 % 5, n / 125 % 5, n / 625]
-    var repair = [0; 15], changed = 0
-    for grid, pair in pairs {
-      error = flaws[grid].error else continue
-      repair[grid] = moves[pair.to] - moves[pair.from] - error / 100
-      if repair[grid] != 0 { changed += 1 }
-      if changed > fewest { break }
-    }
-
-    if changed < fewest { repairs.clear() }
-    fewest = min(fewest, changed)
-    if changed == fewest { repairs.push(repair) }
-  }
-
-  repairs
-}
-
 // Every simplest repair has to agree about each grid that's corrected or trusted.
 fn expect_no_guesses(flaws: Flaws) {
   cell = flawed(flaws)
   made = find(cell.loops(), scale, cell.values)
-  repairs = simplest_repairs(flaws)
+  simplest = simplest_repairs(cell.network, flaws.map(flaw => flaw.error.map(error => error / 100)))
   for grid, standing in trust.assess(cell.loops(), scale, apply(scale, cell.values, made)) {
     steps = made.first_where(each => each.grid == grid)?.steps else 0
     is_left_out = steps == 0 and not standing.is_trusted
-    expect is_left_out or repairs.all(repair => repair[grid] == steps)
+    expect is_left_out or simplest.all(repair => repair[grid] == steps)
   }
 }
 
