@@ -43,7 +43,7 @@ pub fn Analysis.examine(self, cells: [Cell]) -> Findings {
   var findings = Findings {}
   @each_cell(cells, (cell, loops) => {
     (row, column) = (cell.row, cell.column)
-    found = corrections.find(loops, @scale, cell.measured)
+    found = corrections.find(@network, loops, @scale, cell.measured)
     for each in found {
       findings.list.push(Finding { row, column, grid: each.grid, verdict: :needs(each.steps) })
     }

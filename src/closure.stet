@@ -53,6 +53,8 @@ pub fn OpenLoop.has(self, grid: Size) -> Bool {
   grid == @grid or @detour.legs.any(leg => leg.grid == grid)
 }
 
+pub fn OpenLoop.meets(self, other: Detour) -> Bool { other.legs.any(leg => @has(leg.grid)) }
+
 pub fn OpenLoop.grids(self) -> List<Size> { [@grid] + @detour.legs.map(leg => Size(leg.grid)) }
 
 // Returns the loops that fail to total zero, in the order of their grids.

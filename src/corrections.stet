@@ -1,6 +1,8 @@
 // Decides which grids of one cell the open loops single out.
 import ./blame { Blame }
-import ./closure { Scale }
+import ./closure { OpenLoop, Scale }
+import ./estimate
+import ./evidence { Evidence }
 import ./loops { Loops, uses_of }
 import ./network { Change, Leg, Network, true_change, value_of }
 
@@ -16,10 +18,14 @@ pub fn Correction.fits(self, scale: Scale, measured: [Change?]) -> Bool {
 }
 
 // Returns the corrections in the order of their grids.
-pub fn find(loops: Loops, scale: Scale, measured: [Change?]) -> List<Correction> {
+pub fn find(network: Network, loops: Loops, scale: Scale, measured: [Change?]) -> List<Correction> {
   claim every correction in result { correction.has_majority(loops, scale, measured) }
 
-  var corrections = propose(loops, scale, measured)
+  open = closure.open_loops(loops, scale, measured)
+  var corrections = propose(loops, scale, measured, open)
+  if corrections.is_empty() { return corrections }
+  evidence = Evidence(open, complete_repair(network, loops, scale, measured, corrections))
+  corrections.retain(each => evidence.settles(each.grid, each.steps, loops, scale, measured))
 
   // A loop that totaled zero vouches for its grids, so any correction that opens one is withdrawn.
   // That may open another loop, in which two corrections had canceled out.
@@ -33,10 +39,22 @@ pub fn find(loops: Loops, scale: Scale, measured: [Change?]) -> List<Correction>
   corrections
 }
 
-fn propose(loops: Loops, scale: Scale, measured: [Change?]) -> List<Correction> {
+// The grids that would change if these corrections were made, and then the rest were repaired.
+fn complete_repair(
+  network: Network,
+  loops: Loops,
+  scale: Scale,
+  measured: [Change?],
+  corrections: [Correction],
+) -> List<Size> {
+  values = apply(scale, measured, corrections)
+  still_open = closure.open_loops(loops, scale, values)
+  corrections.map(each => each.grid) + estimate.grids_to_change(network, scale, values, still_open)
+}
+
+fn propose(loops: Loops, scale: Scale, measured: [Change?], open: [OpenLoop]) -> List<Correction> {
   claim every correction in result { correction.has_majority(loops, scale, measured) }
 
-  open = closure.open_loops(loops, scale, measured)
   blame = Blame(open, measured.size)
   var corrections = List<Correction>()
   for own in open.chunks_by(each => each.grid) {
@@ -104,7 +122,7 @@ pub proof fn spares_sound_grids(
   require loops.has_value == measured.map(value => value is not none)
   require loops.are_sound(network), is_exact_except(wrong, network, loops, measured, ground)
 
-  claim every correction in find(loops, scale, measured) { correction.grid == wrong }
+  claim every correction in find(network, loops, scale, measured) { correction.grid == wrong }
 
   prove every grid, detours in loops.detours {
     every detour in detours {

@@ -1,9 +1,9 @@
 import ./trust
 import ./repairs { simplest_repairs }
-import ./samples { Flaw, Flaws, Sample, flawed, sample, scale }
+import ./samples { Flaw, Flaws, Sample, flawed, planted, sample, scale }
 
 fn found(cell: Sample) -> List<(Int, Int)> {
-  find(cell.loops(), scale, cell.values).map(each => (Int(each.grid), each.steps))
+  find(cell.network, cell.loops(), scale, cell.values).map(each => (Int(each.grid), each.steps))
 }
 
 // Exact grids, apart from these.
@@ -52,7 +52,8 @@ test "a majority isn't enough if two other grids would explain the loops as well
 test "a sound grid between two wrong ones is saved by a loop that closes" {
   flaws = flaws_at([(8, :step_up), (14, :step_up)], gaps: [0, 1, 5, 7, 10, 13])
   cell = flawed(flaws)
-  expect propose(cell.loops(), scale, cell.values) == [Correction { grid: 4, steps: 1 }]
+  open = closure.open_loops(cell.loops(), scale, cell.values)
+  expect propose(cell.loops(), scale, cell.values, open) == [Correction { grid: 4, steps: 1 }]
   expect found(cell) == []
 }
 
@@ -64,7 +65,7 @@ test "a correction whose result wouldn't fit isn't made" {
 // Every simplest repair has to agree about each grid that's corrected or trusted.
 fn expect_no_guesses(flaws: Flaws) {
   cell = flawed(flaws)
-  made = find(cell.loops(), scale, cell.values)
+  made = find(cell.network, cell.loops(), scale, cell.values)
   simplest = simplest_repairs(cell.network, flaws.map(flaw => flaw.error.map(error => error / 100)))
   for grid, standing in trust.assess(cell.loops(), scale, apply(scale, cell.values, made)) {
     steps = made.first_where(each => each.grid == grid)?.steps else 0
@@ -95,4 +96,18 @@ test "a grid that's outvoted doesn't clear its rivals unless it's the simplest c
 
 test "a loop that closes through a doubtful grid confirms nothing" {
   expect_no_guesses(flaws_at([(9, :step_down), (13, :step_up)], gaps: [0, 2, 3, 4, 10, 11, 14]))
+}
+
+// In each of these, a grid wins its vote, but a repair that's as simple leaves it alone.
+test "a rival repair stops a correction, even if it lies away from the grid's own loops" {
+  trial = planted(
+    each(
+      "1-2=-1 1-3 1-4 2-3 2-4 3-4 3-5=1 3-6 4-5 4-6=-1",
+      "1-2 1-4 2-3 2-4=-1 2-5 2-6=-1 3-4 4-5=1 4-6 5-6",
+      "0-1=-1 0-2 1-2 1-3 1-5=1 2-4 2-6=-1 3-5 4-5 5-6",
+      "0-2 0-6 1-3 1-7=-1 2-3 3-4=-2 3-5 4-5 4-6 5-6 6-8 7-8 7-9 8-9=1",
+    )
+  )
+  simplest = simplest_repairs(trial.cell.network, trial.errors)
+  expect found(trial.cell).all(((grid, steps)) => simplest.all(repair => repair[grid] == steps))
 }

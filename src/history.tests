@@ -32,7 +32,7 @@ test "one bad grid of any kind leaves the true history" {
   var flaws = [Flaw.exact; 15]
   flaws[each(0..15)] = each(Flaw.gap, Flaw.step_down, Flaw.blunder)
   cell = flawed(flaws)
-  found = corrections.find(cell.loops(), scale, cell.values)
+  found = corrections.find(cell.network, cell.loops(), scale, cell.values)
   corrected = Sample { ..cell, values: corrections.apply(scale, cell.values, found) }
   expected = true_heights.map(height => "0: {height}")
   expect history_of(cell) == expected and history_of(corrected) == expected

@@ -1,4 +1,5 @@
 // Small networks and cells for the other tests.
+import random
 import ./closure { Scale }
 import ./loops { Loops }
 import ./network { Change, Network, Pair }
@@ -44,6 +45,57 @@ pub fn flawed(flaws: Flaws) -> Sample {
   }
 
   sample(grids)
+}
+
+// A cell with planted errors, and the whole steps that each of its values is off by.
+pub data Planted { cell: Sample, errors: List<Int?> }
+
+// Reads grids such as `0-1 0-2=-1`, the second of which is a step too low. The ground is still.
+pub fn planted(text: Str) -> Planted {
+  grids = text.words().map(word => {
+    (dates, error) = word.cut('=')
+    (from, to) = dates.cut('-')
+    [from, to else "", error else "0"].map(part => part.to_int() else panic("bad grid {word}"))
+  })
+
+  Planted {
+    cell: sample(grids.map(grid => (grid[0], grid[1], some(grid[2] * scale.step)))),
+    errors: grids.map(grid => some(grid[2])),
+  }
+}
+
+// A cell that's shaped like a real one: a run of dates, each joined to the next few, and some grids
+// that span most of the run. It has gaps, noise and up to six wrong grids, often close together.
+pub fn realistic(edit rng: random.Rng, max_dates: Int) -> Planted {
+  (date_count, reach) = (6 + rng.below(max_dates - 5), 2 + rng.below(3))
+  year = date_count * 2 / 3
+  long_from = List.filled_by(rng.below(5), _ => rng.below(date_count - year))
+  var pairs = List<(Int, Int)>()
+  for from in 0..date_count {
+    for to in from + 1..date_count {
+      if to - from <= reach or (to - from == year and long_from.has(from)) {
+        pairs.push((from, to))
+      }
+    }
+  }
+
+  gap_percent = rng.below(40)
+  var errors = pairs.map(_ => if rng.below(100) < gap_percent { none } else { some(0) })
+  (start, width) = (rng.below(pairs.size), 6 + rng.below(pairs.size))
+  for _ in 0..1 + rng.below(6) {
+    errors[(start + rng.below(width)) % pairs.size] = [-2, -1, -1, 1, 1][rng.below(5)]
+  }
+
+  // The most noise opens some long loops, but is far too little to pass for a step.
+  noise = rng.below(4)
+  ground = List.filled_by(date_count, date => -70 * date + rng.below(50))
+  grids = List.filled_by(pairs.size, grid => {
+    (from, to) = pairs[grid]
+    change = ground[to] - ground[from] + rng.below(2 * noise + 1) - noise
+    (from, to, errors[grid].map(steps => change + steps * scale.step))
+  })
+
+  Planted { cell: sample(grids), errors }
 }
 
 // Labels each date with the earliest one that the chosen grids join it to, the slow way.

@@ -1,0 +1,74 @@
+// Works out one way to repair a whole cell. It's a guess, so it's never applied. It only shows how
+// many wrong grids are enough to account for the loops.
+import ./closure { OpenLoop, Scale }
+import ./network { Change, Network }
+
+// Returns some grids without which the rest agree to within half a step. It looks for few of them,
+// but may not find the fewest.
+pub fn grids_to_change(
+  network: Network,
+  scale: Scale,
+  values: [Change?],
+  open: [OpenLoop],
+) -> List<Size> {
+  far_off = open.filter(each => is_far(scale, closure.misclosure(each.grid, each.detour, values)))
+  if far_off.is_empty() { return [] }
+
+  // A cell has more loops than were found, so only heights can show that the rest agree.
+  heights = fit_heights(network, values, spared_grids(values, far_off))
+  var grids = List<Size>()
+  for grid, pair in network.pairs {
+    value = values[grid] else continue
+    if is_far(scale, heights[pair.to] - heights[pair.from] - value) { grids.push(grid) }
+  }
+
+  grids
+}
+
+fn is_far(scale: Scale, amount: Int) -> Bool { 2 * amount.abs() > scale.step }
+
+// Leaves out grids until each loop has lost one, and returns whether each is still in. Short loops
+// weigh the most, since they have the fewest grids to blame.
+fn spared_grids(values: [Change?], open: [OpenLoop]) -> List<Bool> {
+  var is_spared = values.map(value => value is not none), left = open.map(each => each.grids())
+  while not left.is_empty() {
+    var weights = List.filled(values.size, 0.0)
+    for grids in left {
+      for grid in grids { weights[grid] += 1.0 / F64(grids.size * grids.size) }
+    }
+
+    worst = weights.find_max_by(weight => weight) else panic("a loop has grids")
+    is_spared[worst] = false
+    left.retain(grids => not grids.has(worst))
+  }
+
+  is_spared
+}
+
+// Puts each date at the median of what its neighbors say, so that noise doesn't build up along one
+// chain of grids and then look like a step beside another.
+fn fit_heights(network: Network, values: [Change?], is_spared: [Bool]) -> List<Int> {
+  var heights = List.filled(network.date_count(), 0), is_placed = List.filled(heights.size, false)
+  var queue = Deque<Size>(), estimates = List<Int>()
+  for first in 0..heights.size {
+    queue.push_back(first)
+    while queue.pop_front() is some(date) {
+      if is_placed[date] { continue }
+      estimates.clear()
+      for leg in network.legs_from[date] {
+        if not is_spared[leg.grid] { continue }
+        if is_placed[leg.to] {
+          estimates.push(heights[leg.to] - leg.change(values))
+        } else {
+          queue.push_back(leg.to)
+        }
+      }
+
+      estimates.sort()
+      if not estimates.is_empty() { heights[date] = estimates[estimates.size / 2] }
+      is_placed[date] = true
+    }
+  }
+
+  heights
+}
