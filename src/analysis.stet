@@ -49,7 +49,7 @@ pub fn Analysis.examine(self, cells: [Cell]) -> Findings {
     }
 
     values = corrections.apply(@scale, cell.measured, found)
-    for grid, standing in trust.assess(loops, @scale, values) {
+    for grid, standing in trust.assess(@network, loops, @scale, values) {
       findings.standing_counts[Int(standing)] += 1
       if standing == :doubtful {
         findings.list.push(Finding { row, column, grid, verdict: :doubtful })
@@ -67,7 +67,11 @@ pub fn Analysis.histories(self, cells: [Cell], stored: ByCell) -> Text {
     own = stored.get((cell.row, cell.column)) else []
     if not own.all(each => each.fits(@scale, cell.measured)) { fail Damage.corrections }
     values = corrections.apply(@scale, cell.measured, own)
-    for date, entry in history.chain(@network, values, trust.assess(loops, @scale, values)) {
+    for date, entry in history.chain(
+      @network,
+      values,
+      trust.assess(@network, loops, @scale, values),
+    ) {
       csv.add("{cell.row},{cell.column},{@dates[date]},")
       if entry is some(height) {
         checked = if height.is_checked { "yes" } else { "no" }

@@ -1,6 +1,7 @@
+import random
 import ./trust
 import ./repairs { simplest_repairs }
-import ./samples { Flaw, Flaws, Sample, flawed, planted, sample, scale }
+import ./samples { Flaw, Flaws, Planted, Sample, flawed, planted, realistic, sample, scale }
 
 fn found(cell: Sample) -> List<(Int, Int)> {
   find(cell.network, cell.loops(), scale, cell.values).map(each => (Int(each.grid), each.steps))
@@ -63,15 +64,19 @@ test "a correction whose result wouldn't fit isn't made" {
 }
 
 // Every simplest repair has to agree about each grid that's corrected or trusted.
-fn expect_no_guesses(flaws: Flaws) {
-  cell = flawed(flaws)
-  made = find(cell.network, cell.loops(), scale, cell.values)
-  simplest = simplest_repairs(cell.network, flaws.map(flaw => flaw.error.map(error => error / 100)))
-  for grid, standing in trust.assess(cell.loops(), scale, apply(scale, cell.values, made)) {
+fn expect_no_guesses(trial: Planted) {
+  (cell, loops) = (trial.cell, trial.cell.loops())
+  made = find(cell.network, loops, scale, cell.values)
+  simplest = simplest_repairs(cell.network, trial.errors)
+  for grid, standing in trust.assess(cell.network, loops, scale, apply(scale, cell.values, made)) {
     steps = made.first_where(each => each.grid == grid)?.steps else 0
     is_left_out = steps == 0 and not standing.is_trusted
     expect is_left_out or simplest.all(repair => repair[grid] == steps)
   }
+}
+
+fn six_dates(flaws: Flaws) -> Planted {
+  Planted { cell: flawed(flaws), errors: flaws.map(flaw => flaw.error.map(error => error / 100)) }
 }
 
 type GridNumber = Int where 0 <= it < 15
@@ -87,15 +92,19 @@ test "with two wrong grids and any gaps, nothing is corrected or trusted on a gu
     gaps.map(grid => Int(grid)),
   )
 
-  expect_no_guesses(flaws)
+  expect_no_guesses(six_dates(flaws))
 }
 
 test "a grid that's outvoted doesn't clear its rivals unless it's the simplest cause" {
-  expect_no_guesses(flaws_at([(5, :step_down), (12, :step_down)], gaps: [2, 4, 7, 9, 10, 13]))
+  expect_no_guesses(six_dates(flaws_at([(5, :step_down), (12, :step_down)], gaps: [
+    2, 4, 7, 9, 10, 13,
+  ])))
 }
 
 test "a loop that closes through a doubtful grid confirms nothing" {
-  expect_no_guesses(flaws_at([(9, :step_down), (13, :step_up)], gaps: [0, 2, 3, 4, 10, 11, 14]))
+  expect_no_guesses(six_dates(flaws_at([(9, :step_down), (13, :step_up)], gaps: [
+    0, 2, 3, 4, 10, 11, 14,
+  ])))
 }
 
 // In each of these, a grid wins its vote, but a repair that's as simple leaves it alone.
@@ -108,6 +117,24 @@ test "a rival repair stops a correction, even if it lies away from the grid's ow
       "0-2 0-6 1-3 1-7=-1 2-3 3-4=-2 3-5 4-5 4-6 5-6 6-8 7-8 7-9 8-9=1",
     )
   )
-  simplest = simplest_repairs(trial.cell.network, trial.errors)
-  expect found(trial.cell).all(((grid, steps)) => simplest.all(repair => repair[grid] == steps))
+  expect_no_guesses(trial)
+}
+
+// In each of these, a grid wins its vote and lies on a closed loop, but a repair as simple moves
+// it.
+test "a rival repair puts a grid in doubt, even if it lies away from the grid's own loops" {
+  trial = planted(
+    each(
+      "0-1 0-2 0-5 1-2 1-6 2-4 2-7 4-5 4-6=1 5-6=1 6-7",
+      "0-1 0-4 1-2 1-3 1-4 1-5 2-4=-1 3-4=1 3-5 4-5=-1",
+      "1-2 1-3 2-3=-2 2-4=-1 3-5 4-5 4-6 5-6 5-7=1 6-8 7-8 7-9 8-9=-1",
+    )
+  )
+  expect_no_guesses(trial)
+}
+
+// A guess is rare, so after a change to the rules, run this with `--for 5m`.
+test "in a long and noisy run of dates, nothing is corrected or trusted on a guess" (seed: u32) {
+  var rng = random.new(seed)
+  for max_dates in [8, 10, 12, 14, 30] { expect_no_guesses(realistic(edit rng, max_dates)) }
 }

@@ -3,10 +3,11 @@ import ./samples { Flaw, Flaws, Sample, earliest_joined, flawed, sample, scale, 
 
 // Each date's base date and height, with a question mark if it's unchecked.
 fn history_of(cell: Sample) -> List<Text> {
-  chain(cell.network, cell.values, trust.assess(cell.loops(), scale, cell.values)).map(entry => {
-    height = entry else return "none"
-    "{height.since}: {height.micrometers}{if height.is_checked { "" } else { "?" }}"
-  })
+  chain(cell.network, cell.values, trust.assess(cell.network, cell.loops(), scale, cell.values))
+    .map(entry => {
+      height = entry else return "none"
+      "{height.since}: {height.micrometers}{if height.is_checked { "" } else { "?" }}"
+    })
 }
 
 test "a chain may run backward in time" {
@@ -40,7 +41,7 @@ test "one bad grid of any kind leaves the true history" {
 
 test "dates are joined exactly when trusted grids chain them" (flaws: Flaws) {
   cell = flawed(flaws)
-  standings = trust.assess(cell.loops(), scale, cell.values)
+  standings = trust.assess(cell.network, cell.loops(), scale, cell.values)
   labels = earliest_joined(cell.network, standings.map(standing => standing.is_trusted))
   for date, height in chain(cell.network, cell.values, standings) {
     is_alone = labels.count(label => label == labels[date]) == 1

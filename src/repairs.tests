@@ -38,7 +38,7 @@ fn repairs_within(
   if changed.size == allowed { return [] }
   var repairs = List<List<Int>>()
   for grid in choices {
-    repairs.append(repairs_within(allowed, network, errors, changed + [grid], kept))
+    repairs.append(repairs_within(allowed, network, errors, changed + [grid], copy kept))
     kept.push(grid)
   }
 

@@ -1,8 +1,10 @@
 // Decides which of one cell's values a history may be built on.
 import ./blame { Blame }
 import ./closure { OpenLoop, Scale }
+import ./estimate
+import ./evidence { Evidence }
 import ./loops { Loops }
-import ./network { Change }
+import ./network { Change, Network }
 
 pub table Standing | is_trusted: Bool {
   missing          | false
@@ -12,7 +14,7 @@ pub table Standing | is_trusted: Bool {
 }
 
 // Returns the standing of each grid, given the cell's values after any corrections.
-pub fn assess(loops: Loops, scale: Scale, values: [Change?]) -> List<Standing> {
+pub fn assess(network: Network, loops: Loops, scale: Scale, values: [Change?]) -> List<Standing> {
   claim result.size == values.size
   claim every grid, standing in result {
     if standing.is_trusted { values[grid] is not none }
@@ -28,6 +30,8 @@ pub fn assess(loops: Loops, scale: Scale, values: [Change?]) -> List<Standing> {
 
   if open.is_empty() { return standings }
   doubt_unexplained(loops, scale, values, open, open_counts, edit standings)
+  evidence = Evidence(open, estimate.grids_to_change(network, scale, values, open))
+  doubt_unsettled(evidence, loops, scale, values, edit standings)
   doubt_unsupported(loops, scale, values, edit standings)
   standings
 }
@@ -64,6 +68,21 @@ fn doubt_unexplained(
 
     if is_explained { continue }
     for grid in grids { standings[grid] = :doubtful }
+  }
+}
+
+// A grid's own loops may confirm it, and yet one of the cell's simplest repairs may change it.
+fn doubt_unsettled(
+  evidence: Evidence,
+  loops: Loops,
+  scale: Scale,
+  values: [Change?],
+  edit standings: [Standing],
+) {
+  for grid in 0..standings.size {
+    if standings[grid] == :confirmed and not evidence.settles(grid, 0, loops, scale, values) {
+      standings[grid] = :doubtful
+    }
   }
 }
 

@@ -1,6 +1,8 @@
 import ./samples { Flaw, Sample, flawed, sample, scale }
 
-fn standings_of(cell: Sample) -> List<Standing> { assess(cell.loops(), scale, cell.values) }
+fn standings_of(cell: Sample) -> List<Standing> {
+  assess(cell.network, cell.loops(), scale, cell.values)
+}
 
 test "a closed loop confirms its grids, and says nothing of others" {
   cell = sample([(0, 1, 5), (0, 2, 0), (1, 2, 5), (1, 3, none), (2, 3, 900)])
