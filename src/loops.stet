@@ -31,6 +31,7 @@ pub fn Loops.refit(edit self, network: Network, complete: Loops, take has_value:
   claim @has_value == old has_value
   claim if (old self).are_sound(network)
       and complete.are_sound(network)
+      and not complete.has_value.has(false)
       and @has_value.size == network.pairs.size {
     @are_sound(network)
   }
@@ -52,13 +53,14 @@ pub fn Loops.refit(edit self, network: Network, complete: Loops, take has_value:
 // Takes the shortest detour, then the shortest among the grids that are left, and so on.
 fn find_detours(network: Network, has_value: [Bool], grid: Size) -> List<Detour> {
   claim are_separate_routes(result, network, has_value, grid)
+  claim leave_no_route(result, network, has_value, grid)
 
   pair = network.pairs[grid]
   var is_free = copy has_value, detours = List<Detour>()
   is_free[grid] = false
   while shortest_route(network, is_free, pair.from, pair.to) is some(legs) {
     invariant every other, free in is_free {
-      if free { has_value[other] }
+      free == (has_value[other] and other != grid and uses_of(other, detours) == 0)
     }
 
     invariant every other: Int {
@@ -74,7 +76,11 @@ fn find_detours(network: Network, has_value: [Bool], grid: Size) -> List<Detour>
 
 // A breadth-first search over the free grids.
 fn shortest_route(network: Network, is_free: [Bool], start: u32, goal: u32) -> List<Leg>? {
+  require start != goal
   claim if result is some(route) { is_route(route, network, is_free, start, goal) }
+  claim if result is none {
+    every route: List<Leg> { not is_route(route, network, is_free, start, goal) }
+  }
 
   // Most searches that fail would only learn this after visiting every date.
   if not network.legs_from[goal].any(leg => is_free[leg.grid]) { return none }
@@ -83,10 +89,36 @@ fn shortest_route(network: Network, is_free: [Bool], start: u32, goal: u32) -> L
   var queue: List<u32> = [start], next = 0
   while arrivals[goal] is none {
     invariant are_arrivals(arrivals, network, is_free)
+    invariant queue.has(start) and next <= queue.size
+    invariant every reached, arrival in arrivals {
+      arrival is none or any queued in queue { queued == reached }
+    }
 
-    date = try queue.get(next)
+    invariant every done in queue[..next] {
+      have_arrived(network.legs_from.get(done) else [], arrivals, is_free, start)
+    }
+
+    date = queue.get(next) else {
+      prove every route: List<Leg> { not is_route(route, network, is_free, start, goal) } by {
+        search_misses_no_date(route, network, arrivals, is_free, start, goal)
+      }
+
+      return none
+    }
+
     next += 1
-    for leg in network.legs_from[date] {
+    for i, leg in network.legs_from[date] {
+      invariant queue.has(start) and next <= queue.size and queue[next - 1] == date
+      invariant every reached, arrival in arrivals {
+        arrival is none or any queued in queue { queued == reached }
+      }
+
+      invariant every done in queue[..next - 1] {
+        have_arrived(network.legs_from.get(done) else [], arrivals, is_free, start)
+      }
+
+      invariant have_arrived(network.legs_from[date][..i], arrivals, is_free, start)
+
       if is_free[leg.grid] and leg.to != start and arrivals[leg.to] is none {
         arrivals[leg.to] = leg
         queue.push(leg.to)
@@ -106,13 +138,17 @@ fn shortest_route(network: Network, is_free: [Bool], start: u32, goal: u32) -> L
   legs
 }
 
-// Whether each grid's detours really are separate routes between its dates.
+// Whether each grid's detours really are separate routes between its dates, and leave no other.
 pub spec fn Loops.are_sound(self, network: Network) -> Bool {
   @detours.size == network.pairs.size
     and @has_value.size == network.pairs.size
     and every grid, detours in @detours {
       are_separate_routes(detours, network, @has_value, grid)
-        and (@has_value[grid] or detours.size == 0)
+        and if @has_value[grid] {
+          leave_no_route(detours, network, @has_value, grid)
+        } else {
+          detours.size == 0
+        }
     }
 }
 
@@ -124,8 +160,24 @@ pub spec fn are_separate_routes(
 ) -> Bool {
   pair = network.pairs.get(grid) else return false
   (every detour in detours {
-    is_route(detour.legs, network, has_value, pair.from, pair.to)
+    is_route(detour.legs, network, has_value, pair.from, pair.to) and not detour.crosses(grid)
   }) and every other: Int { uses_of(other, detours) <= 1 }
+}
+
+// Whether every route between a grid's dates crosses either that grid or one of its detours. So a
+// grid that has no detours lies on no loop at all.
+pub spec fn leave_no_route(
+  detours: [Detour],
+  network: Network,
+  has_value: [Bool],
+  grid: Int,
+) -> Bool {
+  pair = network.pairs.get(grid) else return false
+  every route: List<Leg> {
+    if is_route(route, network, has_value, pair.from, pair.to) {
+      any leg in route { leg.grid == grid or uses_of(leg.grid, detours) > 0 }
+    }
+  }
 }
 
 pub spec fn uses_of(grid: Int, detours: [Detour]) -> Int {
@@ -159,5 +211,35 @@ spec fn are_arrivals(arrivals: [Leg?], network: Network, is_free: [Bool]) -> Boo
     if arrival is some(leg) {
       leg.to == date and leg.follows(network.pairs) and is_free.get(leg.grid) == true
     }
+  }
+}
+
+// Whether the search has reached the far end of each of these legs that's free.
+spec fn have_arrived(legs: [Leg], arrivals: [Leg?], is_free: [Bool], start: Int) -> Bool {
+  every leg in legs {
+    if is_free.get(leg.grid) == true { is_reached(leg.to, arrivals, start) }
+  }
+}
+
+spec fn is_reached(date: Int, arrivals: [Leg?], start: Int) -> Bool {
+  date == start or (0 <= date < arrivals.size and arrivals[date] is not none)
+}
+
+proof fn search_misses_no_date(
+  route: [Leg],
+  network: Network,
+  arrivals: [Leg?],
+  is_free: [Bool],
+  start: Int,
+  goal: Int,
+) {
+  require every date, legs in network.legs_from {
+    if is_reached(date, arrivals, start) { have_arrived(legs, arrivals, is_free, start) }
+  }
+
+  claim if is_route(route, network, is_free, start, goal) { is_reached(goal, arrivals, start) }
+
+  if route.last() is some(leg) {
+    search_misses_no_date(route[..route.size - 1], network, arrivals, is_free, start, leg.from)
   }
 }

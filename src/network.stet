@@ -24,12 +24,23 @@ pub type Network {
       leg.from == date and leg.to < @legs_from.size and leg.follows(@pairs)
     }
   }
+  claim every grid, pair in @pairs { has_legs(@legs_from, grid, pair) }
+
+// Whether a grid can be followed from each of its dates.
+spec fn has_legs(legs_from: [List<Leg>], grid: Int, pair: Pair) -> Bool {
+  pair.to < legs_from.size
+    and (any leg in legs_from[pair.from] { leg.grid == grid })
+    and any leg in legs_from[pair.to] { leg.grid == grid }
+}
 
 pub fn Network.new(date_count: Size, take pairs: List<Pair>) -> Network {
   require every pair in pairs { pair.to < date_count }
+  claim result.pairs == old pairs and result.date_count() == date_count
 
   var legs_from = List.filled(date_count, List<Leg>())
   for grid, pair in pairs {
+    invariant every done in 0..grid { has_legs(legs_from, done, pairs[done]) }
+
     legs_from[pair.from].push(Leg { grid: u32(grid), from: pair.from, to: pair.to })
     legs_from[pair.to].push(Leg { grid: u32(grid), from: pair.to, to: pair.from })
   }
