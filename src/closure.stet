@@ -35,6 +35,16 @@ pub spec fn total(grid: Int, detour: Detour, values: [Change?]) -> Int {
   detour.legs.sum(leg => leg.rise(values)) - value_of(values, grid)
 }
 
+pub spec fn closes(grid: Int, detour: Detour, scale: Scale, values: [Change?]) -> Bool {
+  scale.is_near(total(grid, detour, values), 0)
+}
+
+pub spec fn all_close(loops: Loops, scale: Scale, values: [Change?]) -> Bool {
+  every grid, detours in loops.detours {
+    every detour in detours { closes(grid, detour, scale, values) }
+  }
+}
+
 pub fn misclosure(grid: Size, detour: Detour, values: [Change?]) -> Int {
   claim result == total(grid, detour, values)
 
@@ -53,19 +63,64 @@ pub fn OpenLoop.has(self, grid: Size) -> Bool {
   grid == @grid or @detour.legs.any(leg => leg.grid == grid)
 }
 
+pub spec fn OpenLoop.crosses(self, grid: Int) -> Bool { grid == @grid or @detour.crosses(grid) }
+
 pub fn OpenLoop.meets(self, other: Detour) -> Bool { other.legs.any(leg => @has(leg.grid)) }
 
-pub fn OpenLoop.grids(self) -> List<Size> { [@grid] + @detour.legs.map(leg => Size(leg.grid)) }
+pub fn OpenLoop.grids(self) -> List<Size> {
+  claim every grid: Size { result.has(grid) == @crosses(grid) }
+
+  [@grid] + @detour.legs.map(leg => Size(leg.grid))
+}
+
+// Whether this is one of a cell's loops, is open there, and calls for the steps that it says.
+pub spec fn OpenLoop.is_real(self, loops: Loops, scale: Scale, values: [Change?]) -> Bool {
+  @grid < loops.detours.size
+    and loops.detours[@grid].has(@detour)
+    and not closes(@grid, @detour, scale, values)
+    and every steps: Int {
+      (@steps == steps) == scale.is_near(total(@grid, @detour, values), steps)
+    }
+}
 
 // Returns the loops that fail to total zero, in the order of their grids.
 pub fn open_loops(loops: Loops, scale: Scale, values: [Change?]) -> List<OpenLoop> {
+  claim every each in result { each.is_real(loops, scale, values) }
+  claim every grid, detours in loops.detours { are_listed(result, grid, detours, scale, values) }
+
   var open = List<OpenLoop>()
   for grid, detours in loops.detours {
-    for detour in detours {
+    invariant every each in open { each.grid < grid }
+    invariant every done in 0..grid { are_listed(open, done, loops.detours[done], scale, values) }
+
+    for i, detour in detours {
+      invariant every each in open { each.grid <= grid }
+      invariant every done in 0..grid { are_listed(open, done, loops.detours[done], scale, values) }
+      invariant are_listed(open, grid, detours[..i], scale, values)
+
       steps = scale.steps_in(misclosure(grid, detour, values))
       if steps != 0 { open.push(OpenLoop { grid, detour, steps }) }
     }
   }
 
   open
+}
+
+// Whether the list has each open loop that these detours make with the grid, and no more for it.
+pub spec fn are_listed(
+  open: [OpenLoop],
+  grid: Int,
+  detours: [Detour],
+  scale: Scale,
+  values: [Change?],
+) -> Bool {
+  open.count(each => each.grid == grid) == open_count(grid, detours, scale, values)
+    and every detour in detours {
+      closes(grid, detour, scale, values)
+        or any each in open { each.grid == grid and each.detour == detour }
+    }
+}
+
+pub spec fn open_count(grid: Int, detours: [Detour], scale: Scale, values: [Change?]) -> Int {
+  detours.count(detour => not closes(grid, detour, scale, values))
 }

@@ -2,7 +2,7 @@
 //
 // A detour is another route between a grid's two dates, and makes a loop with it. The detours of
 // one grid share no grid with each other, so a wrong value elsewhere can spoil only one of them.
-import ./network { Leg, Network }
+import ./network { Change, Leg, Network }
 
 // The legs from a grid's first date to its second.
 pub data Detour { legs: List<Leg> }
@@ -150,6 +150,13 @@ pub spec fn Loops.are_sound(self, network: Network) -> Bool {
           detours.size == 0
         }
     }
+}
+
+// Whether these are sound loops for a cell that has these values.
+pub spec fn Loops.suit(self, network: Network, values: [Change?]) -> Bool {
+  @are_sound(network)
+    and values.size == @has_value.size
+    and every grid, value in values { @has_value[grid] == (value is not none) }
 }
 
 pub spec fn are_separate_routes(

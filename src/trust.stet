@@ -3,7 +3,7 @@ import ./blame { Blame }
 import ./closure { OpenLoop, Scale }
 import ./estimate
 import ./evidence { Evidence }
-import ./loops { Loops }
+import ./loops { Detour, Loops }
 import ./network { Change, Network }
 
 pub table Standing | is_trusted: Bool {
@@ -20,9 +20,21 @@ pub fn assess(network: Network, loops: Loops, scale: Scale, values: [Change?]) -
     if standing.is_trusted { values[grid] is not none }
   }
 
+  claim if loops.suit(network, values) { follow_loops(result, loops, scale, values) }
+
+  // Where every loop closes, nothing is doubted.
+  claim if closure.all_close(loops, scale, values) { not result.has(:doubtful) }
+
   open = closure.open_loops(loops, scale, values)
   var open_counts = List.filled(values.size, 0)
-  for each in open { open_counts[each.grid] += 1 }
+  for i, each in open {
+    invariant every grid, count in open_counts {
+      count == open[..i].count(other => other.grid == grid)
+    }
+
+    open_counts[each.grid] += 1
+  }
+
   var standings = List.filled_by(values.size, grid => {
     if values[grid] is none { return Standing.missing }
     vote(loops.detours[grid].size, open_counts[grid])
@@ -34,6 +46,57 @@ pub fn assess(network: Network, loops: Loops, scale: Scale, values: [Change?]) -
   doubt_unsettled(evidence, loops, scale, values, edit standings)
   doubt_unsupported(loops, scale, values, edit standings)
   standings
+}
+
+// What each standing says about a grid's loops.
+pub spec fn follow_loops(
+  standings: [Standing],
+  loops: Loops,
+  scale: Scale,
+  values: [Change?],
+) -> Bool {
+  standings.size == values.size
+    and loops.detours.size == values.size
+    and every grid, detours in loops.detours {
+      standing = standings[grid]
+      (if standing == :missing { values[grid] is none })
+        and (if standing == :unchecked { detours.size == 0 })
+        and (if standing == :confirmed {
+          2 * closure.open_count(grid, detours, scale, values) <= detours.size
+            and is_supported(grid, detours, scale, values, standings)
+        })
+        and every detour in detours {
+          if is_off_by_a_step(grid, detour, scale, values) { has_doubt(grid, detour, standings) }
+        }
+    }
+}
+
+// Whether a grid has a closed loop whose other grids aren't in doubt.
+spec fn is_supported(
+  grid: Int,
+  detours: [Detour],
+  scale: Scale,
+  values: [Change?],
+  standings: [Standing],
+) -> Bool {
+  any detour in detours {
+    closure.closes(grid, detour, scale, values) and not has_doubt(grid, detour, standings)
+  }
+}
+
+spec fn is_off_by_a_step(grid: Int, detour: Detour, scale: Scale, values: [Change?]) -> Bool {
+  closure.total(grid, detour, values).abs() >= scale.step - scale.tolerance
+}
+
+spec fn has_doubt(grid: Int, detour: Detour, standings: [Standing]) -> Bool {
+  standings.get(grid) is some(:doubtful)
+    or any leg in detour.legs { standings.get(leg.grid) is some(:doubtful) }
+}
+
+// Whether the only changes are to doubtful.
+spec fn only_doubts(before: [Standing], after: [Standing]) -> Bool {
+  before.size == after.size
+    and every grid, standing in after { standing == before[grid] or standing == :doubtful }
 }
 
 // A grid is confirmed by more than half of the routes between its dates, of which it's one.
@@ -52,9 +115,27 @@ fn doubt_unexplained(
   open_counts: [Int],
   edit standings: [Standing],
 ) {
+  claim only_doubts(old standings, standings)
+  claim if outvoted_are_doubted(loops, open_counts, old standings) {
+    every each in open {
+      if is_off_by_a_step(each.grid, each.detour, scale, values) {
+        has_doubt(each.grid, each.detour, standings)
+      }
+    }
+  }
+
   blame = Blame(open, values.size)
   var is_cause = Map<Size, Bool>()
-  for each in open {
+  for i, each in open {
+    invariant only_doubts(old standings, standings)
+    invariant if outvoted_are_doubted(loops, open_counts, old standings) {
+      every done in open[..i] {
+        if is_off_by_a_step(done.grid, done.detour, scale, values) {
+          has_doubt(done.grid, done.detour, standings)
+        }
+      }
+    }
+
     off_by = closure.misclosure(each.grid, each.detour, values).abs()
     grids = each.grids()
     if off_by < scale.step - scale.tolerance { continue }
@@ -66,8 +147,20 @@ fn doubt_unexplained(
       })
     })
 
+    prove if is_explained and outvoted_are_doubted(loops, open_counts, old standings) {
+      has_doubt(each.grid, each.detour, standings)
+    }
+
     if is_explained { continue }
+    spec before = standings
     for grid in grids { standings[grid] = :doubtful }
+    prove only_doubts(before, standings) and has_doubt(each.grid, each.detour, standings)
+  }
+}
+
+spec fn outvoted_are_doubted(loops: Loops, open_counts: [Int], standings: [Standing]) -> Bool {
+  every grid, detours in loops.detours {
+    if 2 * (open_counts.get(grid) else 0) > detours.size { standings.get(grid) is some(:doubtful) }
   }
 }
 
@@ -79,6 +172,8 @@ fn doubt_unsettled(
   values: [Change?],
   edit standings: [Standing],
 ) {
+  claim only_doubts(old standings, standings)
+
   for grid in 0..standings.size {
     if standings[grid] == :confirmed and not evidence.settles(grid, 0, loops, scale, values) {
       standings[grid] = :doubtful
@@ -89,19 +184,41 @@ fn doubt_unsettled(
 // A loop that closes through a doubtful grid may hide two errors that cancel. So a grid stays
 // confirmed only while it lies on a closed loop of confirmed grids.
 fn doubt_unsupported(loops: Loops, scale: Scale, values: [Change?], edit standings: [Standing]) {
+  claim only_doubts(old standings, standings)
+  claim are_supported(loops.detours, scale, values, standings)
+
   var is_settled = false
   while not is_settled {
+    invariant if is_settled { are_supported(loops.detours, scale, values, standings) }
+
     is_settled = true
     for grid, detours in loops.detours {
+      invariant if is_settled {
+        are_supported(loops.detours[..grid], scale, values, standings)
+      }
+
       if standings[grid] != :confirmed { continue }
-      is_supported = detours.any(detour => {
+      has_support = detours.any(detour => {
         detour.legs.all(leg => standings[leg.grid] == :confirmed)
           and scale.steps_in(closure.misclosure(grid, detour, values)) == 0
       })
 
-      if is_supported { continue }
+      if has_support { continue }
       standings[grid] = :doubtful
       is_settled = false
+    }
+  }
+}
+
+spec fn are_supported(
+  by_grid: [List<Detour>],
+  scale: Scale,
+  values: [Change?],
+  standings: [Standing],
+) -> Bool {
+  every grid, detours in by_grid {
+    if standings.get(grid) is some(:confirmed) {
+      is_supported(grid, detours, scale, values, standings)
     }
   }
 }
