@@ -2,7 +2,7 @@
 import ./blame { Blame }
 import ./closure { OpenLoop, Scale }
 import ./estimate
-import ./evidence { Evidence }
+import ./evidence { Evidence, is_settled }
 import ./loops { Loops, uses_of }
 import ./network { Change, Leg, Network, true_change, value_of }
 
@@ -20,16 +20,34 @@ pub fn Correction.fits(self, scale: Scale, measured: [Change?]) -> Bool {
 // Returns the corrections in the order of their grids.
 pub fn find(network: Network, loops: Loops, scale: Scale, measured: [Change?]) -> List<Correction> {
   claim every correction in result { correction.has_majority(loops, scale, measured) }
+  claim keeps_loops_closed(apply(scale, measured, result), loops, scale, measured)
+
+  // Each is part of every repair that's no larger than the one that's worked out here. That there
+  // really is a repair of that size is only tested.
+  claim if loops.are_sound(network) {
+    proposed = propose(loops, scale, measured, closure.open_loops(loops, scale, measured))
+    every each in result {
+      size = complete_repair(network, loops, scale, measured, proposed).size
+      is_settled(each.grid, each.steps, size, loops, scale, measured)
+    }
+  }
 
   open = closure.open_loops(loops, scale, measured)
   var corrections = propose(loops, scale, measured, open)
   if corrections.is_empty() { return corrections }
   evidence = Evidence(open, complete_repair(network, loops, scale, measured, corrections))
+  prove if loops.are_sound(network) { evidence.applies(loops, scale, measured) }
   corrections.retain(each => evidence.settles(each.grid, each.steps, loops, scale, measured))
 
   // A loop that totaled zero vouches for its grids, so any correction that opens one is withdrawn.
   // That may open another loop, in which two corrections had canceled out.
   while not corrections.is_empty() {
+    invariant if loops.are_sound(network) {
+      every each in corrections {
+        is_settled(each.grid, each.steps, evidence.repair_size, loops, scale, measured)
+      }
+    }
+
     opened = closure.open_loops(loops, scale, apply(scale, measured, corrections))
       .filter(each => scale.steps_in(closure.misclosure(each.grid, each.detour, measured)) == 0)
     if opened.is_empty() { break }
@@ -37,6 +55,21 @@ pub fn find(network: Network, loops: Loops, scale: Scale, measured: [Change?]) -
   }
 
   corrections
+}
+
+spec fn keeps_loops_closed(
+  values: [Change?],
+  loops: Loops,
+  scale: Scale,
+  measured: [Change?],
+) -> Bool {
+  every grid, detours in loops.detours {
+    every detour in detours {
+      if closure.closes(grid, detour, scale, measured) {
+        closure.closes(grid, detour, scale, values)
+      }
+    }
+  }
 }
 
 // The grids that would change if these corrections were made, and then the rest were repaired.

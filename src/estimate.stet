@@ -11,6 +11,8 @@ pub fn grids_to_change(
   values: [Change?],
   open: [OpenLoop],
 ) -> List<Size> {
+  claim if open.is_empty() { result.is_empty() }
+
   far_off = open.filter(each => is_far(scale, closure.misclosure(each.grid, each.detour, values)))
   if far_off.is_empty() { return [] }
 

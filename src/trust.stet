@@ -2,7 +2,7 @@
 import ./blame { Blame }
 import ./closure { OpenLoop, Scale }
 import ./estimate
-import ./evidence { Evidence }
+import ./evidence { Evidence, is_settled }
 import ./loops { Detour, Loops }
 import ./network { Change, Network }
 
@@ -21,6 +21,19 @@ pub fn assess(network: Network, loops: Loops, scale: Scale, values: [Change?]) -
   }
 
   claim if loops.suit(network, values) { follow_loops(result, loops, scale, values) }
+
+  // No repair that's as small as the estimate moves a confirmed value by a step. That there really
+  // is a repair of that size is only tested.
+  claim if loops.suit(network, values) {
+    found = closure.open_loops(loops, scale, values)
+    are_settled(
+      result,
+      estimate.grids_to_change(network, scale, values, found).size,
+      loops,
+      scale,
+      values,
+    )
+  }
 
   // Where every loop closes, nothing is doubted.
   claim if closure.all_close(loops, scale, values) { not result.has(:doubtful) }
@@ -173,11 +186,30 @@ fn doubt_unsettled(
   edit standings: [Standing],
 ) {
   claim only_doubts(old standings, standings)
+  claim if evidence.applies(loops, scale, values) and standings.size == loops.detours.size {
+    are_settled(standings, evidence.repair_size, loops, scale, values)
+  }
 
   for grid in 0..standings.size {
+    invariant if evidence.applies(loops, scale, values) and standings.size == loops.detours.size {
+      are_settled(standings[..grid], evidence.repair_size, loops, scale, values)
+    }
+
     if standings[grid] == :confirmed and not evidence.settles(grid, 0, loops, scale, values) {
       standings[grid] = :doubtful
     }
+  }
+}
+
+spec fn are_settled(
+  standings: [Standing],
+  repair_size: Int,
+  loops: Loops,
+  scale: Scale,
+  values: [Change?],
+) -> Bool {
+  every grid, standing in standings {
+    if standing == :confirmed { is_settled(grid, 0, repair_size, loops, scale, values) }
   }
 }
 
