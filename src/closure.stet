@@ -39,6 +39,10 @@ pub spec fn closes(grid: Int, detour: Detour, scale: Scale, values: [Change?]) -
   scale.is_near(total(grid, detour, values), 0)
 }
 
+pub spec fn is_off_by_a_step(grid: Int, detour: Detour, scale: Scale, values: [Change?]) -> Bool {
+  total(grid, detour, values).abs() >= scale.step - scale.tolerance
+}
+
 pub spec fn all_close(loops: Loops, scale: Scale, values: [Change?]) -> Bool {
   every grid, detours in loops.detours {
     every detour in detours { closes(grid, detour, scale, values) }

@@ -1,4 +1,6 @@
 // Decides which grids of one cell the open loops single out.
+part lemmas/corrections
+
 import ./blame { Blame }
 import ./closure { OpenLoop, Scale }
 import ./estimate
@@ -143,74 +145,41 @@ pub fn apply(scale: Scale, measured: [Change?], corrections: [Correction]) -> Li
   values
 }
 
-// If just one of a cell's grids is wrong, by any amount, no other grid takes the blame.
+// If just one of a cell's grids is wrong, by any amount, no other grid takes the blame. The others
+// may be noisy, as long as that can't add up to a step around any loop.
 pub proof fn spares_sound_grids(
   network: Network,
   loops: Loops,
   scale: Scale,
   measured: [Change?],
   ground: [Int],
+  noise: Int,
   wrong: Int,
 ) {
-  require loops.has_value == measured.map(value => value is not none)
-  require loops.are_sound(network), is_exact_except(wrong, network, loops, measured, ground)
+  require loops.suit(network, measured)
+  require every grid, pair in network.pairs {
+    if grid != wrong and measured[grid] is some(value) {
+      (value - true_change(ground, pair.from, pair.to)).abs() <= noise
+    }
+  }
+
+  require every detours in loops.detours {
+    every detour in detours {
+      (detour.legs.size + 1) * noise < scale.step - scale.tolerance
+    }
+  }
 
   claim every correction in find(network, loops, scale, measured) { correction.grid == wrong }
 
   prove every grid, detours in loops.detours {
     every detour in detours {
-      if grid != wrong and not detour.crosses(wrong) { closure.total(grid, detour, measured) == 0 }
+      if grid != wrong and not detour.crosses(wrong) {
+        not closure.is_off_by_a_step(grid, detour, scale, measured)
+      }
     }
   } by {
-    exact_legs_add_up(detour.legs, measured, ground)
+    noise_adds_up(detour.legs, measured, ground, noise)
   }
 
-  prove every correction: Correction {
-    if correction.grid != wrong and correction.grid < loops.detours.size {
-      not correction.has_majority(loops, scale, measured)
-    }
-  } by {
-    one_detour_is_no_majority(correction, loops, scale, measured, wrong)
-  }
-}
-
-proof fn one_detour_is_no_majority(
-  correction: Correction,
-  loops: Loops,
-  scale: Scale,
-  measured: [Change?],
-  wrong: Int,
-) {
-  require correction.grid < loops.detours.size
-  require uses_of(wrong, loops.detours[correction.grid]) <= 1
-  require every detour in loops.detours[correction.grid] {
-    detour.crosses(wrong) or closure.total(correction.grid, detour, measured) == 0
-  }
-
-  claim not correction.has_majority(loops, scale, measured)
-}
-
-spec fn is_exact_except(
-  wrong: Int,
-  network: Network,
-  loops: Loops,
-  measured: [Change?],
-  ground: [Int],
-) -> Bool {
-  every grid, pair in network.pairs {
-    if grid != wrong and loops.has_value.get(grid) == true {
-      value_of(measured, grid) == true_change(ground, pair.from, pair.to)
-    }
-  }
-}
-
-proof fn exact_legs_add_up(legs: [Leg], measured: [Change?], ground: [Int]) {
-  require every leg in legs { leg.rise(measured) == true_change(ground, leg.from, leg.to) }
-  require every i in 1..legs.size { legs[i - 1].to == legs[i].from }
-
-  claim if legs.size > 0 {
-    legs.sum(leg => leg.rise(measured)) == true_change(ground, legs[0].from, legs[legs.size - 1].to)
-  }
-
-  if legs.size > 1 { exact_legs_add_up(legs[..legs.size - 1], measured, ground) }
+  only_one_has_a_majority(network, loops, scale, measured, wrong)
 }

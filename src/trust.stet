@@ -1,6 +1,6 @@
 // Decides which of one cell's values a history may be built on.
 import ./blame { Blame }
-import ./closure { OpenLoop, Scale }
+import ./closure { OpenLoop, Scale, is_off_by_a_step }
 import ./estimate
 import ./evidence { Evidence, is_settled }
 import ./loops { Detour, Loops }
@@ -95,10 +95,6 @@ spec fn is_supported(
   any detour in detours {
     closure.closes(grid, detour, scale, values) and not has_doubt(grid, detour, standings)
   }
-}
-
-spec fn is_off_by_a_step(grid: Int, detour: Detour, scale: Scale, values: [Change?]) -> Bool {
-  closure.total(grid, detour, values).abs() >= scale.step - scale.tolerance
 }
 
 spec fn has_doubt(grid: Int, detour: Detour, standings: [Standing]) -> Bool {
