@@ -2,11 +2,13 @@
 import ./closure { OpenLoop }
 
 pub type Blame {
-  open: [OpenLoop],
+  pub readonly open: [OpenLoop],
   suspects: List<Size>,  // for each open loop, the grid on it that lies on the most open loops
 }
 
 pub fn Blame.new(open: [OpenLoop], grid_count: Size) -> Blame {
+  claim result.open == open
+
   var counts = List.filled(grid_count, 0)
   for each in open {
     for grid in each.grids() { counts[grid] += 1 }
@@ -25,6 +27,8 @@ pub fn Blame.new(open: [OpenLoop], grid_count: Size) -> Blame {
 // If it's sound, then each witness's detour holds a wrong grid, and those might account for other
 // open loops as well. Blaming it instead takes one grid, and at most the suspects of those others.
 pub fn Blame.is_simplest_cause(self, grid: Size, witnesses: [OpenLoop]) -> Bool {
+  claim if witnesses.size >= 2 and every each in @open { each.crosses(grid) } { result }
+
   nearby = Set.of(witnesses.flat_map(each => each.grids()))
   var blamed = Set.of([grid])
   for i, other in @open {

@@ -26,6 +26,7 @@ pub fn Scale.steps_in(self, amount: Int) -> Int? {
 // Returns none if the sum is too large to be a change.
 pub fn Scale.add_steps(self, value: Change, steps: Int) -> Change? {
   claim if result is some(sum) { sum == value + steps * @step }
+  claim (result is none) == ((value + steps * @step).abs() > i32.max_value())
 
   Change.of(try Int(value).checked_add(try steps.checked_mul(@step)))
 }
@@ -91,14 +92,15 @@ pub spec fn OpenLoop.is_real(self, loops: Loops, scale: Scale, values: [Change?]
 pub fn open_loops(loops: Loops, scale: Scale, values: [Change?]) -> List<OpenLoop> {
   claim every each in result { each.is_real(loops, scale, values) }
   claim every grid, detours in loops.detours { are_listed(result, grid, detours, scale, values) }
+  claim are_in_order(result)
 
   var open = List<OpenLoop>()
   for grid, detours in loops.detours {
-    invariant every each in open { each.grid < grid }
+    invariant are_in_order(open) and every each in open { each.grid < grid }
     invariant every done in 0..grid { are_listed(open, done, loops.detours[done], scale, values) }
 
     for i, detour in detours {
-      invariant every each in open { each.grid <= grid }
+      invariant are_in_order(open) and every each in open { each.grid <= grid }
       invariant every done in 0..grid { are_listed(open, done, loops.detours[done], scale, values) }
       invariant are_listed(open, grid, detours[..i], scale, values)
 
@@ -108,6 +110,12 @@ pub fn open_loops(loops: Loops, scale: Scale, values: [Change?]) -> List<OpenLoo
   }
 
   open
+}
+
+pub spec fn are_in_order(open: [OpenLoop]) -> Bool {
+  every j in 0..open.size {
+    every i in 0..j { open[i].grid <= open[j].grid }
+  }
 }
 
 // Whether the list has each open loop that these detours make with the grid, and no more for it.
@@ -127,4 +135,10 @@ pub spec fn are_listed(
 
 pub spec fn open_count(grid: Int, detours: [Detour], scale: Scale, values: [Change?]) -> Int {
   detours.count(detour => not closes(grid, detour, scale, values))
+}
+
+pub proof fn unchanged_legs_add_up_alike(detour: Detour, repaired: [Change?], values: [Change?]) {
+  claim if every leg in detour.legs { value_of(repaired, leg.grid) == value_of(values, leg.grid) } {
+    detour.legs.sum(leg => leg.rise(repaired)) == detour.legs.sum(leg => leg.rise(values))
+  }
 }

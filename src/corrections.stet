@@ -16,12 +16,15 @@ pub type ByCell = Map<(Int, Int), List<Correction>>
 
 // Whether there's a value to correct, and the result is small enough to be a change.
 pub fn Correction.fits(self, scale: Scale, measured: [Change?]) -> Bool {
+  claim result == @can_be_made(scale, measured)
+
   measured[@grid] is some(value) and scale.add_steps(value, @steps) is not none
 }
 
 // Returns the corrections in the order of their grids.
 pub fn find(network: Network, loops: Loops, scale: Scale, measured: [Change?]) -> List<Correction> {
   claim every correction in result { correction.has_majority(loops, scale, measured) }
+  claim are_in_order(result)
   claim keeps_loops_closed(apply(scale, measured, result), loops, scale, measured)
 
   // Each is part of every repair that's no larger than the one that's worked out here. That there
@@ -34,16 +37,43 @@ pub fn find(network: Network, loops: Loops, scale: Scale, measured: [Change?]) -
     }
   }
 
+  // If one correction would close every loop, and its grid has two detours, it's the one that's
+  // made.
+  claim every cure: Correction {
+    if cure.is_cure(network, loops, scale, measured) { result == [cure] }
+  }
+
   open = closure.open_loops(loops, scale, measured)
   var corrections = propose(loops, scale, measured, open)
+  prove every cure: Correction {
+    if cure.is_cure(network, loops, scale, measured) { corrections == [cure] }
+  } by {
+    cure_has_no_rival(cure, network, loops, scale, measured, open)
+    prove corrections.has(cure)
+    prove corrections[0].grid == cure.grid and corrections[corrections.size - 1].grid == cure.grid
+  }
+
   if corrections.is_empty() { return corrections }
   evidence = Evidence(open, complete_repair(network, loops, scale, measured, corrections))
   prove if loops.are_sound(network) { evidence.applies(loops, scale, measured) }
+  prove every cure: Correction {
+    if cure.is_cure(network, loops, scale, measured) {
+      evidence.is_unanimous(cure.grid, cure.steps, loops, scale, measured)
+    }
+  } by {
+    cure_has_no_rival(cure, network, loops, scale, measured, open)
+  }
+
   corrections.retain(each => evidence.settles(each.grid, each.steps, loops, scale, measured))
 
   // A loop that totaled zero vouches for its grids, so any correction that opens one is withdrawn.
   // That may open another loop, in which two corrections had canceled out.
   while not corrections.is_empty() {
+    invariant are_in_order(corrections)
+    invariant every cure: Correction {
+      if cure.is_cure(network, loops, scale, measured) { corrections == [cure] }
+    }
+
     invariant if loops.are_sound(network) {
       every each in corrections {
         is_settled(each.grid, each.steps, evidence.repair_size, loops, scale, measured)
@@ -57,6 +87,38 @@ pub fn find(network: Network, loops: Loops, scale: Scale, measured: [Change?]) -
   }
 
   corrections
+}
+
+spec fn are_in_order(corrections: [Correction]) -> Bool {
+  every j in 0..corrections.size {
+    every i in 0..j { corrections[i].grid < corrections[j].grid }
+  }
+}
+
+spec fn Correction.is_cure(
+  self,
+  network: Network,
+  loops: Loops,
+  scale: Scale,
+  measured: [Change?],
+) -> Bool {
+  loops.suit(network, measured)
+    and @grid < measured.size
+    and loops.detours[@grid].size >= 2
+    and @steps != 0
+    and @can_be_made(scale, measured)
+    and closure.all_close(loops, scale, @made_to(scale, measured))
+}
+
+spec fn Correction.can_be_made(self, scale: Scale, measured: [Change?]) -> Bool {
+  @grid < measured.size
+    and measured[@grid] is some(value)
+    and (value + @steps * scale.step).abs() <= i32.max_value()
+}
+
+spec fn Correction.made_to(self, scale: Scale, measured: [Change?]) -> [Change?] {
+  if not @can_be_made(scale, measured) { return measured }
+  measured.with_item_at(@grid, Change(value_of(measured, @grid) + @steps * scale.step))
 }
 
 spec fn keeps_loops_closed(
@@ -82,27 +144,86 @@ fn complete_repair(
   measured: [Change?],
   corrections: [Correction],
 ) -> List<Size> {
+  claim if corrections is [only] and only.is_cure(network, loops, scale, measured) {
+    result.size == 1
+  }
+
   values = apply(scale, measured, corrections)
   still_open = closure.open_loops(loops, scale, values)
+  prove if corrections is [only] and only.is_cure(network, loops, scale, measured) {
+    still_open.first() is none
+  }
+
   corrections.map(each => each.grid) + estimate.grids_to_change(network, scale, values, still_open)
 }
 
 fn propose(loops: Loops, scale: Scale, measured: [Change?], open: [OpenLoop]) -> List<Correction> {
   claim every correction in result { correction.has_majority(loops, scale, measured) }
+  claim if closure.are_in_order(open) { are_in_order(result) }
+  claim every cure: Correction {
+    if closure.are_in_order(open) and cure.is_sole_cause(open, loops, scale, measured) {
+      result.has(cure)
+    }
+  }
 
   blame = Blame(open, measured.size)
+  by_grid = open.chunks_by(each => each.grid)
+  proof chunks_are_groups(open)
   var corrections = List<Correction>()
-  for own in open.chunks_by(each => each.grid) {
-    grid = own[0].grid
-    witnesses = own.filter(each => 2 * own.count(other => other.steps == each.steps) > own.size)
-    steps = witnesses.first()?.steps else continue
-    correction = Correction { grid, steps }
-    is_singled_out =
-      correction.wins_vote(loops, scale, measured) and blame.is_simplest_cause(grid, witnesses)
-    if is_singled_out and correction.fits(scale, measured) { corrections.push(correction) }
+  for i, own in by_grid {
+    invariant if closure.are_in_order(open) {
+      are_in_order(corrections) and every each in corrections {
+        every later in by_grid[i..] { each.grid < later[0].grid }
+      }
+    }
+
+    invariant every cure: Correction {
+      if closure.are_in_order(open) and cure.is_sole_cause(open, loops, scale, measured) {
+        corrections.has(cure) or any later in by_grid[i..] { later[0].grid == cure.grid }
+      }
+    }
+
+    if single_out(own, blame, loops, scale, measured) is some(correction) {
+      corrections.push(correction)
+    }
   }
 
   corrections
+}
+
+// Returns the correction that one grid's open loops call for, unless they could as well blame
+// others.
+fn single_out(
+  own: [OpenLoop],
+  blame: Blame,
+  loops: Loops,
+  scale: Scale,
+  measured: [Change?],
+) -> Correction? {
+  claim if result is some(correction) {
+    own.size > 0
+      and correction.grid == own[0].grid
+      and correction.has_majority(loops, scale, measured)
+  }
+
+  claim every cure: Correction {
+    if cure.is_sole_cause(blame.open, loops, scale, measured)
+        and is_group(own, blame.open)
+        and own[0].grid == cure.grid {
+      result == cure
+    }
+  }
+
+  grid = own[0].grid
+  witnesses = own.filter(each => 2 * own.count(other => other.steps == each.steps) > own.size)
+  prove if every each in own { each.steps == own[0].steps } { witnesses == own } by {
+    prove every each in own { own.count(other => other.steps == each.steps) == own.size }
+  }
+
+  correction = Correction { grid, steps: try witnesses.first()?.steps }
+  is_singled_out =
+    correction.wins_vote(loops, scale, measured) and blame.is_simplest_cause(grid, witnesses)
+  if is_singled_out and correction.fits(scale, measured) { correction } else { none }
 }
 
 // Whether more than half of the routes between a grid's dates call for this correction. The grid
@@ -136,8 +257,14 @@ pub fn apply(scale: Scale, measured: [Change?], corrections: [Correction]) -> Li
         and any each in corrections { each.grid == grid and now == was + each.steps * scale.step })
   }
 
+  claim if corrections is [only] { result == only.made_to(scale, measured) }
+
   var values = copy measured
-  for each in corrections {
+  for i, each in corrections {
+    invariant if corrections is [only] {
+      values == if i == 0 { measured } else { only.made_to(scale, measured) }
+    }
+
     value = measured[each.grid] else panic("only a measured value is corrected")
     values[each.grid] = scale.add_steps(value, each.steps) else panic("a corrected value fits")
   }

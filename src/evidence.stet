@@ -48,6 +48,8 @@ pub fn Evidence.settles(
     is_settled(grid, steps, @repair_size, loops, scale, values)
   }
 
+  claim if @is_unanimous(grid, steps, loops, scale, values) { result }
+
   prove every repaired: List<Change?> {
     if @applies(loops, scale, values)
         and grid < loops.detours.size
@@ -120,6 +122,22 @@ pub spec fn adds(
 ) -> Bool {
   added = value_of(repaired, grid) - value_of(values, grid)
   (added - steps * scale.step).abs() <= 2 * scale.tolerance
+}
+
+// Whether changing one grid would do, it's on each open loop, and its detours all agree.
+pub spec fn Evidence.is_unanimous(
+  self,
+  grid: Size,
+  steps: Int,
+  loops: Loops,
+  scale: Scale,
+  values: [Change?],
+) -> Bool {
+  detours = loops.detours.get(grid) else return false
+  @repair_size == 1
+    and detours.size >= 2
+    and (every each in @separate { each.crosses(grid) })
+    and every detour in detours { scale.is_near(closure.total(grid, detour, values), steps) }
 }
 
 // Whether the evidence is about this cell, whose loops are fit to weigh against it.

@@ -57,3 +57,111 @@ proof fn one_detour_is_no_majority(
 
   claim not correction.has_majority(loops, scale, measured)
 }
+
+// What the open loops show when a correction is a cure.
+spec fn Correction.is_sole_cause(
+  self,
+  open: [OpenLoop],
+  loops: Loops,
+  scale: Scale,
+  measured: [Change?],
+) -> Bool {
+  @has_majority(loops, scale, measured)
+    and @can_be_made(scale, measured)
+    and open.count(each => each.grid == @grid) >= 2
+    and every each in open {
+      each.crosses(@grid) and if each.grid == @grid { each.steps == @steps }
+    }
+}
+
+proof fn cure_has_no_rival(
+  cure: Correction,
+  network: Network,
+  loops: Loops,
+  scale: Scale,
+  measured: [Change?],
+  open: [OpenLoop],
+) {
+  require cure.is_cure(network, loops, scale, measured)
+  require every each in open { each.is_real(loops, scale, measured) }
+  require closure.are_listed(open, cure.grid, loops.detours[cure.grid], scale, measured)
+
+  claim cure.is_sole_cause(open, loops, scale, measured)
+  claim every detour in loops.detours[cure.grid] {
+    scale.is_near(closure.total(cure.grid, detour, measured), cure.steps)
+  }
+
+  claim every other: Correction {
+    if other.has_majority(loops, scale, measured) { other.grid == cure.grid }
+  }
+
+  cured = cure.made_to(scale, measured)
+  own = loops.detours[cure.grid]
+  prove every grid, detours in loops.detours {
+    every detour in detours {
+      if not detour.crosses(cure.grid) {
+        scale.is_near(
+          closure.total(grid, detour, measured),
+          if grid == cure.grid { cure.steps } else { 0 },
+        )
+      }
+    }
+  } by {
+    closure.unchanged_legs_add_up_alike(detour, cured, measured)
+    prove closure.closes(grid, detour, scale, cured)
+  }
+
+  prove every detour in own {
+    scale.is_near(closure.total(cure.grid, detour, measured), cure.steps)
+  }
+
+  prove every detour in own { not closure.closes(cure.grid, detour, scale, measured) }
+  prove closure.open_count(cure.grid, own, scale, measured) == own.size
+  only_one_has_a_majority(network, loops, scale, measured, cure.grid)
+}
+
+// Whether these are all of one grid's open loops.
+spec fn is_group(own: [OpenLoop], open: [OpenLoop]) -> Bool {
+  own.size > 0
+    and own.size == open.count(each => each.grid == own[0].grid)
+    and every each in own { each.grid == own[0].grid and open.has(each) }
+}
+
+spec fn are_groups(by_grid: [List<OpenLoop>], open: [OpenLoop]) -> Bool {
+  (every own in by_grid { is_group(own, open) })
+    and (every each in open {
+      any own in by_grid { own[0].grid == each.grid }
+    })
+    and every j in 0..by_grid.size {
+      every i in 0..j { by_grid[i][0].grid < by_grid[j][0].grid }
+    }
+}
+
+proof fn chunks_are_groups(open: [OpenLoop]) {
+  decreases open.size
+  claim if closure.are_in_order(open) { are_groups(open.chunks_by(each => each.grid), open) }
+
+  if open.size == 0 or not closure.are_in_order(open) { return }
+  by_grid = open.chunks_by(each => each.grid)
+  (first, rest) = (open[..by_grid[0].size], open[by_grid[0].size..])
+  later = rest.chunks_by(each => each.grid)
+  prove by_grid == [first] + later
+  chunks_are_groups(rest)
+  prove every each in first { each.grid == open[0].grid }
+  prove if rest.size > 0 { rest[0].grid > open[0].grid }
+  prove every each in rest { each.grid > open[0].grid }
+  one_more_group(first, rest, later)
+  prove first + rest == open
+}
+
+proof fn one_more_group(first: [OpenLoop], rest: [OpenLoop], later: [List<OpenLoop>]) {
+  require first.size > 0, are_groups(later, rest)
+  require every each in first { each.grid == first[0].grid }
+  require every each in rest { each.grid > first[0].grid }
+
+  claim are_groups([first] + later, first + rest)
+
+  prove is_group(first, first + rest)
+  prove every own in later { own[0].grid > first[0].grid }
+  prove every own in later { is_group(own, first + rest) }
+}

@@ -24,14 +24,14 @@ proof fn rivals_are_larger(
   }
 
   prove every each in evidence.separate { loop_holds(each, changed) } by {
-    unchanged_legs_add_up_alike(each.detour, repaired, values)
+    closure.unchanged_legs_add_up_alike(each.detour, repaired, values)
     prove closure.closes(each.grid, each.detour, scale, repaired)
   }
 
   prove every detour in detours {
     if evidence.backs(detour, grid, steps, scale, values) { detour_holds(detour, changed) }
   } by {
-    unchanged_legs_add_up_alike(detour, repaired, values)
+    closure.unchanged_legs_add_up_alike(detour, repaired, values)
     prove closure.closes(grid, detour, scale, repaired)
   }
 
@@ -40,12 +40,6 @@ proof fn rivals_are_larger(
     <= evidence.separate.count(each => not each.crosses(grid) and loop_holds(each, changed))
   prove detours.count(detour => evidence.backs(detour, grid, steps, scale, values))
     <= detours.count(detour => evidence.is_clear_of(detour, grid) and detour_holds(detour, changed))
-}
-
-proof fn unchanged_legs_add_up_alike(detour: Detour, repaired: [Change?], values: [Change?]) {
-  claim if every leg in detour.legs { value_of(repaired, leg.grid) == value_of(values, leg.grid) } {
-    detour.legs.sum(leg => leg.rise(repaired)) == detour.legs.sum(leg => leg.rise(values))
-  }
 }
 
 // No changed grid lies on two of the loops and routes that are counted.
