@@ -202,15 +202,17 @@ pub spec fn is_route(
   start: Int,
   goal: Int,
 ) -> Bool {
+  is_path(legs, network, start, goal) and every leg in legs { is_allowed.get(leg.grid) == true }
+}
+
+pub spec fn is_path(legs: [Leg], network: Network, start: Int, goal: Int) -> Bool {
   (if legs.size == 0 {
     start == goal
   } else {
     legs[0].from == start and legs[legs.size - 1].to == goal
   })
     and (every i in 1..legs.size { legs[i - 1].to == legs[i].from })
-    and every leg in legs {
-      leg.follows(network.pairs) and is_allowed.get(leg.grid) == true
-    }
+    and every leg in legs { leg.follows(network.pairs) }
 }
 
 spec fn are_arrivals(arrivals: [Leg?], network: Network, is_free: [Bool]) -> Bool {

@@ -50,6 +50,13 @@ pub fn Network.new(date_count: Size, take pairs: List<Pair>) -> Network {
 
 pub fn Network.date_count(self) -> Size { @legs_from.size }
 
+pub proof fn Network.leg_goes_both_ways(self, leg: Leg) {
+  require leg.follows(@pairs)
+
+  claim leg.to < @legs_from.size
+    and any back in @legs_from[leg.to] { back.grid == leg.grid and back.to == leg.from }
+}
+
 // The change along this leg, in a cell that has these values, one for each grid.
 pub fn Leg.change(self, values: [Change?]) -> Int {
   claim result == @rise(values)
