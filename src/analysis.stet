@@ -1,12 +1,12 @@
 // Runs the rules for one cell over a row of cells.
 import ./closure { Scale }
-import ./corrections { ByCell }
+import ./corrections { ByCell, Correction }
 import ./encoding { Damage }
 import ./header { Header }
-import ./history
+import ./history { Height }
 import ./loops { Loops }
 import ./millimeters { Millimeters }
-import ./network { Network }
+import ./network { Change, Network }
 import ./patches { Finding }
 import ./stack { Cell }
 import ./trust { Standing }
@@ -14,8 +14,12 @@ import ./trust { Standing }
 pub const csv_heading = "row,column,date,since,height_mm,checked\n"
 
 pub type Analysis { network: Network, complete: Loops, scale: Scale, dates: List<Text> }
+  claim @complete.are_sound(@network) and not @complete.has_value.has(false)
 
 pub fn Analysis.new(header: Header) -> Analysis {
+  claim result.network == header.network() and result.scale == header.scale
+  claim result.dates == header.dates().map(date => "{date}")
+
   network = header.network()
   Analysis {
     complete: Loops(network, List.filled(header.grids.size, true)),
@@ -26,9 +30,14 @@ pub fn Analysis.new(header: Header) -> Analysis {
 }
 
 fn Analysis.each_cell<E>(self, cells: [Cell], visit: fn(Cell, Loops) fails E) {
+  require every cell in cells { cell.measured.size == @network.pairs.size }
+
   var loops = copy @complete
   for cell in cells {
+    invariant loops.are_sound(@network)
+
     loops.refit(@network, @complete, cell.measured.map(value => value is not none))
+    prove loops.suit(@network, cell.measured)
     visit(cell, loops)
   }
 }
@@ -40,47 +49,149 @@ pub data Findings {
 
 // Finds the values to correct, and those that would still be in doubt afterward.
 pub fn Analysis.examine(self, cells: [Cell]) -> Findings {
-  var findings = Findings {}
-  @each_cell(cells, (cell, loops) => {
-    (row, column) = (cell.row, cell.column)
-    found = corrections.find(@network, loops, @scale, cell.measured)
-    for each in found {
-      findings.list.push(Finding { row, column, grid: each.grid, verdict: :needs(each.steps) })
-    }
+  claim any split: Split { @reports_all(cells, split.parts, result.list) }
 
-    values = corrections.apply(@scale, cell.measured, found)
-    for grid, standing in trust.assess(@network, loops, @scale, values) {
-      findings.standing_counts[Int(standing)] += 1
-      if standing == :doubtful {
-        findings.list.push(Finding { row, column, grid, verdict: :doubtful })
-      }
-    }
+  var findings = Findings {}
+  spec var parts: List<List<Finding>> = []
+  @each_cell(cells, (cell, loops) => {
+    invariant parts.size <= cells.size and @reports_all(cells[..parts.size], parts, findings.list)
+
+    made = corrections.find(@network, loops, @scale, cell.measured)
+    values = corrections.apply(@scale, cell.measured, made)
+    standings = trust.assess(@network, loops, @scale, values)
+    for standing in standings { findings.standing_counts[Int(standing)] += 1 }
+    list = findings_in(cell, made, standings)
+    prove Work { loops, made, values, standings }.reports(cell, list, self)
+    prove @reports(cell, list) and cell == cells[parts.size]
+    spec parts = parts + [list]
+    findings.list.append(list)
   })
 
+  prove @reports_all(cells, Split { parts }.parts, findings.list)
   findings
+}
+
+fn findings_in(cell: Cell, made: [Correction], standings: [Standing]) -> List<Finding> {
+  claim are_findings(result, cell, made, standings)
+
+  (row, column) = (cell.row, cell.column)
+  var list = made.map(each => Finding { row, column, grid: each.grid, verdict: :needs(each.steps) })
+  for grid, standing in standings {
+    invariant are_findings(list, cell, made, standings[..grid])
+
+    if standing == :doubtful { list.push(Finding { row, column, grid, verdict: :doubtful }) }
+  }
+
+  list
 }
 
 // Returns a line of CSV for each cell and date.
 pub fn Analysis.histories(self, cells: [Cell], stored: ByCell) -> Text {
+  claim if succeeds {
+    any parts: List<Text> { @prints_all(cells, stored, parts, result) }
+  }
+
   var csv = ""
+  spec var parts: List<Text> = []
   @each_cell(cells, (cell, loops) => {
-    own = stored.get((cell.row, cell.column)) else []
-    if not own.all(each => each.fits(@scale, cell.measured)) { fail Damage.corrections }
-    values = corrections.apply(@scale, cell.measured, own)
-    for date, entry in history.chain(
-      @network,
-      values,
-      trust.assess(@network, loops, @scale, values),
-    ) {
-      csv.add("{cell.row},{cell.column},{@dates[date]},")
-      if entry is some(height) {
-        checked = if height.is_checked { "yes" } else { "no" }
-        csv.add("{@dates[height.since]},{Millimeters.units(height.micrometers)},{checked}\n")
-      } else {
-        csv.add(",,\n")
-      }
-    }
+    invariant parts.size <= cells.size and @prints_all(cells[..parts.size], stored, parts, csv)
+
+    made = stored.get((cell.row, cell.column)) else []
+    if not made.all(each => each.fits(@scale, cell.measured)) { fail Damage.corrections }
+    values = corrections.apply(@scale, cell.measured, made)
+    standings = trust.assess(@network, loops, @scale, values)
+    lines = @lines(cell, history.chain(@network, values, standings))
+    prove Work { loops, made, values, standings }.prints(cell, stored, lines, self)
+    prove @prints(cell, stored, lines) and cell == cells[parts.size]
+    spec parts = parts + [lines]
+    csv.add(lines)
   })
 
+  prove @prints_all(cells, stored, parts, csv)
   csv
+}
+
+fn Analysis.lines(self, cell: Cell, heights: [Height?]) -> Text {
+  var csv = ""
+  for date, entry in heights {
+    csv.add("{cell.row},{cell.column},{@dates[date]},")
+    if entry is some(height) {
+      checked = if height.is_checked { "yes" } else { "no" }
+      csv.add("{@dates[height.since]},{Millimeters.units(height.micrometers)},{checked}\n")
+    } else {
+      csv.add(",,\n")
+    }
+  }
+
+  csv
+}
+
+spec data Split { parts: List<List<Finding>> }
+
+// Whether the list is made of one part for each cell, in order.
+spec fn Analysis.reports_all(self, cells: [Cell], parts: [List<Finding>], list: [Finding]) -> Bool {
+  parts.size == cells.size
+    and list == parts.flat_map(part => part)
+    and every i, cell in cells { @reports(cell, parts[i]) }
+}
+
+spec fn Analysis.prints_all(self, cells: [Cell], stored: ByCell, parts: [Text], csv: [u8]) -> Bool {
+  parts.size == cells.size
+    and csv == parts.flat_map(part => part.bytes)
+    and every i, cell in cells { @prints(cell, stored, parts[i]) }
+}
+
+spec fn Analysis.reports(self, cell: Cell, list: [Finding]) -> Bool {
+  opaque
+  any work: Work { work.reports(cell, list, self) }
+}
+
+spec fn Analysis.prints(self, cell: Cell, stored: ByCell, lines: Str) -> Bool {
+  opaque
+  any work: Work { work.prints(cell, stored, lines, self) }
+}
+
+// What's worked out on the way to a cell's findings or heights. Only claims use this.
+data Work { loops: Loops, made: List<Correction>, values: List<Change?>, standings: List<Standing> }
+
+// The loops suit the cell, which is all that the claims of `find` and `assess` ask for.
+spec fn Work.assesses(self, cell: Cell, rules: Analysis) -> Bool {
+  @loops.suit(rules.network, cell.measured)
+    and @loops.suit(rules.network, @values)
+    and corrections.apply(rules.scale, cell.measured, @made) returns _
+    and @values == corrections.apply(rules.scale, cell.measured, @made)
+    and trust.assess(rules.network, @loops, rules.scale, @values) returns _
+    and @standings == trust.assess(rules.network, @loops, rules.scale, @values)
+}
+
+spec fn Work.reports(self, cell: Cell, list: [Finding], rules: Analysis) -> Bool {
+  corrections.find(rules.network, @loops, rules.scale, cell.measured) returns _
+    and @made == corrections.find(rules.network, @loops, rules.scale, cell.measured)
+    and @assesses(cell, rules)
+    and are_findings(list, cell, @made, @standings)
+}
+
+spec fn Work.prints(self, cell: Cell, stored: ByCell, lines: Str, rules: Analysis) -> Bool {
+  @made == (stored.get((cell.row, cell.column)) else [])
+    and @assesses(cell, rules)
+    and history.chain(rules.network, @values, @standings) returns _
+    and rules.lines(cell, history.chain(rules.network, @values, @standings)) returns _
+    and lines == rules.lines(cell, history.chain(rules.network, @values, @standings))
+}
+
+spec fn are_findings(
+  list: [Finding],
+  cell: Cell,
+  made: [Correction],
+  standings: [Standing],
+) -> Bool {
+  every finding: Finding {
+    is_called_for = match finding.verdict {
+      :needs(steps) => made.has(Correction { grid: finding.grid, steps })
+      :doubtful => standings.get(finding.grid) is some(:doubtful)
+    }
+
+    list.has(finding)
+      == (finding.row == cell.row and finding.column == cell.column and is_called_for)
+  }
 }

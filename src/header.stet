@@ -21,19 +21,32 @@ pub data Header {
 pub data Area { top: Int, left: Int, rows: Int, columns: Int }
 
 pub fn Header.dates(self) -> List<Date> {
+  claim result.is_sorted()
+  claim every grid in @grids { result.has(grid.from) and result.has(grid.to) }
+
   var dates = (@grids.map(grid => grid.from) + @grids.map(grid => grid.to)).sorted()
   dates.dedup()
   dates
 }
 
 pub fn Header.network(self) -> Network {
+  // Each grid joins its own two dates.
+  claim result.pairs.size == @grids.size and result.date_count() == @dates().size
+  claim every grid, pair in result.pairs {
+    @dates()[pair.from] == @grids[grid].from and @dates()[pair.to] == @grids[grid].to
+  }
+
   dates = @dates()
   pairs =
     @grids.map(grid => Pair { from: position(dates, grid.from), to: position(dates, grid.to) })
   Network(dates.size, pairs)
 }
 
-fn position(dates: [Date], date: Date) -> u32 { u32(dates.partition_point(each => each < date)) }
+fn position(dates: [Date], date: Date) -> u32 {
+  claim if dates.is_sorted() and dates.has(date) { dates.get(result) == date }
+
+  u32(dates.partition_point(each => each < date))
+}
 
 pub fn Header.tiles_across(self) -> Int { @columns.ceil_div(@tile_side) }
 

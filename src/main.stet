@@ -80,6 +80,13 @@ fn check(path: Path) -> u8 {
 fn correct(path: Path) -> u8 {
   claim never uses files except [files.read, io.open_to_write, io.File.lock, Stack.store]
 
+  // It stores just what a finished survey found, so a damaged tile stops it before any write.
+  claim before Stack.store(_, by_cell) {
+    last Survey.of returned survey and identical(by_cell, survey.corrections)
+  }
+
+  claim if succeeds { Stack.store returned _ }
+
   stack = Stack.open_to_correct(path)
   found = Survey.of(stack)
   stack.store(found.corrections)
@@ -88,6 +95,11 @@ fn correct(path: Path) -> u8 {
 }
 
 fn history(path: Path, options: History) -> u8 {
+  claim before write_history(_, used, _) {
+    last Stack.stored_corrections returned section
+      and if section is some(by_cell) { identical(used, by_cell) } else { used.is_empty() }
+  }
+
   if options.out is some(out) and io.is_same_file(out.path(), path) {
     fail Refusal { message: "--out is the stack itself" }
   }

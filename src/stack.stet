@@ -87,6 +87,9 @@ pub fn Stack.stored_corrections(self) -> ByCell? {
 pub fn Stack.store(self, by_cell: ByCell) {
   claim before io.File.resize(_, size) { size >= encoding.measured_size(@header) }
   claim before io.File.write_at(_, at, _) { at >= encoding.measured_size(@header) }
+  claim before io.File.write_at(_, _, written) { written == encoding.encode_corrections(by_cell) }
+  claim before io.File.sync(_) { io.File.write_at returned _ }
+  claim if succeeds { io.File.sync returned _ }
   claim never uses files except [io.File.resize, io.File.write_at, io.File.sync]
 
   start = encoding.measured_size(@header)

@@ -2,7 +2,7 @@
 import ./analysis { Analysis, Findings }
 import ./corrections { ByCell, Correction }
 import ./header { Header }
-import ./patches { Patch }
+import ./patches { Finding, Patch }
 import ./stack { Stack }
 import ./trust { Standing }
 
@@ -20,14 +20,32 @@ pub fn Survey.of(stack: Stack) -> Survey {
 }
 
 fn Survey.add(edit self, findings: Findings) {
+  // It keeps exactly the corrections that were found, each under its own cell.
+  claim adds_exactly(findings.list, old @corrections, @corrections)
+
   for i, count in findings.standing_counts { @standing_counts[i] += count }
-  for finding in findings.list {
+  for i, finding in findings.list {
+    invariant adds_exactly(findings.list[..i], old @corrections, @corrections)
+
     @finder.add(finding)
     if finding.verdict is :needs(steps) {
       edit in_cell = @corrections.get_or_insert((finding.row, finding.column), [])
       in_cell.push(Correction { grid: finding.grid, steps })
     }
   }
+}
+
+spec fn adds_exactly(list: [Finding], before: ByCell, after: ByCell) -> Bool {
+  every finding: Finding {
+    is_kept(finding, after)
+      == (is_kept(finding, before) or (finding.verdict is :needs(_) and list.has(finding)))
+  }
+}
+
+spec fn is_kept(finding: Finding, by_cell: ByCell) -> Bool {
+  finding.verdict is :needs(steps)
+    and by_cell.get((finding.row, finding.column)) is some(in_cell)
+    and in_cell.has(Correction { grid: finding.grid, steps })
 }
 
 pub fn Survey.has_doubts(self) -> Bool { @standing_counts[Int(Standing.doubtful)] > 0 }
