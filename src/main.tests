@@ -1,8 +1,13 @@
 // These tests run the real main on a simulated machine.
+import random
 import server/scenarios {
   CommandResult, check_all_or_nothing, check_concurrent, read_file, read_file_bytes, run_command,
   write_file,
 }
+import time { Date }
+import ./history as chains
+import ./samples { Sample, plant_errors, realistic_pairs, scale }
+import ./trust
 
 const example: Str = embed "../example/pluit.txt"
 
@@ -166,6 +171,66 @@ test "history goes around a wrong grid until its correction is stored" with scen
     after = run_command("history stack --row 1 --column 1")
     expect after.stdout.contains("2026-04-11,2026-01-05,-19.733,yes")  // 8.0, less a step
     expect after.stderr == ""
+  })
+}
+
+fn date_text(date: Int) -> Text { "{Date.from_day_number(20_000 + 12 * date)}" }
+
+fn length_text(micrometers: Int) -> Text {
+  sign = if micrometers < 0 { "-" } else { "" }
+  "{sign}{micrometers.abs() / 1000}.{(micrometers.abs() % 1000).zero_pad(3)}"
+}
+
+// The text that `pack` reads, for cells that are given row by row.
+fn grids_text(cells: [Sample], columns: Int) -> Text {
+  var text = ""
+  for grid, pair in cells[0].network.pairs {
+    text.add("grid {date_text(pair.from)} {date_text(pair.to)}\n")
+    for row in cells.chunks(columns) {
+      words = row.map(cell => cell.values[grid].map(value => length_text(value)) else "nan")
+      text.add("{words.join(" ")}\n")
+    }
+  }
+
+  text
+}
+
+test "what's stored and printed for a cell is what the rules give it alone" (seed: u32)
+    with scenarios {
+  var rng = random.new(seed)
+  (rows, columns, tile) = (1 + rng.below(4), 1 + rng.below(4), 1 + rng.below(3))
+  pairs = realistic_pairs(edit rng, 12)
+  cells = List.filled_by(rows * columns, _ => plant_errors(edit rng, pairs).cell)
+  var records = List<u8>(), csv = copy analysis.csv_heading
+  for i, cell in cells {
+    (row, column, loops) = (i / columns, i % columns, cell.loops())
+    made = corrections.find(cell.network, loops, scale, cell.values)
+    for each in made {
+      for number in [row, column, each.grid] { records.put_le32(u32(number)) }
+      records.put_le64(u64.wrap(each.steps))
+    }
+
+    values = corrections.apply(scale, cell.values, made)
+    standings = trust.assess(cell.network, loops, scale, values)
+    for date, entry in chains.chain(cell.network, values, standings) {
+      fields = entry.map(height => {
+        checked = if height.is_checked { "yes" } else { "no" }
+        "{date_text(height.since)},{length_text(height.micrometers)},{checked}"
+      })
+
+      csv.add("{row},{column},{date_text(date)},{fields else ",,"}\n")
+    }
+  }
+
+  scenarios.run(main, autostart: false, () => {
+    write_file("text", grids_text(cells, columns))
+    expect run_command("pack text stack --step 0.1 --tolerance 0.01 --tile {tile}").exit_code == 0
+    measured = bytes_of("stack")
+    expect run_command("correct stack").exit_code == 0
+    corrected = bytes_of("stack")
+    expect corrected[..corrected.size - 4]
+      == concat([measured, "CORR", u64(records.size).le_bytes(), records])
+    expect run_command("history stack") == CommandResult { stdout: csv }
   })
 }
 

@@ -64,9 +64,13 @@ pub fn planted(text: Str) -> Planted {
   }
 }
 
-// A cell that's shaped like a real one: a run of dates, each joined to the next few, and some grids
-// that span most of the run. It has gaps, noise and up to six wrong grids, often close together.
 pub fn realistic(edit rng: random.Rng, max_dates: Int) -> Planted {
+  pairs = realistic_pairs(edit rng, max_dates)
+  plant_errors(edit rng, pairs)
+}
+
+// A run of dates, each joined to the next few, and some grids that span most of the run.
+pub fn realistic_pairs(edit rng: random.Rng, max_dates: Int) -> List<(Int, Int)> {
   (date_count, reach) = (6 + rng.below(max_dates - 5), 2 + rng.below(3))
   year = date_count * 2 / 3
   long_from = List.filled_by(rng.below(5), _ => rng.below(date_count - year))
@@ -79,6 +83,12 @@ pub fn realistic(edit rng: random.Rng, max_dates: Int) -> Planted {
     }
   }
 
+  pairs
+}
+
+// A cell with gaps, noise and up to six wrong grids, which are often close together.
+pub fn plant_errors(edit rng: random.Rng, pairs: [(Int, Int)]) -> Planted {
+  date_count = 1 + (pairs.map(pair => pair.1).max() else 0)
   gap_percent = rng.below(40)
   var errors = pairs.map(_ => if rng.below(100) < gap_percent { none } else { some(0) })
   (start, width) = (rng.below(pairs.size), 6 + rng.below(pairs.size))
