@@ -124,19 +124,56 @@ test "history refuses to write over its stack, or to look outside it" with scena
   })
 }
 
+// Damages a corrected stack, by flipping a bit or else cutting it off, and tries every command.
+fn expect_damage_refused(position: fn(Int, Int) -> Int, flipped_bit: u8?) {
+  uncorrected = bytes_of("stack")
+  _ = run_command("correct stack")
+  corrected = bytes_of("stack")
+  var bytes = copy corrected
+  at = position(uncorrected.size, corrected.size)
+  if flipped_bit is some(bit) { bytes[at] ^= u8(1) << (bit % 8) } else { bytes.truncate(at) }
+  if bytes == uncorrected { return }  // Without its corrections, it's a sound stack.
+  write_file("stack", bytes)
+  expect run_command("history stack --out csv").exit_code == 2
+  expect read_file("csv") is none
+  expect run_command("check stack").exit_code == 2
+
+  // Only the corrections can be worked out again. Any other damage leaves the file as it was.
+  outcome = run_command("correct stack")
+  if at < uncorrected.size {
+    expect outcome.exit_code == 2 and outcome.stdout == "" and bytes_of("stack") == bytes
+  } else {
+    expect outcome.exit_code == 0 and bytes_of("stack") == corrected
+  }
+}
+
 test "a stack with a changed byte or a lost end is refused" (position: u16, flipped_bit: u8?)
     with scenarios {
+  with_stack(() => expect_damage_refused((_, size) => Int(position) % size, flipped_bit))
+}
+
+test "so is one that's damaged on either side of the last tile's end" with scenarios {
+  offset = each(-5, -1, 0, 4, 12, 135)
+  flipped_bit: u8? = each(none, 0, 7)
+  with_stack(() => expect_damage_refused((end, _) => end + offset, flipped_bit))
+}
+
+test "correct replaces whatever follows the tiles, even if that's longer" with scenarios {
   with_stack(() => {
-    uncorrected = bytes_of("stack")
     _ = run_command("correct stack")
+    corrected = bytes_of("stack")
+    write_file("stack", concat([corrected, "more"]))
+    expect run_command("history stack") == refused("{encoding.Damage.corrections}")
+    expect run_command("correct stack").exit_code == 0 and bytes_of("stack") == corrected
+  })
+}
+
+test "one cell's history is refused if its own tile is damaged" with scenarios {
+  with_stack(() => {
     var bytes = bytes_of("stack")
-    at = Int(position) % bytes.size
-    if flipped_bit is some(bit) { bytes[at] ^= u8(1) << (bit % 8) } else { bytes.truncate(at) }
-    if bytes == uncorrected { return }  // Without its corrections, it's a sound stack.
+    bytes[bytes.size - 5] ^= 1
     write_file("stack", bytes)
-    expect run_command("history stack --out csv").exit_code == 2
-    expect read_file("csv") is none
-    expect run_command("check stack").exit_code == 2
+    expect run_command("history stack --row 3 --column 5") == refused("tile 3 is damaged")
   })
 }
 
