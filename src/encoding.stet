@@ -48,6 +48,8 @@ fn body_of(name: Str, bytes: [u8]) -> [u8]? {
 fn signed_at(bytes: [u8], at: Int) -> i32 { i32.wrap(bytes.load_le32(at)) }
 
 fn encode_header(header: Header) -> List<u8> {
+  claim result.size == frame_size + fixed_header_size + 8 * header.grids.size
+
   var body = List<u8>()
   for extent in [header.rows, header.columns, header.tile_side] { body.put_le32(u32(extent)) }
   body.put_le32(u32(header.scale.step))
@@ -120,7 +122,22 @@ pub fn tile_place(header: Header, tile: Int) -> (Int, Int) {
   (start, size_with(header, tile + 1, cells_before + area.rows * area.columns) - start)
 }
 
+// Every byte that's read as part of a tile comes before the place where the corrections are
+// written.
+pub proof fn tiles_lie_within_measured_size(header: Header, tile: Int) {
+  claim if 0 <= tile < header.tile_count() {
+    tile_place(header, tile).0 + tile_place(header, tile).1 <= measured_size(header)
+  }
+
+  if not (0 <= tile < header.tile_count()) { return }
+  header.tiles_follow_on(tile)
+  end = header.cells_before(tile) + header.tile_rows(tile) * header.tile_columns(tile)
+  mul_monotonic(end, header.rows * header.columns, header.grids.size)
+}
+
 fn encode_tile(tile: Int, values: [Change?]) -> List<u8> {
+  claim result.size == frame_size + 8 + 4 * values.size
+
   var body = List<u8>()
   body.put_le64(u64(tile))
   for value in values {
@@ -138,17 +155,37 @@ pub fn decode_tile(tile: Int, bytes: [u8]) -> List<Change?> {
 
 // Encodes a whole stack. `value_at` is given a row, a column and a grid.
 pub fn encode_stack(header: Header, value_at: fn(Int, Int, Int) -> Change?) -> List<u8> {
+  // So all that `pack` writes comes before the place where the corrections are written.
+  claim result.size == measured_size(header)
+
   var bytes = concat([magic, encode_header(header)])
+  spec header_end = bytes.size
+  spec var cells = 0
   bytes.reserve(measured_size(header))
   for tile in 0..header.tile_count() {
+    invariant bytes.size == header_end + tile * (frame_size + 8) + 4 * header.grids.size * cells
+    invariant if tile < header.tile_count() {
+      cells == header.cells_before(tile)
+    } else {
+      cells == header.rows * header.columns
+    }
+
+    proof header.tiles_follow_on(tile)
     area = header.area(tile)
     var values = List<Change?>()
     for row in area.top..area.top + area.rows {
+      invariant values.size == (row - area.top) * area.columns * header.grids.size
+
       for column in area.left..area.left + area.columns {
+        invariant values.size
+          == ((row - area.top) * area.columns + column - area.left) * header.grids.size
+
         for grid in 0..header.grids.size { values.push(value_at(row, column, grid)) }
       }
     }
 
+    prove values.size == area.rows * area.columns * header.grids.size
+    spec cells += area.rows * area.columns
     bytes.append(encode_tile(tile, values))
   }
 

@@ -58,7 +58,59 @@ pub fn Header.tile_at(self, row: Int, column: Int) -> Int {
 }
 
 pub fn Header.area(self, tile: Int) -> Area {
+  claim if tile >= 0 {
+    result.top * @columns + result.rows * result.left == @cells_before(tile)
+      and result.rows == @tile_rows(tile)
+      and result.columns == @tile_columns(tile)
+  }
+
   top = tile / @tiles_across() * @tile_side
   left = tile % @tiles_across() * @tile_side
   Area { top, left, rows: min(@tile_side, @rows - top), columns: min(@tile_side, @columns - left) }
+}
+
+pub spec fn Header.tile_rows(self, tile: Int) -> Int {
+  min(@tile_side, @rows - tile / @tiles_across() * @tile_side)
+}
+
+pub spec fn Header.tile_columns(self, tile: Int) -> Int {
+  min(@tile_side, @columns - tile % @tiles_across() * @tile_side)
+}
+
+// The number of cells in the tiles that come before this one.
+pub spec fn Header.cells_before(self, tile: Int) -> Int {
+  tile / @tiles_across() * @tile_side * @columns
+    + @tile_rows(tile) * (tile % @tiles_across() * @tile_side)
+}
+
+// Each tile takes up where the one before left off, and the last one ends at the last cell.
+pub proof fn Header.tiles_follow_on(self, tile: Int) {
+  require 0 <= tile < @rows.ceil_div(@tile_side) * @tiles_across()
+
+  spec end = @cells_before(tile) + @tile_rows(tile) * @tile_columns(tile)
+  claim @tile_rows(tile) > 0 and @tile_columns(tile) > 0 and end <= @rows * @columns
+  claim end
+    == if tile + 1 < @rows.ceil_div(@tile_side) * @tiles_across() {
+      @cells_before(tile + 1)
+    } else {
+      @rows * @columns
+    }
+
+  (across, down) = (@tiles_across(), @rows.ceil_div(@tile_side))
+  (band, place) = (tile / across, tile % across)
+  prove band < down
+  mul_monotonic(band, down - 1, @tile_side)
+  mul_monotonic(place, across - 1, @tile_side)
+  mul_monotonic(place * @tile_side + @tile_columns(tile), @columns, @tile_rows(tile))
+  mul_monotonic(band * @tile_side + @tile_rows(tile), @rows, @columns)
+  if place + 1 < across {
+    mul_monotonic(place + 1, across - 1, @tile_side)
+    prove (tile + 1) / across == band and (tile + 1) % across == place + 1
+    prove tile + 1 < down * across
+  } else {
+    prove (tile + 1) / across == band + 1 and (tile + 1) % across == 0
+    prove end == (band * @tile_side + @tile_rows(tile)) * @columns
+    prove (tile + 1 < down * across) == (band + 1 < down)
+    if band + 1 < down { mul_monotonic(band + 1, down - 1, @tile_side) }
+  }
 }

@@ -11,6 +11,18 @@ import ./stack { Stack }
 import ./survey { Survey }
 import ./text_grids
 
+// No command has any other way to change a file.
+claim never uses files except [
+  files.read,
+  io.File.lock,
+  io.save_new,
+  Stack.open_to_correct,
+  Stack.store,
+  write_history,
+]
+
+claim never uses write_history except [history]
+
 // Checks a stack of ground movement grids around loops of dates, and chains the trustworthy ones
 // into a history for each cell.
 type Command =
@@ -95,6 +107,11 @@ fn correct(path: Path) -> u8 {
 }
 
 fn history(path: Path, options: History) -> u8 {
+  claim never uses files except [files.read, io.File.lock, io.save_or_print]
+  claim before io.save_or_print(target, _) {
+    if target is some(name) { io.is_same_file(name, path) returned false }
+  }
+
   claim before write_history(_, used, _) {
     last Stack.stored_corrections returned section
       and if section is some(by_cell) { identical(used, by_cell) } else { used.is_empty() }

@@ -18,6 +18,8 @@ pub fn Stack.open(path: Path) -> Stack {
 
 // Other runs wait until this stack is closed, so none of them sees half of the corrections.
 pub fn Stack.open_to_correct(path: Path) -> Stack {
+  claim never uses files except [files.read, io.open_to_write, io.File.lock]
+
   file = io.open_to_write(path, create: false)
   file.lock()
   Stack.of(file)
@@ -35,6 +37,12 @@ fn read(file: io.File, at: Int, size: Int) -> List<u8> {
 }
 
 fn Stack.tile(self, number: Int) -> List<Cell> {
+  // No tile reaches the part of the file that `store` writes.
+  claim before io.File.read_exact(_, at, count) {
+    if 0 <= number < @header.tile_count() { at + count <= encoding.measured_size(@header) }
+  }
+
+  proof encoding.tiles_lie_within_measured_size(@header, number)
   (start, size) = encoding.tile_place(@header, number)
   values = encoding.decode_tile(number, read(@file, start, size))
   area = @header.area(number)
