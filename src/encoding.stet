@@ -36,6 +36,8 @@ fn section(name: Str, body: [u8]) -> List<u8> {
 // Returns none unless the bytes are exactly one sound section with this name.
 fn body_of(name: Str, bytes: [u8]) -> [u8]? {
   from bytes
+  claim (result is not none) == is_section(name, bytes)
+  claim if result is some(found) { found == bytes[12..bytes.size - 4] }
 
   end = bytes.size - 4
   body = try bytes.slice(prefix_size, end)
@@ -43,6 +45,14 @@ fn body_of(name: Str, bytes: [u8]) -> [u8]? {
     and bytes.le64(4) == u64(body.size)
     and bytes.le32(end) == crc.crc32(0, bytes[..end])
   if is_sound { body } else { none }
+}
+
+spec fn is_section(name: [u8], bytes: [u8]) -> Bool {
+  end = bytes.size - 4
+  16 <= bytes.size <= Size.max_items()
+    and name.is_prefix_of(bytes)
+    and little_endian(bytes[4..12]) == bytes.size - 16
+    and little_endian(bytes[end..]) == crc.crc32(0, bytes[..end])
 }
 
 fn signed_at(bytes: [u8], at: Int) -> i32 { i32.wrap(bytes.load_le32(at)) }
@@ -72,6 +82,10 @@ pub fn header_size(start: [u8], file_size: Size) -> Int {
 
 // Also checks that a file of this size has room for the tiles that the header promises.
 pub fn decode_header(bytes: [u8], file_size: Size) -> Header {
+  claim if succeeds {
+    is_section("HEAD", bytes) and measured_size(result) <= file_size
+  }
+
   header = parse_header(bytes) else fail Damage.header
   value_count = i128(header.rows) * header.columns * header.grids.size
   if value_count > file_size or measured_size(header) > file_size { fail Damage.cut_short }
@@ -148,6 +162,9 @@ fn encode_tile(tile: Int, values: [Change?]) -> List<u8> {
 }
 
 pub fn decode_tile(tile: Int, bytes: [u8]) -> List<Change?> {
+  claim succeeds
+    == (is_section("TILE", bytes) and bytes.size >= 24 and little_endian(bytes[12..20]) == tile)
+
   body = body_of("TILE", bytes) else fail Damage.tile(tile)
   if body.le64(0) != u64(tile) { fail Damage.tile(tile) }
   List.filled_by((body.size - 8) / 4, i => Change.of(signed_at(body, 8 + 4 * i)))
@@ -205,6 +222,8 @@ pub fn encode_corrections(by_cell: ByCell) -> List<u8> {
 }
 
 pub fn decode_corrections(header: Header, bytes: [u8]) -> ByCell {
+  claim if succeeds { is_section("CORR", bytes) }
+
   body = body_of("CORR", bytes) else fail Damage.corrections
   if body.size % correction_size != 0 { fail Damage.corrections }
   var by_cell: ByCell = Map(), previous = (-1, 0, 0)

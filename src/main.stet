@@ -92,7 +92,7 @@ fn check(path: Path) -> u8 {
 fn correct(path: Path) -> u8 {
   claim never uses files except [files.read, io.open_to_write, io.File.lock, Stack.store]
 
-  // It stores just what a finished survey found, so a damaged tile stops it before any write.
+  claim before Stack.store(_, _) { encoding.decode_tile never failed }
   claim before Stack.store(_, by_cell) {
     last Survey.of returned survey and identical(by_cell, survey.corrections)
   }
@@ -149,6 +149,11 @@ fn write_history(stack: Stack, stored: ByCell, options: History) {
 }
 
 fn run(command: Command) -> u8 {
+  // No command carries on past a damaged section.
+  claim if succeeds { encoding.decode_header never failed }
+  claim if succeeds { encoding.decode_tile never failed }
+  claim if succeeds { encoding.decode_corrections never failed }
+
   match command {
     :pack(text, stack, options) => pack(text.path(), stack.path(), options)
     :check(stack) => check(stack.path())

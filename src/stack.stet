@@ -42,6 +42,8 @@ fn Stack.tile(self, number: Int) -> List<Cell> {
     if 0 <= number < @header.tile_count() { at + count <= encoding.measured_size(@header) }
   }
 
+  claim if succeeds { encoding.decode_tile(number, _) returned _ }
+
   proof encoding.tiles_lie_within_measured_size(@header, number)
   (start, size) = encoding.tile_place(@header, number)
   values = encoding.decode_tile(number, read(@file, start, size))
@@ -66,6 +68,8 @@ pub fn Stack.each_row<T: Owned, E>(
   work: pure fn([Cell]) -> T fails Damage,
   emit: fn(T) fails E,
 ) {
+  claim if succeeds { encoding.decode_tile never failed }
+
   across = @header.tiles_across()
   for band in 0..@header.tile_count() / across {
     first = band * across
