@@ -1,7 +1,8 @@
 #!/usr/bin/env python3
 """Runs $PROGRAM on a noisy stack with planted errors, and compares what it finds with the truth.
 
-The arguments are the side of a grid in cells, the number of dates, and the share of missing values.
+The arguments are the side of a grid in cells, the number of dates, the share of missing values
+and, if there are to be any, the number of year-long grids.
 """
 import datetime
 import os
@@ -11,14 +12,17 @@ import subprocess
 import sys
 import time
 
-side, date_count, gap_share = sys.argv[1:] or (70, 60, 0.02)
+side, date_count, gap_share = sys.argv[1:4] or (70, 60, 0.02)
 side, date_count, gap_share = int(side), int(date_count), float(gap_share)
+year_long = int(sys.argv[4]) if sys.argv[4:] else 0
+YEAR = 30  # in dates
 STEP = 27.733
 NOISE = 0.5
 
 random.seed(1)
 dates = [datetime.date(2023, 1, 2) + datetime.timedelta(12 * i) for i in range(date_count)]
 pairs = [(a, b) for a in range(date_count) for b in range(a + 1, min(a + 4, date_count))]
+pairs = sorted(pairs + [(a, a + YEAR) for a in random.sample(range(date_count - YEAR), year_long)])
 
 
 def height(row, column, date):
