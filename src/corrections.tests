@@ -138,3 +138,24 @@ test "in a long and noisy run of dates, nothing is corrected or trusted on a gue
   var rng = random.new(seed)
   for max_dates in [8, 10, 12, 14, 30] { expect_no_guesses(realistic(edit rng, max_dates)) }
 }
+
+test "doubt at one end of a run doesn't stop three corrections along it" {
+  errors = Map.of_pairs([((8, 9), 100), ((16, 18), -200), ((24, 27), 100)])
+  var grids: List<(Int, Int, Int?)> = [(0, 1, 100), (0, 2, 0)]
+  for from in 1..32 {
+    for to in from + 1..min(from + 4, 32) { grids.push((from, to, errors.get((from, to)) else 1)) }
+  }
+
+  cell = sample(grids)
+  made = find(cell.network, cell.loops(), scale, cell.values)
+  expect made.map(each => (grids[each.grid].0, each.steps)) == [(8, -1), (16, 2), (24, -1)]
+  standings = trust.assess(cell.network, cell.loops(), scale, apply(scale, cell.values, made))
+
+  // Either of the first date's grids could be the wrong one, so each loop through them is doubted.
+  // That leaves the grid from 3 to 4 with no closed loop that's free of doubt.
+  unexplained = closure.open_loops(cell.loops(), scale, cell.values).filter(each => each.has(0))
+  for grid, standing in standings {
+    is_nearby = unexplained.any(each => each.has(grid)) or grids[grid] is (3, 4, _)
+    expect standing == if is_nearby { trust.Standing.doubtful } else { :confirmed }
+  }
+}
