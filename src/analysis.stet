@@ -77,8 +77,6 @@ fn findings_in(cell: Cell, made: [Correction], standings: [Standing]) -> List<Fi
   (row, column) = (cell.row, cell.column)
   var list = made.map(each => Finding { row, column, grid: each.grid, verdict: :needs(each.steps) })
   for grid, standing in standings {
-    invariant are_findings(list, cell, made, standings[..grid])
-
     if standing == :doubtful { list.push(Finding { row, column, grid, verdict: :doubtful }) }
   }
 

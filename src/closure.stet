@@ -96,9 +96,6 @@ pub fn open_loops(loops: Loops, scale: Scale, values: [Change?]) -> List<OpenLoo
 
   var open = List<OpenLoop>()
   for grid, detours in loops.detours {
-    invariant are_in_order(open) and every each in open { each.grid < grid }
-    invariant every done in 0..grid { are_listed(open, done, loops.detours[done], scale, values) }
-
     for i, detour in detours {
       invariant are_in_order(open) and every each in open { each.grid <= grid }
       invariant every done in 0..grid { are_listed(open, done, loops.detours[done], scale, values) }

@@ -60,8 +60,6 @@ pub fn find(network: Network, loops: Loops, scale: Scale, measured: [Change?]) -
     if cure.is_cure(network, loops, scale, measured) {
       evidence.is_unanimous(cure.grid, cure.steps, loops, scale, measured)
     }
-  } by {
-    cure_has_no_rival(cure, network, loops, scale, measured, open)
   }
 
   corrections.retain(each => evidence.settles(each.grid, each.steps, loops, scale, measured))
@@ -69,7 +67,6 @@ pub fn find(network: Network, loops: Loops, scale: Scale, measured: [Change?]) -
   // A loop that totaled zero vouches for its grids, so any correction that opens one is withdrawn.
   // That may open another loop, in which two corrections had canceled out.
   while not corrections.is_empty() {
-    invariant are_in_order(corrections)
     invariant every cure: Correction {
       if cure.is_cure(network, loops, scale, measured) { corrections == [cure] }
     }
@@ -150,10 +147,6 @@ fn complete_repair(
 
   values = apply(scale, measured, corrections)
   still_open = closure.open_loops(loops, scale, values)
-  prove if corrections is [only] and only.is_cure(network, loops, scale, measured) {
-    still_open.first() is none
-  }
-
   corrections.map(each => each.grid) + estimate.grids_to_change(network, scale, values, still_open)
 }
 
@@ -216,9 +209,7 @@ fn single_out(
 
   grid = own[0].grid
   witnesses = own.filter(each => 2 * own.count(other => other.steps == each.steps) > own.size)
-  prove if every each in own { each.steps == own[0].steps } { witnesses == own } by {
-    prove every each in own { own.count(other => other.steps == each.steps) == own.size }
-  }
+  prove if every each in own { each.steps == own[0].steps } { witnesses == own }
 
   correction = Correction { grid, steps: try witnesses.first()?.steps }
   is_singled_out =
@@ -260,11 +251,7 @@ pub fn apply(scale: Scale, measured: [Change?], corrections: [Correction]) -> Li
   claim if corrections is [only] { result == only.made_to(scale, measured) }
 
   var values = copy measured
-  for i, each in corrections {
-    invariant if corrections is [only] {
-      values == if i == 0 { measured } else { only.made_to(scale, measured) }
-    }
-
+  for each in corrections {
     value = measured[each.grid] else panic("only a measured value is corrected")
     values[each.grid] = scale.add_steps(value, each.steps) else panic("a corrected value fits")
   }

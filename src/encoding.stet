@@ -201,8 +201,10 @@ pub fn encode_stack(header: Header, value_at: fn(Int, Int, Int) -> Change?) -> L
       }
     }
 
-    prove values.size == area.rows * area.columns * header.grids.size
     spec cells += area.rows * area.columns
+
+    // The proof is much slower without this step.
+    prove tile + 1 < header.tile_count() or cells == header.rows * header.columns
     bytes.append(encode_tile(tile, values))
   }
 

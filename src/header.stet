@@ -98,19 +98,14 @@ pub proof fn Header.tiles_follow_on(self, tile: Int) {
 
   (across, down) = (@tiles_across(), @rows.ceil_div(@tile_side))
   (band, place) = (tile / across, tile % across)
-  prove band < down
   mul_monotonic(band, down - 1, @tile_side)
   mul_monotonic(place, across - 1, @tile_side)
   mul_monotonic(place * @tile_side + @tile_columns(tile), @columns, @tile_rows(tile))
   mul_monotonic(band * @tile_side + @tile_rows(tile), @rows, @columns)
   if place + 1 < across {
-    mul_monotonic(place + 1, across - 1, @tile_side)
     prove (tile + 1) / across == band and (tile + 1) % across == place + 1
-    prove tile + 1 < down * across
   } else {
     prove (tile + 1) / across == band + 1 and (tile + 1) % across == 0
     prove end == (band * @tile_side + @tile_rows(tile)) * @columns
-    prove (tile + 1 < down * across) == (band + 1 < down)
-    if band + 1 < down { mul_monotonic(band + 1, down - 1, @tile_side) }
   }
 }

@@ -30,15 +30,6 @@ pub fn chain(network: Network, values: [Change?], standings: [Standing]) -> List
 
   var heights = List<Height?>.filled(network.date_count(), none)
   for date, legs in network.legs_from {
-    invariant are_chained(heights, network, values, standings)
-    invariant every other in 0..heights.size {
-      if other < date or heights[other] is not none {
-        is_spread(network.legs_from[other], heights, standings)
-      }
-    }
-
-    invariant start_early(heights, network, standings)
-
     if heights[date] is none and legs.any(leg => standings[leg.grid].is_trusted) {
       spread_from(date, network, values, standings, edit heights)
     }
@@ -86,9 +77,7 @@ fn spread_from(
     }
   }
 
-  start = Height { since, micrometers: 0, is_checked: true }
-  prove Chain { legs: [] }.gives(start, since, network, values, standings)
-  heights[since] = start
+  heights[since] = Height { since, micrometers: 0, is_checked: true }
   var queue: List<Size> = [since], next = 0
   while next < queue.size {
     invariant are_chained(heights, network, values, standings),

@@ -63,10 +63,6 @@ fn find_detours(network: Network, has_value: [Bool], grid: Size) -> List<Detour>
       free == (has_value[other] and other != grid and uses_of(other, detours) == 0)
     }
 
-    invariant every other: Int {
-      uses_of(other, detours) <= if is_free.get(other) == true { 0 } else { 1 }
-    }
-
     for leg in legs { is_free[leg.grid] = false }
     detours.push(Detour { legs })
   }
@@ -108,13 +104,8 @@ fn shortest_route(network: Network, is_free: [Bool], start: u32, goal: u32) -> L
 
     next += 1
     for i, leg in network.legs_from[date] {
-      invariant queue.has(start) and next <= queue.size and queue[next - 1] == date
       invariant every reached, arrival in arrivals {
         arrival is none or any queued in queue { queued == reached }
-      }
-
-      invariant every done in queue[..next - 1] {
-        have_arrived(network.legs_from.get(done) else [], arrivals, is_free, start)
       }
 
       invariant have_arrived(network.legs_from[date][..i], arrivals, is_free, start)

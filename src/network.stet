@@ -39,8 +39,6 @@ pub fn Network.new(date_count: Size, take pairs: List<Pair>) -> Network {
 
   var legs_from = List.filled(date_count, List<Leg>())
   for grid, pair in pairs {
-    invariant every done in 0..grid { has_legs(legs_from, done, pairs[done]) }
-
     legs_from[pair.from].push(Leg { grid: u32(grid), from: pair.from, to: pair.to })
     legs_from[pair.to].push(Leg { grid: u32(grid), from: pair.to, to: pair.from })
   }

@@ -156,10 +156,6 @@ fn doubt_unexplained(
       })
     })
 
-    prove if is_explained and outvoted_are_doubted(loops, open_counts, old standings) {
-      has_doubt(each.grid, each.detour, standings)
-    }
-
     if is_explained { continue }
     spec before = standings
     for grid in grids { standings[grid] = :doubtful }
@@ -187,10 +183,6 @@ fn doubt_unsettled(
   }
 
   for grid in 0..standings.size {
-    invariant if evidence.applies(loops, scale, values) and standings.size == loops.detours.size {
-      are_settled(standings[..grid], evidence.repair_size, loops, scale, values)
-    }
-
     if standings[grid] == :confirmed and not evidence.settles(grid, 0, loops, scale, values) {
       standings[grid] = :doubtful
     }
@@ -215,13 +207,11 @@ fn doubt_unsupported(loops: Loops, scale: Scale, values: [Change?], edit standin
   claim only_doubts(old standings, standings)
   claim are_supported(loops.detours, scale, values, standings)
 
-  var is_settled = false
-  while not is_settled {
-    invariant if is_settled { are_supported(loops.detours, scale, values, standings) }
-
-    is_settled = true
+  var is_stable = false
+  while not is_stable {
+    is_stable = true
     for grid, detours in loops.detours {
-      invariant if is_settled {
+      invariant if is_stable {
         are_supported(loops.detours[..grid], scale, values, standings)
       }
 
@@ -233,7 +223,7 @@ fn doubt_unsupported(loops: Loops, scale: Scale, values: [Change?], edit standin
 
       if has_support { continue }
       standings[grid] = :doubtful
-      is_settled = false
+      is_stable = false
     }
   }
 }

@@ -115,8 +115,6 @@ proof fn cure_has_no_rival(
     scale.is_near(closure.total(cure.grid, detour, measured), cure.steps)
   }
 
-  prove every detour in own { not closure.closes(cure.grid, detour, scale, measured) }
-  prove closure.open_count(cure.grid, own, scale, measured) == own.size
   only_one_has_a_majority(network, loops, scale, measured, cure.grid)
 }
 
@@ -145,13 +143,11 @@ proof fn chunks_are_groups(open: [OpenLoop]) {
   by_grid = open.chunks_by(each => each.grid)
   (first, rest) = (open[..by_grid[0].size], open[by_grid[0].size..])
   later = rest.chunks_by(each => each.grid)
-  prove by_grid == [first] + later
   chunks_are_groups(rest)
-  prove every each in first { each.grid == open[0].grid }
-  prove if rest.size > 0 { rest[0].grid > open[0].grid }
+
+  // The loops are in order, so the first grid never comes up again.
   prove every each in rest { each.grid > open[0].grid }
   one_more_group(first, rest, later)
-  prove first + rest == open
 }
 
 proof fn one_more_group(first: [OpenLoop], rest: [OpenLoop], later: [List<OpenLoop>]) {
@@ -162,6 +158,4 @@ proof fn one_more_group(first: [OpenLoop], rest: [OpenLoop], later: [List<OpenLo
   claim are_groups([first] + later, first + rest)
 
   prove is_group(first, first + rest)
-  prove every own in later { own[0].grid > first[0].grid }
-  prove every own in later { is_group(own, first + rest) }
 }

@@ -32,12 +32,9 @@ proof fn rivals_are_larger(
     if evidence.backs(detour, grid, steps, scale, values) { detour_holds(detour, changed) }
   } by {
     closure.unchanged_legs_add_up_alike(detour, repaired, values)
-    prove closure.closes(grid, detour, scale, repaired)
   }
 
   each_needs_its_own(evidence, grid, detours, changed)
-  prove evidence.separate.count(each => not each.crosses(grid))
-    <= evidence.separate.count(each => not each.crosses(grid) and loop_holds(each, changed))
   prove detours.count(detour => evidence.backs(detour, grid, steps, scale, values))
     <= detours.count(detour => evidence.is_clear_of(detour, grid) and detour_holds(detour, changed))
 }
@@ -61,6 +58,8 @@ proof fn each_needs_its_own(evidence: Evidence, grid: Int, detours: [Detour], ch
   in_detours = detours.count(detour => evidence.is_clear_of(detour, grid) and detour.crosses(last))
   prove in_loops <= evidence.separate.count(each => each.crosses(last))
   prove in_detours <= uses_of(last, detours)
+
+  // A grid that's on one of the loops is on none of the routes.
   prove in_loops == 0 or (in_detours == 0 and last != grid)
   prove evidence.separate.count(each => not each.crosses(grid) and loop_holds(each, changed))
     <= evidence.separate.count(each => not each.crosses(grid) and loop_holds(each, rest)) + in_loops
