@@ -1,7 +1,7 @@
 # Notes
 
 ## Open questions about the spec
-- **When do the loops "single out one grid"?** Here, when the other routes between its dates outvote it, no other grids account for the open loops as simply, and correcting it opens no loop that was closed. No rule can see errors that cancel around a loop: if two of a date's three grids are off by the same step, the loops look exactly as they would if the third were.
+- **When do the loops "single out one grid"?** Here, when the other routes between its dates outvote it, no other grids anywhere in the cell could account for the open loops as simply, and correcting it opens no loop that was closed. No rule can see errors that cancel around a loop: if two of a date's three grids are off by the same step, the loops look exactly as they would if the third were.
 - **Is a grid that lies on no loop "trustworthy"?** Nothing speaks against it, so it's chained, and each height that depends on it is marked as unchecked.
 - **How near to zero must a loop total?** Real grids are noisy, so each stack has a tolerance, which is less than half a step.
 
@@ -16,9 +16,11 @@
 ## Other rules
 - A height follows the chain with the fewest grids. Other chains aren't averaged in.
 - Corrections are always worked out from the measured values, so a second `correct` stores the same ones.
+- A corrected value may still be doubtful, as when it lies on a loop that stays open. Its correction is stored, and it's left out of the history.
 - A patch is the cells of one grid that share a side and a verdict. Its rows and columns are those of the box around it.
 - A value is at most 2147483.647 mm either way, and a correction that would take it further isn't made.
 - `history` works on a stack that hasn't been corrected. It leaves the wrong patches out, and says so on standard error.
 - `check` and `history` refuse a damaged or unfinished corrections section, and `correct` replaces it.
+- `correct` refuses a stack whose header or tiles are damaged, and leaves it as it was.
 - At a damaged tile, `history` stops. Earlier rows may already be on standard output, but `--out` is left as it was.
 - `pack` reads standard input if TEXT is `-`, and ignores blank lines and anything after a `#`.

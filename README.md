@@ -40,30 +40,57 @@ Each cell is judged alone, from the grids that have a value there. For each grid
 A value is **corrected** only if all of these hold:
 - More than half of the routes, counting the grid itself, call for the same number of steps. So one loop is never enough.
 - Blaming the open loops on other grids would take more of them.
+- No repair of the whole cell that's as simple could do without it.
 - The correction opens no loop that was closed.
 
 After that, a value is **doubtful**, and is left out of the history, if any of these holds:
 - More than half of its loops are open.
 - It lies on a loop that's off by a step or more, with no grid plainly the cause.
+- A repair of the whole cell that's as simple might change it.
 - Each of its closed loops runs through a doubtful grid.
+
+A *repair* changes some grids so that every loop closes, and the fewer it changes, the simpler it is. The program works out one trial repair, which it never stores, and counts the grids that any rival would have to change. That count is cautious, so a cell with many unresolved places gets fewer corrections and more doubt everywhere.
 
 Loops can't show errors that cancel. If two of a date's three grids are off by the same step, the third takes the blame, and if all are, nothing shows. More grids for each date make that rarer.
 
 ## What's proved
-These hold of the rules for one cell, and of the calls that write a stack.
-- A correction moves a value by a whole number of steps, and moves no other value.
-- Each correction has a majority of the routes that were found behind it, and those are real routes that share no grid with each other.
-- If one grid is wrong by any amount and the rest are exact, no other grid is corrected.
-- Two dates are joined only by a chain of trusted grids, and a grid with no value is never trusted.
-- If the trusted grids are exact, so are the heights, whatever the other grids hold.
-- `correct` writes only past the end that it computes for the tiles, `check` writes to no file, and `pack` only makes a new one.
+These hold for any dates and any number of grids, in every run that doesn't panic. A loop here is one of those that were found, unless it says otherwise.
+
+**Loops**
+- A grid's other routes are real, and share no grid with it or with each other. If none is found, it lies on no loop at all.
+
+**Corrections**
+- A correction moves a value by a whole number of steps, and moves no other value. No value gets two.
+- Each has a majority of the routes behind it, and together they open no loop that was closed.
+- Every repair that changes no more grids than the trial one makes each of them too, to within twice the tolerance. That the trial repair really is one is only tested.
+- If one grid is wrong by any amount, no other is corrected, as long as the noise in the rest can't add up to a step less the tolerance around a loop.
+- If one correction would close every loop, and two other routes were found for its grid, then it's made, and no other is.
+
+**Doubt**
+- A confirmed value has at most half of its loops open, and a closed loop with no doubtful grid. No repair that's as simple as the trial one moves it by a step.
+- A loop that's off by a step always has a doubtful grid. Where every loop closes, nothing is doubted.
+- Only confirmed values, and those that lie on no loop at all, are trusted. A grid with no value never is.
+
+**Heights**
+- Each height is the total along a chain of trusted grids from its `since` date, and is checked just when they're all confirmed. If those grids are exact, so is the height.
+- Two dates have the same `since` just when trusted grids chain them, and a date is blank just when it has no trusted grid.
+
+**From a cell to the output**
+- Each cell in a row is judged by these rules, on its own values and gaps. The corrections that are kept for it are the ones that were found, and its lines of CSV are made from its own heights, after its stored corrections.
+- `correct` writes the corrections that were kept, and syncs them before it succeeds. `history` uses the ones that it read, and doesn't work them out again.
+
+**The file**
+- `correct` writes only past all that `pack` writes for the same header, and past every byte that's read as a tile.
+- `check` writes to no file, `pack` only makes a new one, and `history` writes to `--out` only after finding that it isn't the stack.
+- A section is accepted only with the right name, size and checksum, and a tile only with its own number. No command succeeds once a section has been refused, and `correct` doesn't write after a tile has been.
 
 ## What's only tested
-- That wrong patches are found, that joinable dates are joined, the other two conditions on a correction, and which values are doubted. With two wrong grids among six dates, the answers are compared with a search for every simplest repair.
-- The file format, including where the tiles end, the reports and the CSV, and the code that carries cells between those and the rules.
-- That the measured values survive a kill, a power loss or a failing disk, that two commands can run at once, and that `history --out` refuses to replace its own stack.
-
-Each section's checksum is checked whenever it's read.
+- That the trial repair leaves no loop off by a step. So the corrections and the trusted values are also compared with a search for every simplest repair. Those cells have up to 30 dates, each joined to the next few, with year-long grids, gaps, noise and up to six wrong grids.
+- That a cell with several wrong grids gets corrections, and how much of a cell with an open loop stays trusted.
+- That the routes and the chains are the shortest, and that the loops which are reused from cell to cell are those that a fresh search finds.
+- Reading TEXT, how numbers are laid out in a section, cutting the tiles into rows of cells and passing on each row's results, gathering patches, and the wording of the reports and the CSV. Generated stacks are followed from `pack` to the stored bytes and the CSV.
+- That a flipped bit or a lost end is noticed by `check`, `correct` and `history`. `history` for one cell reads only that cell's tile.
+- That the measured values survive a kill, a power loss or a failing disk, and that two commands can run at once.
 
 ## Size
 A stack is read one row of tiles at a time. On four cores, `correct` and `history` each take about 15 s for 400 by 400 cells in 444 grids (290 MB) with scattered gaps. `pack` holds all of its input in memory.
