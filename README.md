@@ -60,7 +60,7 @@ These hold for any dates and any number of grids, in every run that doesn't pani
 - A grid's other routes are real, and share no grid with it or with each other. If none is found, it lies on no loop at all.
 
 **Corrections**
-- A correction moves a value by a whole number of steps, and moves no other value. No value gets two.
+- A correction moves its value by exactly its whole number of steps, and moves no other value. No value gets two.
 - Each has a majority of the routes behind it, and together they open no loop that was closed.
 - Every repair that changes no more grids than the trial one makes each of them too, to within twice the tolerance. That the trial repair really is one is only tested.
 - If one grid is wrong by any amount, no other is corrected, as long as the noise in the rest can't add up to a step less the tolerance around a loop.

@@ -248,6 +248,13 @@ pub fn apply(scale: Scale, measured: [Change?], corrections: [Correction]) -> Li
         and any each in corrections { each.grid == grid and now == was + each.steps * scale.step })
   }
 
+  // None is left out. Both `find` and the file's format have them in order.
+  claim if are_in_order(corrections) {
+    every each in corrections {
+      value_of(result, each.grid) == value_of(measured, each.grid) + each.steps * scale.step
+    }
+  }
+
   claim if corrections is [only] { result == only.made_to(scale, measured) }
 
   var values = copy measured
