@@ -133,6 +133,17 @@ test "a rival repair puts a grid in doubt, even if it lies away from the grid's 
   expect_no_guesses(trial)
 }
 
+// The first has no open loop among the detours. The second has none once 2-8 is wrongly corrected.
+test "a step isn't missed because it only shows around a loop that's no grid's detour" {
+  trial = planted(
+    each(
+      "0-1 0-6 1-2 2-3 2-8 3-4 4-5=-1 4-10 5-6 6-7 6-12=1 7-8 8-9 9-10 10-11 11-12",
+      "0-1 0-6 1-2=1 2-3 2-8 3-4 4-5 4-10=-1 5-6 6-7 6-12 7-8 8-9 9-10 10-11=1 11-12",
+    )
+  )
+  expect_no_guesses(trial)
+}
+
 // A guess is rare, so after a change to the rules, run this with `--for 5m`.
 test "in a long and noisy run of dates, nothing is corrected or trusted on a guess" (seed: u32) {
   var rng = random.new(seed)

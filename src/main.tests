@@ -271,6 +271,31 @@ test "what's stored and printed for a cell is what the rules give it alone" (see
   })
 }
 
+// Three years of dates, each joined to the next three and to the one a year later. The ground sinks
+// so fast that in one cell every year-long grid has lost a step, which no short loop shows.
+test "a step in all of the year-long grids is noticed, and isn't chained" with scenarios {
+  cells = [0, 100].map(lost => {
+    var grids = List<(Int, Int, Int?)>()
+    for from in 0..90 {
+      for to in from + 1..min(from + 4, 90) { grids.push((from, to, -10 * (to - from))) }
+      if from + 30 < 90 { grids.push((from, from + 30, -300 + lost)) }
+    }
+
+    samples.sample(grids)
+  })
+
+  scenarios.run(main, autostart: false, () => {
+    write_file("text", grids_text(cells[..], 2))
+    expect run_command("pack text stack --step 0.1").exit_code == 0
+    expect run_command("correct stack").exit_code == 0
+    expect run_command("history stack --row 0 --column 0").stdout
+      .ends_with("{date_text(89)},{date_text(0)},-0.890,yes\n")
+    expect run_command("history stack --row 0 --column 1").stdout.ends_with("{date_text(89)},,,\n")
+    outcome = run_command("check stack")
+    expect outcome.exit_code == 1 and outcome.stdout.contains("324 confirmed, 324 doubtful")
+  })
+}
+
 test "a stored correction of a value that wasn't measured is refused" with scenarios {
   with_stack(() => {
     forged = Map.of_pairs([((3, 0), List.filled(1, corrections.Correction { grid: 1, steps: 1 }))])
