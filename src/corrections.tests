@@ -1,6 +1,6 @@
 import random
 import ./trust
-import ./repairs { simplest_repairs }
+import ./repairs { every_loop_closes, simplest_repairs }
 import ./samples { Flaw, Flaws, Planted, Sample, flawed, planted, realistic, sample, scale }
 
 fn found(cell: Sample) -> List<(Int, Int)> {
@@ -148,6 +148,23 @@ test "a step isn't missed because it only shows around a loop that's no grid's d
 test "in a long and noisy run of dates, nothing is corrected or trusted on a guess" (seed: u32) {
   var rng = random.new(seed)
   for max_dates in [8, 10, 12, 14, 30] { expect_no_guesses(realistic(edit rng, max_dates)) }
+}
+
+test "no loop of trusted grids is off by a step, however long it is" (seed: u32) {
+  var rng = random.new(seed)
+  trial = samples.lost_step(edit rng)
+  (cell, loops) = (trial.cell, trial.cell.loops())
+  made = find(cell.network, loops, scale, cell.values)
+  var errors = copy trial.errors
+  for each in made {
+    errors[each.grid] = errors[each.grid].map(error => error + each.steps)
+  }
+
+  for grid, standing in trust.assess(cell.network, loops, scale, apply(scale, cell.values, made)) {
+    if not standing.is_trusted { errors[grid] = none }
+  }
+
+  expect every_loop_closes(cell.network, errors)
 }
 
 test "doubt at one end of a run doesn't stop three corrections along it" {

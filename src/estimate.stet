@@ -1,7 +1,7 @@
 // Works out one way to repair a whole cell. It's a guess, so it's never applied. It only shows how
 // many wrong grids are enough to account for the loops.
 import ./closure { OpenLoop, Scale }
-import ./network { Change, Network }
+import ./network { Change, Network, true_change }
 
 // Returns some grids without which the rest agree to within half a step. It looks for few of them,
 // but may not find the fewest.
@@ -11,6 +11,12 @@ pub fn grids_to_change(
   values: [Change?],
   open: [OpenLoop],
 ) -> List<Size> {
+  claim any fit: Fit {
+    every grid in 0..network.pairs.size {
+      result.has(grid) or fit.agrees(grid, network, scale, values)
+    }
+  }
+
   claim if open.is_empty() { result.is_empty() }
 
   far_off = open.filter(each => is_far(scale, closure.misclosure(each.grid, each.detour, values)))
@@ -25,6 +31,17 @@ pub fn grids_to_change(
   }
 
   grids
+}
+
+// A height for each date. Grids that all agree with one can't contradict each other around any
+// loop, whether or not it was found, except by noise.
+pub spec data Fit { heights: List<Int> }
+
+pub spec fn Fit.agrees(self, grid: Int, network: Network, scale: Scale, values: [Change?]) -> Bool {
+  pair = network.pairs.get(grid) else return false
+  if 0 <= grid < values.size and values[grid] is some(value) {
+    2 * (true_change(@heights, pair.from, pair.to) - value).abs() <= scale.step
+  }
 }
 
 fn is_far(scale: Scale, amount: Int) -> Bool { 2 * amount.abs() > scale.step }

@@ -15,6 +15,11 @@ pub fn simplest_repairs(network: Network, errors: [Int?]) -> List<List<Int>> {
   repairs
 }
 
+// Whether the errors cancel around every loop that there is.
+pub fn every_loop_closes(network: Network, errors: [Int?]) -> Bool {
+  not repairs_within(0, network, errors, changed: [], kept: []).is_empty()
+}
+
 // Some grid of an open loop has to change, so this tries each of them.
 fn repairs_within(
   allowed: Int,

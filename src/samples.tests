@@ -88,7 +88,6 @@ pub fn realistic_pairs(edit rng: random.Rng, max_dates: Int) -> List<(Int, Int)>
 
 // A cell with gaps, noise and up to six wrong grids, which are often close together.
 pub fn plant_errors(edit rng: random.Rng, pairs: [(Int, Int)]) -> Planted {
-  date_count = 1 + (pairs.map(pair => pair.1).max() else 0)
   gap_percent = rng.below(40)
   var errors = pairs.map(_ => if rng.below(100) < gap_percent { none } else { some(0) })
   (start, width) = (rng.below(pairs.size), 6 + rng.below(pairs.size))
@@ -98,6 +97,39 @@ pub fn plant_errors(edit rng: random.Rng, pairs: [(Int, Int)]) -> Planted {
 
   // The most noise opens some long loops, but is far too little to pass for a step.
   noise = rng.below(4)
+  measure(edit rng, pairs, errors, noise)
+}
+
+// A run of several years, with a year-long grid from most dates. Either those are all a step off,
+// or the short grids across one gap between dates are. Few loops show that, and they're long.
+pub fn lost_step(edit rng: random.Rng) -> Planted {
+  (reach, year) = (1 + rng.below(3), 6 + rng.below(25))
+  date_count = 2 * year + rng.below(year)
+  var pairs = List<(Int, Int)>()
+  for from in 0..date_count {
+    for to in from + 1..date_count {
+      if to - from <= reach or to - from == year { pairs.push((from, to)) }
+    }
+  }
+
+  (is_in_long, last_before, gap_percent) = (rng.below(2) == 0, rng.below(date_count), rng.below(10))
+  errors = pairs.map(((from, to)) => {
+    is_wrong = if to - from == year {
+      is_in_long
+    } else {
+      not is_in_long and from <= last_before < to
+    }
+
+    if rng.below(100) < gap_percent { none } else { some(Int(is_wrong)) }
+  })
+
+  noise = rng.below(2)
+  measure(edit rng, pairs, errors, noise)
+}
+
+// Measures sinking ground, with these errors in steps, and up to this much noise in each grid.
+fn measure(edit rng: random.Rng, pairs: [(Int, Int)], errors: [Int?], noise: Int) -> Planted {
+  date_count = 1 + (pairs.map(pair => pair.1).max() else 0)
   ground = List.filled_by(date_count, date => -70 * date + rng.below(50))
   grids = List.filled_by(pairs.size, grid => {
     (from, to) = pairs[grid]

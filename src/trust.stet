@@ -1,7 +1,7 @@
 // Decides which of one cell's values a history may be built on.
 import ./blame { Blame }
 import ./closure { OpenLoop, Scale, is_off_by_a_step }
-import ./estimate
+import ./estimate { Fit }
 import ./evidence { Evidence, is_settled }
 import ./loops { Detour, Loops }
 import ./network { Change, Network }
@@ -21,6 +21,15 @@ pub fn assess(network: Network, loops: Loops, scale: Scale, values: [Change?]) -
   }
 
   claim if loops.suit(network, values) { follow_loops(result, loops, scale, values) }
+
+  // The trusted values never contradict each other: one set of heights fits them all.
+  claim if values.size == network.pairs.size {
+    any fit: Fit {
+      every grid, standing in result {
+        if standing.is_trusted { fit.agrees(grid, network, scale, values) }
+      }
+    }
+  }
 
   // No repair that's as small as the estimate moves a confirmed value by a step. That there really
   // is a repair of that size is only tested.
