@@ -37,8 +37,8 @@ pub fn find(network: Network, loops: Loops, scale: Scale, measured: [Change?]) -
     }
   }
 
-  // If one correction would close every loop, and its grid has two detours, it's the one that's
-  // made.
+  // If one correction would close every loop and leave the estimate nothing to change, and its grid
+  // has two detours, it's the one that's made.
   claim every cure: Correction {
     if cure.is_cure(network, loops, scale, measured) { result == [cure] }
   }
@@ -105,6 +105,7 @@ spec fn Correction.is_cure(
     and @steps != 0
     and @can_be_made(scale, measured)
     and closure.all_close(loops, scale, @made_to(scale, measured))
+    and estimate.changes_nothing(network, scale, @made_to(scale, measured))
 }
 
 spec fn Correction.can_be_made(self, scale: Scale, measured: [Change?]) -> Bool {

@@ -17,20 +17,27 @@ pub fn grids_to_change(
     }
   }
 
-  claim if open.is_empty() { result.is_empty() }
-
   far_off = open.filter(each => is_far(scale, closure.misclosure(each.grid, each.detour, values)))
-  if far_off.is_empty() { return [] }
 
-  // A cell has more loops than were found, so only heights can show that the rest agree.
+  // A cell has more loops than were found, so even if none of those is open, only heights can show
+  // that the grids agree.
   heights = fit_heights(network, values, spared_grids(values, far_off))
+  spec fit = Fit { heights }
   var grids = List<Size>()
   for grid, pair in network.pairs {
+    invariant every done in 0..grid { grids.has(done) or fit.agrees(done, network, scale, values) }
+
     value = values[grid] else continue
     if is_far(scale, heights[pair.to] - heights[pair.from] - value) { grids.push(grid) }
   }
 
   grids
+}
+
+// Whether one set of heights is found to fit every grid, in a cell whose loops all close.
+pub spec fn changes_nothing(network: Network, scale: Scale, values: [Change?]) -> Bool {
+  grids_to_change(network, scale, values, []) returns _
+    and grids_to_change(network, scale, values, []).is_empty()
 }
 
 // A height for each date. Grids that all agree with one can't contradict each other around any

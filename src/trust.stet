@@ -44,8 +44,11 @@ pub fn assess(network: Network, loops: Loops, scale: Scale, values: [Change?]) -
     )
   }
 
-  // Where every loop closes, nothing is doubted.
-  claim if closure.all_close(loops, scale, values) { not result.has(:doubtful) }
+  // Where every loop closes and the estimate changes no grid, nothing is doubted.
+  claim if closure.all_close(loops, scale, values)
+      and estimate.changes_nothing(network, scale, values) {
+    not result.has(:doubtful)
+  }
 
   open = closure.open_loops(loops, scale, values)
   var open_counts = List.filled(values.size, 0)
@@ -62,10 +65,16 @@ pub fn assess(network: Network, loops: Loops, scale: Scale, values: [Change?]) -
     vote(loops.detours[grid].size, open_counts[grid])
   })
 
-  if open.is_empty() { return standings }
+  prove if closure.all_close(loops, scale, values) { open == [] }
+  prove if open.is_empty() and loops.suit(network, values) {
+    follow_loops(standings, loops, scale, values)
+  }
+
+  to_change = estimate.grids_to_change(network, scale, values, open)
+  if open.is_empty() and to_change.is_empty() { return standings }
   doubt_unexplained(loops, scale, values, open, open_counts, edit standings)
-  evidence = Evidence(open, estimate.grids_to_change(network, scale, values, open))
-  doubt_unsettled(evidence, loops, scale, values, edit standings)
+  doubt_each(to_change, edit standings)
+  doubt_unsettled(Evidence(open, to_change), loops, scale, values, edit standings)
   doubt_unsupported(loops, scale, values, edit standings)
   standings
 }
@@ -176,6 +185,13 @@ spec fn outvoted_are_doubted(loops: Loops, open_counts: [Int], standings: [Stand
   every grid, detours in loops.detours {
     if 2 * (open_counts.get(grid) else 0) > detours.size { standings.get(grid) is some(:doubtful) }
   }
+}
+
+fn doubt_each(grids: [Size], edit standings: [Standing]) {
+  claim only_doubts(old standings, standings)
+  claim every grid in grids { standings.get(grid) is some(:doubtful) }
+
+  for grid in grids { standings[grid] = :doubtful }
 }
 
 // A grid's own loops may confirm it, and yet one of the cell's simplest repairs may change it.
