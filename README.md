@@ -64,6 +64,7 @@ These hold for any dates and any number of grids, in every run that doesn't pani
 - Each has a majority of the routes behind it, and together they open no loop that was closed.
 - Every repair that changes no more grids than the trial one makes each of them too, to within twice the tolerance.
 - Each grid that the trial repair leaves alone is within half a step of one set of heights. So it's a real repair where the only errors are whole steps. It leaves alone a loop that noise has opened, and then there may be no repair that small for these proofs to speak of.
+- The trial repair changes nothing where every loop closes and the values are exact. With noise, that's only tested.
 - If one grid is wrong by any amount, no other is corrected, as long as the noise in the rest can't add up to a step less the tolerance around a loop.
 - If one correction would close every loop and leave the trial repair nothing to change, and two other routes were found for its grid, then it's made, and no other is.
 

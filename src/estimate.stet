@@ -1,5 +1,7 @@
 // Works out one way to repair a whole cell. It's a guess, so it's never applied. It only shows how
 // many wrong grids are enough to account for the loops.
+part lemmas/estimate
+
 import ./closure { OpenLoop, Scale }
 import ./network { Change, Network, true_change }
 
@@ -17,6 +19,11 @@ pub fn grids_to_change(
     }
   }
 
+  // It finds no fault with exact grids.
+  claim every ground: List<Int> {
+    if open.is_empty() and are_exact(ground, network, values) { result.is_empty() }
+  }
+
   far_off = open.filter(each => is_far(scale, closure.misclosure(each.grid, each.detour, values)))
 
   // A cell has more loops than were found, so even if none of those is open, only heights can show
@@ -26,6 +33,9 @@ pub fn grids_to_change(
   var grids = List<Size>()
   for grid, pair in network.pairs {
     invariant every done in 0..grid { grids.has(done) or fit.agrees(done, network, scale, values) }
+    invariant every ground: List<Int> {
+      if open.is_empty() and are_exact(ground, network, values) { grids.is_empty() }
+    }
 
     value = values[grid] else continue
     if is_far(scale, heights[pair.to] - heights[pair.from] - value) { grids.push(grid) }
@@ -51,11 +61,21 @@ pub spec fn Fit.agrees(self, grid: Int, network: Network, scale: Scale, values: 
   }
 }
 
+spec fn are_exact(ground: [Int], network: Network, values: [Change?]) -> Bool {
+  every grid, pair in network.pairs {
+    if grid < values.size and values[grid] is some(value) {
+      value == true_change(ground, pair.from, pair.to)
+    }
+  }
+}
+
 fn is_far(scale: Scale, amount: Int) -> Bool { 2 * amount.abs() > scale.step }
 
 // Leaves out grids until each loop has lost one, and returns whether each is still in. Short loops
 // weigh the most, since they have the fewest grids to blame.
 fn spared_grids(values: [Change?], open: [OpenLoop]) -> List<Bool> {
+  claim if open.is_empty() { result == values.map(value => value is not none) }
+
   var is_spared = values.map(value => value is not none), left = open.map(each => each.grids())
   while not left.is_empty() {
     var weights = List.filled(values.size, 0.0)
@@ -74,14 +94,51 @@ fn spared_grids(values: [Change?], open: [OpenLoop]) -> List<Bool> {
 // Puts each date at the median of what its neighbors say, so that noise doesn't build up along one
 // chain of grids and then look like a step beside another.
 fn fit_heights(network: Network, values: [Change?], is_spared: [Bool]) -> List<Int> {
+  claim every ground: List<Int> {
+    if are_exact(ground, network, values) {
+      every grid, pair in network.pairs {
+        if is_spared.get(grid) == true {
+          true_change(result, pair.from, pair.to) == true_change(ground, pair.from, pair.to)
+        }
+      }
+    }
+  }
+
   var heights = List.filled(network.date_count(), 0), is_placed = List.filled(heights.size, false)
   var queue = Deque<Size>(), estimates = List<Int>()
   for first in 0..heights.size {
+    invariant queue.is_empty() and are_waiting(queue, first, is_placed, network, is_spared)
+    invariant are_true(heights, first, is_placed, network, values, is_spared)
+
     queue.push_back(first)
     while queue.pop_front() is some(date) {
+      invariant is_placed[first] or queue.has(first)
+      invariant are_waiting(queue, first, is_placed, network, is_spared)
+      invariant are_true(heights, first, is_placed, network, values, is_spared)
+
       if is_placed[date] { continue }
+      spec before = queue
+      spec legs = network.legs_from[date]
       estimates.clear()
-      for leg in network.legs_from[date] {
+      for i, leg in network.legs_from[date] {
+        invariant every next in before { queue.has(next) }
+        invariant every next in queue {
+          before.has(next)
+            or any each in legs { each.to == next and is_spared.get(each.grid) == true }
+        }
+
+        invariant every done in legs[..i] {
+          if is_spared.get(done.grid) == true {
+            if is_placed[done.to] { estimates.size > 0 } else { queue.has(done.to) }
+          }
+        }
+
+        invariant every ground: List<Int> {
+          if are_exact(ground, network, values) {
+            every each in estimates { each == true_change(ground, first, date) }
+          }
+        }
+
         if not is_spared[leg.grid] { continue }
         if is_placed[leg.to] {
           estimates.push(heights[leg.to] - leg.change(values))
@@ -92,6 +149,10 @@ fn fit_heights(network: Network, values: [Change?], is_spared: [Bool]) -> List<I
 
       estimates.sort()
       if not estimates.is_empty() { heights[date] = estimates[estimates.size / 2] }
+      prove every ground: List<Int> {
+        if are_exact(ground, network, values) { heights[date] == true_change(ground, first, date) }
+      }
+
       is_placed[date] = true
     }
   }

@@ -1,3 +1,4 @@
+import random
 import ./samples { Flaw, Sample, flawed, sample, scale }
 
 fn standings_of(cell: Sample) -> List<Standing> {
@@ -39,6 +40,19 @@ fn ring(error: Int) -> Sample {
 test "a step that only a long loop shows is doubted, but noise there isn't" {
   expect standings_of(ring(100)).last_items(3) == [:doubtful, :doubtful, :doubtful]
   expect standings_of(ring(30)).all(standing => standing == :confirmed)
+}
+
+test "noise alone puts nothing in doubt, with a year-long grid from every date" (seed: u32) {
+  var rng = random.new(seed)
+  var grids = List<(Int, Int, Int?)>()
+  for from in 0..90 {
+    for to in from + 1..90 {
+      if to - from > 3 and to - from != 30 { continue }
+      grids.push((from, to, -10 * (to - from) + rng.below(3) - 1))
+    }
+  }
+
+  expect standings_of(sample(grids)).all(standing => standing == :confirmed)
 }
 
 // This cell came from a large run of test/city.py.
