@@ -162,6 +162,12 @@ spec fn Work.assesses(self, cell: Cell, rules: Analysis) -> Bool {
     and @standings == trust.assess(rules.network, @loops, rules.scale, @values)
 }
 
+// Whether the cell's loops single out this correction, whoever stored it.
+spec fn Work.finds(self, correction: Correction, cell: Cell, rules: Analysis) -> Bool {
+  corrections.find(rules.network, @loops, rules.scale, cell.measured) returns _
+    and corrections.find(rules.network, @loops, rules.scale, cell.measured).has(correction)
+}
+
 spec fn Work.reports(self, cell: Cell, list: [Finding], rules: Analysis) -> Bool {
   corrections.find(rules.network, @loops, rules.scale, cell.measured) returns _
     and @made == corrections.find(rules.network, @loops, rules.scale, cell.measured)
@@ -171,6 +177,7 @@ spec fn Work.reports(self, cell: Cell, list: [Finding], rules: Analysis) -> Bool
 
 spec fn Work.prints(self, cell: Cell, stored: ByCell, lines: Str, rules: Analysis) -> Bool {
   @made == (stored.get((cell.row, cell.column)) else [])
+    and (every each in @made { @finds(each, cell, rules) })
     and @assesses(cell, rules)
     and history.chain(rules.network, @values, @standings) returns _
     and rules.lines(cell, history.chain(rules.network, @values, @standings)) returns _
