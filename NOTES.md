@@ -22,5 +22,5 @@
 - `history` works on a stack that hasn't been corrected. It leaves the wrong patches out, and says so on standard error.
 - `check` and `history` refuse a damaged or unfinished corrections section, and `correct` replaces it.
 - `correct` refuses a stack whose header or tiles are damaged, and leaves it as it was.
-- At a damaged tile, `history` stops. Earlier rows may already be on standard output, but `--out` is left as it was.
+- At a damaged tile, or a stored correction that it wouldn't make itself, `history` stops. Earlier rows may already be on standard output, but `--out` is left as it was.
 - `pack` reads standard input if TEXT is `-`, and ignores blank lines and anything after a `#`.

@@ -26,7 +26,7 @@ Checks a stack of ground movement grids around loops of dates, corrects the patc
 | `pack TEXT STACK --step MM` | Makes a new stack file ([FORMAT.md](FORMAT.md)). `--tolerance MM` says how near to zero a loop has to total, and is a quarter of a step by default. `--tile CELLS` sets the side of a tile. |
 | `check STACK` | Lists the patches that are wrong or in doubt. Exits with 1 if any is in doubt, or corrections are yet to be stored. |
 | `correct STACK` | Lists them, and stores the corrections in a section at the end of the file. If it's interrupted, run it again. |
-| `history STACK` | Writes every cell's heights as CSV, using the stored corrections. It takes `--out FILE`, and `--row N --column N` for one cell. |
+| `history STACK` | Writes every cell's heights as CSV, using the stored corrections. If the loops don't single out one of them, it says to run `correct` again. It takes `--out FILE`, and `--row N --column N` for one cell. |
 
 Any failure exits with 2. Rows and columns count from 0.
 
@@ -80,7 +80,7 @@ These hold for any dates and any number of grids, in every run that doesn't pani
 
 **From a cell to the output**
 - Each cell in a row is judged by these rules, on its own values and gaps. The corrections that are kept for it are the ones that were found, and its lines of CSV are made from its own heights, after its stored corrections.
-- `correct` writes the corrections that were kept, and syncs them before it succeeds. `history` uses the ones that it read, and doesn't work them out again.
+- `correct` writes the corrections that were kept, and syncs them before it succeeds. `history` uses the ones that it read, and only if the rules above give each of them too.
 
 **The file**
 - `correct` writes only past all that `pack` writes for the same header, and past every byte that's read as a tile.

@@ -95,7 +95,12 @@ pub fn Analysis.histories(self, cells: [Cell], stored: ByCell) -> Text {
     invariant parts.size <= cells.size and @prints_all(cells[..parts.size], stored, parts, csv)
 
     made = stored.get((cell.row, cell.column)) else []
-    if not made.all(each => each.fits(@scale, cell.measured)) { fail Damage.corrections }
+    if not made.is_empty() {
+      // Another version of the program may have stored them, by rules that allowed a guess.
+      found = corrections.find(@network, loops, @scale, cell.measured)
+      if not made.all(each => found.has(each)) { fail Damage.corrections }
+    }
+
     values = corrections.apply(@scale, cell.measured, made)
     standings = trust.assess(@network, loops, @scale, values)
     lines = @lines(cell, history.chain(@network, values, standings))

@@ -15,7 +15,7 @@ pub data Correction { grid: Size, steps: Int }
 pub type ByCell = Map<(Int, Int), List<Correction>>
 
 // Whether there's a value to correct, and the result is small enough to be a change.
-pub fn Correction.fits(self, scale: Scale, measured: [Change?]) -> Bool {
+fn Correction.fits(self, scale: Scale, measured: [Change?]) -> Bool {
   claim result == @can_be_made(scale, measured)
 
   measured[@grid] is some(value) and scale.add_steps(value, @steps) is not none

@@ -22,7 +22,7 @@ pub Damage is Shown {
       :cut_short => "the stack is cut short"
       :header => "the stack's header is damaged"
       :tile(number) => "tile {number} is damaged"
-      :corrections => "the corrections are damaged or unfinished, so run correct again"
+      :corrections => "the corrections are damaged, unfinished or out of date, so run correct again"
     }
   }
 }
