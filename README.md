@@ -51,7 +51,7 @@ After that, a value is **doubtful**, and is left out of the history, if any of t
 
 A *repair* changes some grids so that every loop closes, and the fewer it changes, the simpler it is. The program works out one trial repair, which it never stores: it fits a height to each date, and changes each grid that's over half a step from those. So it also sees a step around a long loop that isn't any grid's other route. It then counts the grids that any rival would have to change. That count is cautious, so a cell with many unresolved places gets fewer corrections and more doubt everywhere. If all of a cell's year-long grids have lost a step, most or all of its history is blank.
 
-Loops can't show errors that cancel. If two of a date's three grids are off by the same step, the third takes the blame, and if all are, nothing shows. More grids for each date make that rarer.
+Loops can't show errors that cancel. If two of a date's three grids are off by the same step, the third takes the blame, and if all are, nothing shows. More grids for each date make that rarer. And noise that adds up to half a step around a loop can be taken for a wrong grid, or hide one.
 
 ## What's proved
 These hold for any dates and any number of grids, in every run that doesn't panic. A loop here is one of those that were found, unless it says otherwise.
@@ -62,15 +62,15 @@ These hold for any dates and any number of grids, in every run that doesn't pani
 **Corrections**
 - A correction moves its value by exactly its whole number of steps, and moves no other value. No value gets two.
 - Each has a majority of the routes behind it, and together they open no loop that was closed.
-- Every repair that changes no more grids than the trial one makes each of them too, to within twice the tolerance.
-- Each grid that the trial repair leaves alone is within half a step of one set of heights. So it's a real repair where the only errors are whole steps. It leaves alone a loop that noise has opened, and then there may be no repair that small for these proofs to speak of.
+- Every repair that changes no more grids than the trial one makes each of them too, to within twice the tolerance. That says nothing if there's no repair that small, as when noise has opened a loop.
+- Where the only errors are whole steps and the loops that were found close, the trial repair is a real one. In other cells that's only tested.
 - The trial repair changes nothing where every loop closes and the values are exact. With noise, that's only tested.
 - If one grid is wrong by any amount, no other is corrected, as long as the noise in the rest can't add up to a step less the tolerance around a loop.
 - If one correction would close every loop and leave the trial repair nothing to change, and two other routes were found for its grid, then it's made, and no other is.
 
 **Doubt**
 - A confirmed value has at most half of its loops open, and a closed loop with no doubtful grid. No repair that's as simple as the trial one moves it by a step.
-- Every trusted value is within half a step of one set of heights. So where the only errors are whole steps, every loop of trusted grids closes, whether or not it was found.
+- Where the only errors are whole steps and the loops that were found close, so does every other loop of trusted grids.
 - A loop that's off by a step always has a doubtful grid. Where every loop closes and the trial repair changes nothing, nothing is doubted.
 - Only confirmed values, and those that lie on no loop at all, are trusted. A grid with no value never is.
 
@@ -88,7 +88,9 @@ These hold for any dates and any number of grids, in every run that doesn't pani
 - A section is accepted only with the right name, size and checksum, and a tile only with its own number. No command succeeds once a section has been refused, and `correct` doesn't write after a tile has been.
 
 ## What's only tested
-- That the trial repair is small, and leaves no loop off by a step in spite of noise. So the corrections and the trusted values are also compared with a search for every simplest repair. Those cells have up to 30 dates, each joined to the next few, with year-long grids, gaps, noise and up to six wrong grids.
+- That the trial repair is small, and leaves no loop off by a step in a cell with noise or an open loop. So the corrections and the trusted values are also compared with a search for every simplest repair. Those cells have up to 30 dates, each joined to the next few, with year-long grids, gaps, noise and up to six wrong grids.
+- That no loop of trusted grids is off by a step in such a cell, on runs of up to 90 dates with a year-long grid from most.
+- That `history` accepts the corrections that `correct` stored.
 - That a cell with several wrong grids gets corrections, and how much of a cell with an open loop stays trusted.
 - That the routes and the chains are the shortest, and that the loops which are reused from cell to cell are those that a fresh search finds.
 - Reading TEXT, how numbers are laid out in a section, cutting the tiles into rows of cells and passing on each row's results, gathering patches, and the wording of the reports and the CSV. Generated stacks are followed from `pack` to the stored bytes and the CSV.

@@ -3,7 +3,7 @@
 part lemmas/estimate
 
 import ./closure { OpenLoop, Scale }
-import ./network { Change, Network, true_change }
+import ./network { Change, Leg, Network, true_change }
 
 // Returns some grids without which the rest agree to within half a step. It looks for few of them,
 // but may not find the fewest.
@@ -13,15 +13,18 @@ pub fn grids_to_change(
   values: [Change?],
   open: [OpenLoop],
 ) -> List<Size> {
-  claim any fit: Fit {
-    every grid in 0..network.pairs.size {
-      result.has(grid) or fit.agrees(grid, network, scale, values)
+  // Even if no open loop was found, it leaves none that's off by whole steps.
+  claim every truth: Truth {
+    if open.is_empty() and truth.unit == scale.step and truth.explains(network, values) {
+      any fit: Fit {
+        every grid in 0..network.pairs.size { result.has(grid) or fit.gives(grid, network, values) }
+      }
     }
   }
 
   // It finds no fault with exact grids.
-  claim every ground: List<Int> {
-    if open.is_empty() and are_exact(ground, network, values) { result.is_empty() }
+  claim every truth: Truth {
+    if open.is_empty() and truth.unit == 0 and truth.explains(network, values) { result.is_empty() }
   }
 
   far_off = open.filter(each => is_far(scale, closure.misclosure(each.grid, each.detour, values)))
@@ -32,12 +35,28 @@ pub fn grids_to_change(
   spec fit = Fit { heights }
   var grids = List<Size>()
   for grid, pair in network.pairs {
-    invariant every done in 0..grid { grids.has(done) or fit.agrees(done, network, scale, values) }
-    invariant every ground: List<Int> {
-      if open.is_empty() and are_exact(ground, network, values) { grids.is_empty() }
+    invariant every truth: Truth {
+      if open.is_empty() and truth.unit == scale.step and truth.explains(network, values) {
+        every done in 0..grid { grids.has(done) or fit.gives(done, network, values) }
+      }
+    }
+
+    invariant every truth: Truth {
+      if open.is_empty() and truth.unit == 0 and truth.explains(network, values) {
+        grids.is_empty()
+      }
     }
 
     value = values[grid] else continue
+    prove every truth: Truth {
+      if open.is_empty() and truth.explains(network, values) {
+        misfit = heights[pair.to] - heights[pair.from] - value
+        misfit == 0 or (truth.unit > 0 and misfit.abs() >= truth.unit)
+      }
+    } by {
+      truth.misfit_is_whole(pair.from, pair.to, heights[pair.from], heights[pair.to], value)
+    }
+
     if is_far(scale, heights[pair.to] - heights[pair.from] - value) { grids.push(grid) }
   }
 
@@ -50,23 +69,30 @@ pub spec fn changes_nothing(network: Network, scale: Scale, values: [Change?]) -
     and grids_to_change(network, scale, values, []).is_empty()
 }
 
-// A height for each date. Grids that all agree with one can't contradict each other around any
-// loop, whether or not it was found, except by noise.
+// A height for each date. Any loop totals zero if these give the value of each grid on it.
 pub spec data Fit { heights: List<Int> }
 
-pub spec fn Fit.agrees(self, grid: Int, network: Network, scale: Scale, values: [Change?]) -> Bool {
+pub spec fn Fit.gives(self, grid: Int, network: Network, values: [Change?]) -> Bool {
   pair = network.pairs.get(grid) else return false
   if 0 <= grid < values.size and values[grid] is some(value) {
-    2 * (true_change(@heights, pair.from, pair.to) - value).abs() <= scale.step
+    value == true_change(@heights, pair.from, pair.to)
   }
 }
 
-spec fn are_exact(ground: [Int], network: Network, values: [Change?]) -> Bool {
+// The real height on each date, and a unit that all errors are multiples of, which is 0 if there
+// are none.
+pub spec data Truth { ground: List<Int>, unit: Int }
+
+pub spec fn Truth.explains(self, network: Network, values: [Change?]) -> Bool {
   every grid, pair in network.pairs {
     if grid < values.size and values[grid] is some(value) {
-      value == true_change(ground, pair.from, pair.to)
+      @reduce(value - true_change(@ground, pair.from, pair.to)) == 0
     }
   }
+}
+
+spec fn Truth.reduce(self, error: Int) -> Int {
+  if @unit > 0 { error.floor_mod(@unit) } else { error }
 }
 
 fn is_far(scale: Scale, amount: Int) -> Bool { 2 * amount.abs() > scale.step }
@@ -94,11 +120,12 @@ fn spared_grids(values: [Change?], open: [OpenLoop]) -> List<Bool> {
 // Puts each date at the median of what its neighbors say, so that noise doesn't build up along one
 // chain of grids and then look like a step beside another.
 fn fit_heights(network: Network, values: [Change?], is_spared: [Bool]) -> List<Int> {
-  claim every ground: List<Int> {
-    if are_exact(ground, network, values) {
+  claim every truth: Truth {
+    if truth.explains(network, values) {
       every grid, pair in network.pairs {
         if is_spared.get(grid) == true {
-          true_change(result, pair.from, pair.to) == true_change(ground, pair.from, pair.to)
+          truth.offset(pair.from, result.get(pair.from) else 0)
+            == truth.offset(pair.to, result.get(pair.to) else 0)
         }
       }
     }
@@ -133,15 +160,23 @@ fn fit_heights(network: Network, values: [Change?], is_spared: [Bool]) -> List<I
           }
         }
 
-        invariant every ground: List<Int> {
-          if are_exact(ground, network, values) {
-            every each in estimates { each == true_change(ground, first, date) }
+        invariant every truth: Truth {
+          if truth.explains(network, values) {
+            every each in estimates { truth.offset(date, each) == truth.offset(first, 0) }
           }
         }
 
         if not is_spared[leg.grid] { continue }
         if is_placed[leg.to] {
           estimates.push(heights[leg.to] - leg.change(values))
+          prove every truth: Truth {
+            if truth.explains(network, values) {
+              truth.offset(date, heights[leg.to] - leg.rise(values))
+                == truth.offset(leg.to, heights[leg.to])
+            }
+          } by {
+            truth.offset_carries(leg, heights[leg.to], network, values)
+          }
         } else {
           queue.push_back(leg.to)
         }
@@ -149,8 +184,10 @@ fn fit_heights(network: Network, values: [Change?], is_spared: [Bool]) -> List<I
 
       estimates.sort()
       if not estimates.is_empty() { heights[date] = estimates[estimates.size / 2] }
-      prove every ground: List<Int> {
-        if are_exact(ground, network, values) { heights[date] == true_change(ground, first, date) }
+      prove every truth: Truth {
+        if truth.explains(network, values) {
+          truth.offset(date, heights[date]) == truth.offset(first, 0)
+        }
       }
 
       is_placed[date] = true

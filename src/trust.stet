@@ -1,7 +1,7 @@
 // Decides which of one cell's values a history may be built on.
 import ./blame { Blame }
 import ./closure { OpenLoop, Scale, is_off_by_a_step }
-import ./estimate { Fit }
+import ./estimate { Fit, Truth }
 import ./evidence { Evidence, is_settled }
 import ./loops { Detour, Loops }
 import ./network { Change, Network }
@@ -22,11 +22,17 @@ pub fn assess(network: Network, loops: Loops, scale: Scale, values: [Change?]) -
 
   claim if loops.suit(network, values) { follow_loops(result, loops, scale, values) }
 
-  // The trusted values never contradict each other: one set of heights fits them all.
-  claim if values.size == network.pairs.size {
-    any fit: Fit {
-      every grid, standing in result {
-        if standing.is_trusted { fit.agrees(grid, network, scale, values) }
+  // Wrong steps can't hide from the loops that were found: if those close, then one set of heights
+  // gives every trusted value.
+  claim every truth: Truth {
+    if values.size == network.pairs.size
+        and closure.all_close(loops, scale, values)
+        and truth.unit == scale.step
+        and truth.explains(network, values) {
+      any fit: Fit {
+        every grid, standing in result {
+          if standing.is_trusted { fit.gives(grid, network, values) }
+        }
       }
     }
   }

@@ -25,8 +25,8 @@ spec fn are_waiting(
     }
 }
 
-// Whether exact grids have given the placed dates their true heights. Those that are still being
-// built on are relative to `first`.
+// Whether the placed dates have their true heights, apart from the errors in the grids. Those that
+// are still being built on are relative to `first`.
 spec fn are_true(
   heights: [Int],
   first: Int,
@@ -37,20 +37,55 @@ spec fn are_true(
 ) -> Bool {
   heights.size == is_placed.size
     and (every date, placed in is_placed { placed or heights[date] == 0 })
-    and every ground: List<Int> {
-      if are_exact(ground, network, values) {
+    and every truth: Truth {
+      if truth.explains(network, values) {
         every grid, pair in network.pairs {
           if is_spared.get(grid) == true {
             (has_from, has_to) = (is_placed.get(pair.from) == true, is_placed.get(pair.to) == true)
+            from = truth.offset(pair.from, heights.get(pair.from) else 0)
+            to = truth.offset(pair.to, heights.get(pair.to) else 0)
             if has_from and has_to {
-              true_change(heights, pair.from, pair.to) == true_change(ground, pair.from, pair.to)
+              from == to
             } else if has_from {
-              heights.get(pair.from) == true_change(ground, first, pair.from)
+              from == truth.offset(first, 0)
             } else if has_to {
-              heights.get(pair.to) == true_change(ground, first, pair.to)
+              to == truth.offset(first, 0)
             }
           }
         }
       }
     }
+}
+
+// How far a height is above the real one, apart from whole units.
+spec fn Truth.offset(self, date: Int, height: Int) -> Int {
+  opaque
+  @reduce(height - (@ground.get(date) else 0))
+}
+
+proof fn Truth.offset_carries(self, leg: Leg, height: Int, network: Network, values: [Change?]) {
+  require @explains(network, values), leg.follows(network.pairs)
+  require leg.grid < values.size, values[leg.grid] is not none
+
+  claim @offset(leg.from, height - leg.rise(values)) == @offset(leg.to, height)
+
+  error = leg.rise(values) - true_change(@ground, leg.from, leg.to)
+  prove @reduce(error) == 0 or @reduce(-error) == 0
+  above = height - (@ground.get(leg.to) else 0)
+  @drops_units(above, -error)
+}
+
+proof fn Truth.misfit_is_whole(self, from: Int, to: Int, low: Int, high: Int, value: Int) {
+  require @offset(from, low) == @offset(to, high)
+  require @reduce(value - true_change(@ground, from, to)) == 0
+
+  claim high - low == value or (@unit > 0 and (high - low - value).abs() >= @unit)
+
+  @drops_units(low - (@ground.get(from) else 0), value - true_change(@ground, from, to))
+}
+
+proof fn Truth.drops_units(self, amount: Int, units: Int) {
+  require @reduce(units) == 0 or @reduce(-units) == 0
+
+  claim @reduce(amount + units) == @reduce(amount)
 }
