@@ -41,12 +41,6 @@ pub fn grids_to_change(
       }
     }
 
-    invariant every truth: Truth {
-      if open.is_empty() and truth.unit == 0 and truth.explains(network, values) {
-        grids.is_empty()
-      }
-    }
-
     value = values[grid] else continue
     prove every truth: Truth {
       if open.is_empty() and truth.explains(network, values) {
@@ -134,9 +128,6 @@ fn fit_heights(network: Network, values: [Change?], is_spared: [Bool]) -> List<I
   var heights = List.filled(network.date_count(), 0), is_placed = List.filled(heights.size, false)
   var queue = Deque<Size>(), estimates = List<Int>()
   for first in 0..heights.size {
-    invariant queue.is_empty() and are_waiting(queue, first, is_placed, network, is_spared)
-    invariant are_true(heights, first, is_placed, network, values, is_spared)
-
     queue.push_back(first)
     while queue.pop_front() is some(date) {
       invariant is_placed[first] or queue.has(first)

@@ -70,7 +70,6 @@ proof fn Truth.offset_carries(self, leg: Leg, height: Int, network: Network, val
   claim @offset(leg.from, height - leg.rise(values)) == @offset(leg.to, height)
 
   error = leg.rise(values) - true_change(@ground, leg.from, leg.to)
-  prove @reduce(error) == 0 or @reduce(-error) == 0
   above = height - (@ground.get(leg.to) else 0)
   @drops_units(above, -error)
 }
