@@ -98,4 +98,4 @@ These hold for any dates and any number of grids, in every run that doesn't pani
 - That the measured values survive a kill, a power loss or a failing disk, and that two commands can run at once.
 
 ## Size
-A stack is read one row of tiles at a time. On four cores, `correct` and `history` each take about 15 s for 400 by 400 cells in 444 grids (290 MB) with scattered gaps. `pack` holds all of its input in memory.
+A stack is read one row of tiles at a time. On four cores, `correct` and `history` each take about 20 s for 400 by 400 cells in 444 grids (290 MB) with scattered gaps. A cell of pure noise, as over water, takes some 20 times as long, and that time grows with the square of the number of grids, so give such cells `nan`. `pack` holds all of its input in memory, which is 620 MB for that stack.
