@@ -89,7 +89,7 @@ These hold for any dates and any number of grids, in every run that doesn't pani
 
 ## What's only tested
 - That the trial repair is small, and leaves no loop off by a step in a cell with noise or an open loop. So the corrections and the trusted values are also compared with a search for every simplest repair. Those cells have up to 30 dates, each joined to the next few, with year-long grids, gaps, noise and up to six wrong grids.
-- That no loop of trusted grids is off by a step in such a cell, on runs of up to 90 dates with a year-long grid from most.
+- That no loop of trusted grids is off by a step where there's noise or an open loop, on runs of up to 90 dates with a year-long grid from most.
 - That `history` accepts the corrections that `correct` stored.
 - That a cell with several wrong grids gets corrections, and how much of a cell with an open loop stays trusted.
 - That the routes and the chains are the shortest, and that the loops which are reused from cell to cell are those that a fresh search finds.
