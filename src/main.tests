@@ -124,6 +124,19 @@ test "history refuses to write over its stack, or to look outside it" with scena
   })
 }
 
+test "history refuses to write over another stack" with scenarios {
+  with_stack(() => {
+    _ = run_command("pack - other --step 28", input: "grid 2026-01-05 2026-01-17\n-4.5\n")
+    expect run_command("history stack --out other") == refused("--out is a stack")
+    expect run_command("history other").stdout == """
+      row,column,date,since,height_mm,checked
+      0,0,2026-01-05,2026-01-05,0.000,yes
+      0,0,2026-01-17,2026-01-05,-4.500,no
+
+      """
+  })
+}
+
 // Damages a corrected stack, by flipping a bit or else cutting it off, and tries every command.
 fn expect_damage_refused(position: fn(Int, Int) -> Int, flipped_bit: u8?) {
   uncorrected = bytes_of("stack")
