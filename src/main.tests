@@ -1,8 +1,9 @@
 // These tests run the real main on a simulated machine.
+import file_details
 import random
 import server/scenarios {
-  CommandResult, check_all_or_nothing, check_concurrent, read_file, read_file_bytes, run_command,
-  write_file,
+  CommandResult, check_all_or_nothing, check_concurrent, main_host, read_file, read_file_bytes,
+  run_command, write_file,
 }
 import time { Date }
 import ./history as chains
@@ -134,6 +135,72 @@ test "history refuses to write over another stack" with scenarios {
       0,0,2026-01-17,2026-01-05,-4.500,no
 
       """
+  })
+}
+
+test "--out is refused just when it leads to a file that begins as a stack does" with scenarios {
+  (kept, is_corrected, is_stack) = each(
+    (0, false, false),
+    (7, false, false),
+    (8, false, true),
+    (999, false, true),
+    (999, true, true),
+  )
+  out = each("other", "link")
+  cell = each("", "--row 0 --column 0")
+  with_stack(() => {
+    _ = run_command("pack text other --step 27.733")
+    if is_corrected { _ = run_command("correct other") }
+    before = copy bytes_of("other").first_items(kept)
+    write_file("other", before)
+    main_host().run_function(() => file_details.make_symlink("other", "link"))
+    outcome = run_command("history stack --out {out} {cell}")
+    if is_stack {
+      expect outcome == refused("--out is a stack") and bytes_of("other") == before
+    } else {
+      expect outcome.exit_code == 0
+      expect read_file("other") == run_command("history stack {cell}").stdout
+    }
+  })
+}
+
+type FileName = stack | other | spare
+
+// Something that a user might do, with any file in any place.
+type Act =
+  | pack(FileName)
+  | check(FileName)
+  | correct(FileName)
+  | history(FileName, out: FileName, is_one_cell: Bool)
+  | damage(FileName, position: u16)
+
+test "no command changes the measured values of any stack" (acts: [Act; 8]) with scenarios {
+  with_stack(() => {
+    _ = run_command("pack text other --step 5")
+
+    // Each file that has measured values, up to where the last of them ends.
+    var measured = Map.of(["stack", "other"], name => (copy name, bytes_of(name)))
+    for act in acts {
+      match act {
+        :pack(file) => if run_command("pack text {file.name} --step 5").exit_code == 0 {
+          _ = measured.get_or_insert(file.name, bytes_of(file.name))
+        }
+        :check(file) => _ = run_command("check {file.name}")
+        :correct(file) => _ = run_command("correct {file.name}")
+        :history(file, out, is_one_cell) => {
+          cell = if is_one_cell { "--row 0 --column 0" } else { "" }
+          _ = run_command("history {file.name} --out {out.name} {cell}")
+        }
+        :damage(file, position) => if edit measured.get(file.name) is some(kept) {
+          var bytes = bytes_of(file.name)
+          bytes[8 + Int(position) % (bytes.size - 8)] ^= 1  // Without those 8, it's not a stack.
+          write_file(file.name, bytes)
+          kept = copy bytes[..kept.size]
+        }
+      }
+
+      for name, kept in measured { expect bytes_of(name).starts_with(kept) }
+    }
   })
 }
 
