@@ -4,7 +4,7 @@
 - **When do the loops "single out one grid"?** Here, when the other routes between its dates outvote it, no other grids anywhere in the cell could account for the open loops as simply, and correcting it opens no loop that was closed. No rule can see errors that cancel around a loop: if two of a date's three grids are off by the same step, the loops look exactly as they would if the third were.
 - **Must every grid that the loops single out be corrected?** The spec says "only when", so the rules err toward doubt. Of the corrections that every simplest repair agrees on, they make over 99.9% in generated cells with one wrong grid, a third to two thirds with two, and under half with three. The rest are doubtful. A search for the simplest repairs would make more, and be much slower.
 - **What if all of a cell's year-long grids have lost a step?** The loops can't tell that from a step in a few short grids, so most or all of the cell is doubtful. Preferring the short grids would save its history, but that's an assumption that the spec doesn't make.
-- **Does "the measured values remain untouched" cover other stacks?** Here it covers the stack that the command reads. `history A --out B` replaces B even if it's a stack, and `correct` replaces all that follows the last tile, even a second stack that `cat` has put there. Both could refuse.
+- **Does "the measured values remain untouched" cover other stacks?** It does, but `correct` still replaces a second stack that `cat` has put after the last tile.
 - **Should TEXT have to end with a newline?** It needn't, so if it's cut off inside its last number, `pack` stores the digits that are left.
 - **Is a grid that lies on no loop "trustworthy"?** Nothing speaks against it, so it's chained, and each height that depends on it is marked as unchecked.
 - **How near to zero must a loop total?** Real grids are noisy, so each stack has a tolerance, which is less than half a step. It's the same for a loop of any length.
@@ -13,7 +13,7 @@
 1. A correction is always a whole number of steps.
 2. A grid is corrected only where the loops single it out.
 3. Dates with no chain of measurements between them are never joined.
-4. My measured values remain untouched, even if the power fails.
+4. No command erases or changes the measured values of any stack, even if the power fails.
 5. No height is built on a measurement that the loops leave in doubt.
 6. A damaged file is refused, and never read as ground movement.
 
@@ -27,4 +27,5 @@
 - `check` and `history` refuse a damaged or unfinished corrections section, and `correct` replaces it.
 - `correct` refuses a stack whose header or tiles are damaged, and leaves it as it was.
 - At a damaged tile, or a stored correction that it wouldn't make itself, `history` stops. Earlier rows may already be on standard output, but `--out` is left as it was.
+- `history` refuses an `--out` file of 8 bytes or more that it can't read, since that may be a stack. `--out /dev/stdout` counts as the file that standard output leads to.
 - `pack` reads standard input if TEXT is `-`, and ignores blank lines and anything after a `#`.

@@ -26,7 +26,7 @@ Checks a stack of ground movement grids around loops of dates, corrects the patc
 | `pack TEXT STACK --step MM` | Makes a new stack file ([FORMAT.md](FORMAT.md)). `--tolerance MM` says how near to zero a loop has to total, and is a quarter of a step by default. `--tile CELLS` sets the side of a tile. |
 | `check STACK` | Lists the patches that are wrong or in doubt. Exits with 1 if any is in doubt, or corrections are yet to be stored. |
 | `correct STACK` | Lists them, and stores the corrections in a section at the end of the file. If it's interrupted, run it again. |
-| `history STACK` | Writes every cell's heights as CSV, using the stored corrections. If the loops don't single out one of them, it says to run `correct` again. It takes `--out FILE`, and `--row N --column N` for one cell. |
+| `history STACK` | Writes every cell's heights as CSV, using the stored corrections. If the loops don't single out one of them, it says to run `correct` again. It takes `--row N --column N` for one cell, and `--out FILE`, which it refuses if FILE begins as a stack does, even a damaged one. |
 
 Any failure exits with 2. Rows and columns count from 0.
 
@@ -84,7 +84,7 @@ These hold for any dates and any number of grids, in every run that doesn't pani
 
 **The file**
 - `correct` writes only past all that `pack` writes for the same header, and past every byte that's read as a tile.
-- `check` writes to no file, `pack` only makes a new one, and `history` writes to `--out` only after finding that it isn't the stack.
+- `check` writes to no file, `pack` only makes a new one, and `history` writes to `--out` only after finding that it isn't a stack: neither the one being read, nor any regular file that begins with `SINKSTK1`.
 - A section is accepted only with the right name, size and checksum, and a tile only with its own number. No command succeeds once a section has been refused, and `correct` doesn't write after a tile has been.
 
 ## What's only tested

@@ -7,7 +7,7 @@ import ./corrections { ByCell }
 import ./encoding
 import ./header { Extent }
 import ./millimeters { Millimeters }
-import ./stack { Stack }
+import ./stack { Stack, is_stack }
 import ./survey { Survey }
 import ./text_grids
 
@@ -109,7 +109,9 @@ fn correct(path: Path) -> u8 {
 fn history(path: Path, options: History) -> u8 {
   claim never uses files except [files.read, io.File.lock, io.save_or_print]
   claim before io.save_or_print(target, _) {
-    if target is some(name) { io.is_same_file(name, path) returned false }
+    if target is some(name) {
+      io.is_same_file(name, path) returned false and is_stack(name) returned false
+    }
   }
 
   claim before write_history(_, used, _) {
@@ -121,6 +123,7 @@ fn history(path: Path, options: History) -> u8 {
     fail Refusal { message: "--out is the stack itself" }
   }
 
+  refuse_stack(options.out?.path())
   stack = Stack.open(path)
   stored = stack.stored_corrections()
   write_history(stack, stored else Map(), options)
@@ -129,6 +132,10 @@ fn history(path: Path, options: History) -> u8 {
   }
 
   0
+}
+
+fn refuse_stack(out: Path?) {
+  if out is some(path) and is_stack(path) { fail Refusal { message: "--out is a stack" } }
 }
 
 fn write_history(stack: Stack, stored: ByCell, options: History) {

@@ -164,6 +164,15 @@ test "--out is refused just when it leads to a file that begins as a stack does"
   })
 }
 
+test "an --out that can't be read may be a stack, so it's refused" with scenarios {
+  with_stack(() => {
+    write_file("other", bytes_of("stack"))
+    main_host()
+      .run_function(() => file_details.set_metadata(io.open_to_write("other"), mode: 0o200))
+    expect run_command("history stack --out other") == refused(`"other": access is denied`)
+  })
+}
+
 type FileName = stack | other | spare
 
 // Something that a user might do, with any file in any place.

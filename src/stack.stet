@@ -10,6 +10,29 @@ pub type Stack { file: io.File, pub readonly header: Header }
 
 pub data Cell { row: Int, column: Int, measured: List<Change?> }
 
+// Whether the path leads to a regular file that begins as a stack does, however damaged the rest
+// is.
+pub fn is_stack(path: Path) -> Bool {
+  claim never uses files except [files.read]
+  claim if succeeds { io.stat(path) returned _ }
+  claim every contents: List<u8> {
+    if succeeds and io.holds(path.display(), contents) {
+      every io.stat(_) returned found {
+        result
+          == (found is some(stat)
+            and stat.kind == :file
+            and stat.size >= 8
+            and encoding.magic.bytes.is_prefix_of(contents))
+      }
+    }
+  }
+
+  // Nothing else is opened, since reading a pipe would wait, or take what's meant for its reader.
+  stat = io.stat(path) else return false
+  if stat.kind != :file or stat.size < encoding.magic.size { return false }
+  io.open(path).read_exact(0, encoding.magic.size) is some(start) and start == encoding.magic.bytes
+}
+
 pub fn Stack.open(path: Path) -> Stack {
   file = io.open(path)
   file.lock(shared: true)

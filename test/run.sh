@@ -25,3 +25,26 @@ expect_exit 0 correct pluit.stack
 head -c "$(wc -c < measured)" pluit.stack | cmp - measured
 expect_exit 0 history pluit.stack --out heights.csv
 [ "$(wc -l < heights.csv)" -eq 121 ]
+
+# A stack is never replaced, by whatever name.
+ln -s measured soft
+ln measured hard
+cp measured before
+for name in measured soft hard /dev/fd/3; do
+  expect_exit 2 history pluit.stack --out "$name" 3<> measured
+  grep -qx 'sinkstack: --out is a stack' err
+  cmp measured before
+done
+
+# Looking for one doesn't get in the way of other targets.
+"$PROGRAM" history pluit.stack --out /dev/stdout | cmp - heights.csv
+expect_exit 0 history pluit.stack --out /dev/stdout
+cmp out heights.csv
+"$PROGRAM" history pluit.stack --out /dev/stdout >> out
+"$PROGRAM" history pluit.stack --out /dev/stderr 2>> out
+cat heights.csv heights.csv heights.csv | cmp - out
+expect_exit 0 history pluit.stack --out /dev/null
+mkfifo pipe
+timeout 20 cmp pipe heights.csv &
+expect_exit 0 history pluit.stack --out pipe
+wait $!
