@@ -173,6 +173,20 @@ test "an --out that can't be read may be a stack, so it's refused" with scenario
   })
 }
 
+test "history doesn't replace a stack that's packed while it works" with scenarios {
+  cell = each("", "--row 0 --column 0")
+  with_stack(() => {
+    expect main_host().edit_disk(disk => disk.stall("stack"))
+    slow = scenarios.start_command("history stack --out other {cell}")
+    scenarios.wait(1s)
+    expect run_command("pack text other --step 5") == CommandResult {}
+    packed = bytes_of("other")
+    _ = main_host().edit_disk(disk => disk.stall(none))
+    expect slow.wait_for_exit(10s) == 2 and slow.stderr() == "sinkstack: --out is a stack\n"
+    expect bytes_of("other") == packed
+  })
+}
+
 type FileName = stack | other | spare
 
 // Something that a user might do, with any file in any place.
