@@ -28,4 +28,5 @@
 - `correct` refuses a stack whose header or tiles are damaged, and leaves it as it was.
 - At a damaged tile, or a stored correction that it wouldn't make itself, `history` stops. Earlier rows may already be on standard output, but `--out` is left as it was.
 - `history` refuses an `--out` file of 8 bytes or more that it can't read, since that may be a stack. `--out /dev/stdout` counts as the file that standard output leads to.
+- `history` looks at `--out` again once the CSV is ready. A stack that takes that name in the moment between this look and the save is still replaced.
 - `pack` reads standard input if TEXT is `-`, and ignores blank lines and anything after a `#`.

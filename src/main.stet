@@ -134,10 +134,6 @@ fn history(path: Path, options: History) -> u8 {
   0
 }
 
-fn refuse_stack(out: Path?) {
-  if out is some(path) and is_stack(path) { fail Refusal { message: "--out is a stack" } }
-}
-
 fn write_history(stack: Stack, stored: ByCell, options: History) {
   out = options.out?.path()
   rules = Analysis(stack.header)
@@ -146,13 +142,26 @@ fn write_history(stack: Stack, stored: ByCell, options: History) {
       message: "the last cell is row {stack.header.rows - 1}, column {stack.header.columns - 1}",
     }
 
-    io.save_or_print(out, add => add(analysis.csv_heading + rules.histories([cell], stored)))
+    write_csv(out, add => add(analysis.csv_heading + rules.histories([cell], stored)))
   } else {
-    io.save_or_print(out, add => {
+    write_csv(out, add => {
       add(analysis.csv_heading)
       stack.each_row(cells => rules.histories(cells, stored), csv => add(csv))
     })
   }
+}
+
+fn write_csv<E>(out: Path?, fill: fn(fn([u8]) fails io.Error) fails E | io.Error) {
+  io.save_or_print(out, add => {
+    fill(add)
+
+    // The file is only replaced after this, and `pack` may have taken its name in the meantime.
+    refuse_stack(out)
+  })
+}
+
+fn refuse_stack(out: Path?) {
+  if out is some(path) and is_stack(path) { fail Refusal { message: "--out is a stack" } }
 }
 
 fn run(command: Command) -> u8 {
