@@ -271,6 +271,33 @@ test "correct replaces whatever follows the tiles, even if that's longer" with s
   })
 }
 
+fn expect_second_stack_refused(bytes: [u8]) {
+  write_file("both", bytes)
+  for command in [
+    "correct both",
+    "check both",
+    "history both",
+    "history both --row 0 --column 0 --out csv",
+  ] {
+    expect run_command(command) == refused("this file holds more than one stack")
+    expect bytes_of("both") == bytes and read_file("csv") is none
+  }
+}
+
+// A stack with one value, in micrometers.
+fn tiny_stack(value: Int) -> List<u8> {
+  text = "grid 2026-01-27 2026-02-08\n{length_text(value)}"
+  expect run_command("pack - tiny{value} --step 27.733 --tile 22", input: text) == CommandResult {}
+  bytes_of("tiny{value}")
+}
+
+test "two stacks in one file are refused" with scenarios {
+  with_stack(() => {
+    one = tiny_stack(70)
+    expect_second_stack_refused(one + one)
+  })
+}
+
 test "one cell's history is refused if its own tile is damaged" with scenarios {
   with_stack(() => {
     var bytes = bytes_of("stack")
