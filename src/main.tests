@@ -196,6 +196,7 @@ type Act =
   | correct(FileName)
   | history(FileName, out: FileName, is_one_cell: Bool)
   | damage(FileName, position: u16)
+  | append(FileName, to: FileName)
 
 test "no command changes the measured values of any stack" (acts: [Act; 8]) with scenarios {
   with_stack(() => {
@@ -219,6 +220,11 @@ test "no command changes the measured values of any stack" (acts: [Act; 8]) with
           bytes[8 + Int(position) % (bytes.size - 8)] ^= 1  // Without those 8, it's not a stack.
           write_file(file.name, bytes)
           kept = copy bytes[..kept.size]
+        }
+        :append(file, to) => if measured.has(file.name) and measured.has(to.name) {
+          before = bytes_of(to.name)
+          write_file(to.name, before + bytes_of(file.name))
+          measured[to.name] = before + measured[file.name]
         }
       }
 
@@ -295,6 +301,51 @@ test "two stacks in one file are refused" with scenarios {
   with_stack(() => {
     one = tiny_stack(70)
     expect_second_stack_refused(one + one)
+  })
+}
+
+test "a second stack is refused after any part of the corrections, and whatever else" (
+  written: u8,
+  between: List<u8>,
+  after: List<u8>,
+) with scenarios {
+  with_stack(() => {
+    measured = bytes_of("stack")
+    _ = run_command("correct stack")
+    corrected = bytes_of("stack")
+    unfinished = corrected[..measured.size + Int(written) % (corrected.size - measured.size)]
+    for first in [measured[..], unfinished, corrected[..]] {
+      expect_second_stack_refused(concat([first, between, "SINKSTK1", after]))
+    }
+  })
+}
+
+// The lost byte is the one that a stack begins with, so the last tile still seems sound.
+test "a second stack is refused even if it begins inside the first one's checksum" with scenarios {
+  with_stack(() => {
+    one = tiny_stack(110)
+    expect one.ends_with("S")
+    expect_second_stack_refused(concat([one[..one.size - 1], one]))
+  })
+}
+
+test "correct replaces what only looks like a second stack" with scenarios {
+  tail = each("SINKSTK", "INKSTK1", "SINKSTK2", "SINK STK1")
+  with_stack(() => {
+    measured = bytes_of("stack")
+    _ = run_command("correct stack")
+    corrected = bytes_of("stack")
+    write_file("stack", concat([measured, tail]))
+    expect run_command("correct stack").exit_code == 0 and bytes_of("stack") == corrected
+  })
+}
+
+test "measured values that spell SINKSTK1 aren't a second stack" with scenarios {
+  with_stack(() => {
+    text = "grid 2026-01-05 2026-01-17\n1263421.779 827020.371"
+    _ = run_command("pack - other --step 5", input: text)
+    expect bytes_of("other")[8..].contains("SINKSTK1")
+    expect run_command("correct other").exit_code == 0
   })
 }
 

@@ -117,10 +117,21 @@ pub fn Stack.stored_corrections(self) -> ByCell? {
   }
 }
 
+// Whether cutting the file off here would take no byte of the 8 that a stack begins with.
+spec fn starts_no_stack_past(contents: [u8], end: Int) -> Bool {
+  every at: Int { if appears_at(contents, encoding.magic, at) { at + 8 <= end } }
+}
+
 // Writes in place, and only past the measured values, which may be gigabytes. If that's cut short,
 // the section's checksum shows it, and the corrections can be worked out again.
 pub fn Stack.store(self, by_cell: ByCell) {
   claim before io.File.resize(_, size) { size >= encoding.measured_size(@header) }
+  claim before io.File.resize(_, size) {
+    every contents: List<u8> {
+      if io.holds(@file.name, contents) { starts_no_stack_past(contents, size) }
+    }
+  }
+
   claim before io.File.write_at(_, at, _) { at >= encoding.measured_size(@header) }
   claim before io.File.write_at(_, _, written) { written == encoding.encode_corrections(by_cell) }
   claim before io.File.sync(_) { io.File.write_at returned _ }
