@@ -36,4 +36,4 @@ It has a record for each corrected value, sorted by row, column and grid. It may
 | u32, u32, u32 | the row, the column and the grid |
 | i64 | the number of steps to add to the measured value, which isn't 0 |
 
-Everything after the last tile counts as this section, and `correct` replaces it.
+Everything after the last tile counts as this section, and `correct` replaces it, unless it has the bytes `SINKSTK1` anywhere. Then the file holds more than one stack, and `check`, `correct` and `history` refuse it and leave it as it was. They do so too if those bytes begin in the last tile and end after it.

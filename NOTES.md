@@ -4,7 +4,6 @@
 - **When do the loops "single out one grid"?** Here, when the other routes between its dates outvote it, no other grids anywhere in the cell could account for the open loops as simply, and correcting it opens no loop that was closed. No rule can see errors that cancel around a loop: if two of a date's three grids are off by the same step, the loops look exactly as they would if the third were.
 - **Must every grid that the loops single out be corrected?** The spec says "only when", so the rules err toward doubt. Of the corrections that every simplest repair agrees on, they make over 99.9% in generated cells with one wrong grid, a third to two thirds with two, and under half with three. The rest are doubtful. A search for the simplest repairs would make more, and be much slower.
 - **What if all of a cell's year-long grids have lost a step?** The loops can't tell that from a step in a few short grids, so most or all of the cell is doubtful. Preferring the short grids would save its history, but that's an assumption that the spec doesn't make.
-- **Does "the measured values remain untouched" cover other stacks?** It does, but `correct` still replaces a second stack that `cat` has put after the last tile.
 - **Should TEXT have to end with a newline?** It needn't, so if it's cut off inside its last number, `pack` stores the digits that are left.
 - **Is a grid that lies on no loop "trustworthy"?** Nothing speaks against it, so it's chained, and each height that depends on it is marked as unchecked.
 - **How near to zero must a loop total?** Real grids are noisy, so each stack has a tolerance, which is less than half a step. It's the same for a loop of any length.
@@ -16,6 +15,7 @@
 4. No command erases or changes the measured values of any stack, even if the power fails.
 5. No height is built on a measurement that the loops leave in doubt.
 6. A damaged file is refused, and never read as ground movement.
+7. An interrupted `correct` is mended by running it again.
 
 ## Other rules
 - A height follows the chain with the fewest grids. Other chains aren't averaged in.
@@ -28,5 +28,5 @@
 - `correct` refuses a stack whose header or tiles are damaged, and leaves it as it was.
 - At a damaged tile, or a stored correction that it wouldn't make itself, `history` stops. Earlier rows may already be on standard output, but `--out` is left as it was.
 - `history` refuses an `--out` file of 8 bytes or more that it can't read, since that may be a stack. `--out /dev/stdout` counts as the file that standard output leads to.
-- `history` looks at `--out` again once the CSV is ready. A stack that takes that name in the moment between this look and the save is still replaced.
+- `history` looks at `--out` again once the CSV is ready. `correct` looks for a second stack again just before it writes. A stack that arrives in the moment between that look and the write is still lost.
 - `pack` reads standard input if TEXT is `-`, and ignores blank lines and anything after a `#`.

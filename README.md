@@ -28,7 +28,7 @@ Checks a stack of ground movement grids around loops of dates, corrects the patc
 | `correct STACK` | Lists them, and stores the corrections in a section at the end of the file. If it's interrupted, run it again. |
 | `history STACK` | Writes every cell's heights as CSV, using the stored corrections. If the loops don't single out one of them, it says to run `correct` again. It takes `--row N --column N` for one cell, and `--out FILE`, which it refuses if FILE begins as a stack does, even a damaged one. |
 
-Any failure exits with 2. Rows and columns count from 0.
+Any failure exits with 2. `check`, `correct` and `history` refuse a file that holds more than one stack, as `cat` would make. Rows and columns count from 0.
 
 In TEXT, each grid is a line `grid FROM TO` and then a line for each row. A value is the change in millimeters, negative where the ground sank, with up to three decimals, or `nan`.
 
@@ -83,7 +83,7 @@ These hold for any dates and any number of grids, in every run that doesn't pani
 - `correct` writes the corrections that were kept, and syncs them before it succeeds. `history` uses the ones that it read, and only if the rules above give each of them too.
 
 **The file**
-- `correct` writes only past all that `pack` writes for the same header, and past every byte that's read as a tile.
+- `correct` writes only past all that `pack` writes for the same header, and past every byte that's read as a tile. What it cuts off there has no `SINKSTK1`, unless another program changes the file just then.
 - `check` writes to no file, `pack` only makes a new one, and `history` writes to `--out` only after finding that it isn't a stack: neither the one being read, nor any regular file that begins with `SINKSTK1`.
 - A section is accepted only with the right name, size and checksum, and a tile only with its own number. No command succeeds once a section has been refused, and `correct` doesn't write after a tile has been.
 
@@ -95,6 +95,7 @@ These hold for any dates and any number of grids, in every run that doesn't pani
 - That the routes and the chains are the shortest, and that the loops which are reused from cell to cell are those that a fresh search finds.
 - Reading TEXT, how numbers are laid out in a section, cutting the tiles into rows of cells and passing on each row's results, gathering patches, and the wording of the reports and the CSV. Generated stacks are followed from `pack` to the stored bytes and the CSV.
 - That a flipped bit or a lost end is noticed by `check`, `correct` and `history`. `history` for one cell reads only that cell's tile.
+- That `check` and `history` refuse a second stack, and that `correct` still replaces anything else after the tiles. Commands are also drawn at random, with any file in any place, and no stack's measured values may change.
 - That the measured values survive a kill, a power loss or a failing disk, and that two commands can run at once.
 
 ## Size

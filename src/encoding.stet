@@ -13,7 +13,7 @@ const fixed_header_size = 20
 const correction_size = 20
 const not_measured = i32.min_value()
 
-pub type Damage = not_a_stack | cut_short | header | tile(Int) | corrections
+pub type Damage = not_a_stack | cut_short | header | tile(Int) | corrections | second_stack
 
 pub Damage is Shown {
   fn text(self) -> Text {
@@ -23,6 +23,7 @@ pub Damage is Shown {
       :header => "the stack's header is damaged"
       :tile(number) => "tile {number} is damaged"
       :corrections => "the corrections are damaged, unfinished or out of date, so run correct again"
+      :second_stack => "this file holds more than one stack"
     }
   }
 }

@@ -6,6 +6,8 @@ import ./encoding { Damage }
 import ./header { Header }
 import ./network { Change }
 
+const piece_size = 1 << 16  // How much of a file is searched at a time.
+
 pub type Stack { file: io.File, pub readonly header: Header }
 
 pub data Cell { row: Int, column: Int, measured: List<Change?> }
@@ -52,7 +54,33 @@ fn Stack.of(take file: io.File) -> Stack {
   size = file.size()
   start = read(file, 0, min(size, encoding.magic.size + encoding.prefix_size))
   bytes = read(file, encoding.magic.size, encoding.header_size(start, size))
-  Stack { file, header: encoding.decode_header(bytes, size) }
+  header = encoding.decode_header(bytes, size)
+  refuse_second_stack(file, encoding.measured_size(header))
+  Stack { file, header }
+}
+
+// `end` is where the first stack's tiles end. What follows may be too large to hold in memory.
+fn refuse_second_stack(file: io.File, end: Int) {
+  claim every contents: List<u8> {
+    if succeeds and io.holds(file.name, contents) { starts_no_stack_past(contents, end) }
+  }
+
+  // Each piece reaches back, to see the first bytes of a stack even if they lie across its start.
+  size = file.size()
+  var done = end
+  while done < size {
+    invariant every contents: List<u8> {
+      if io.holds(file.name, contents) {
+        contents.size == size and every at: Int {
+          if appears_at(contents, encoding.magic, at) { at + 8 <= end or at + 8 > done }
+        }
+      }
+    }
+
+    start = done - (encoding.magic.size - 1)
+    done = min(done + piece_size, size)
+    if read(file, start, done - start).contains(encoding.magic) { fail Damage.second_stack }
+  }
 }
 
 fn read(file: io.File, at: Int, size: Int) -> List<u8> {
@@ -119,7 +147,9 @@ pub fn Stack.stored_corrections(self) -> ByCell? {
 
 // Whether cutting the file off here would take no byte of the 8 that a stack begins with.
 spec fn starts_no_stack_past(contents: [u8], end: Int) -> Bool {
-  every at: Int { if appears_at(contents, encoding.magic, at) { at + 8 <= end } }
+  every at: Int {
+    if appears_at(contents, encoding.magic, at) { at + 8 <= end }
+  }
 }
 
 // Writes in place, and only past the measured values, which may be gigabytes. If that's cut short,
@@ -136,10 +166,13 @@ pub fn Stack.store(self, by_cell: ByCell) {
   claim before io.File.write_at(_, _, written) { written == encoding.encode_corrections(by_cell) }
   claim before io.File.sync(_) { io.File.write_at returned _ }
   claim if succeeds { io.File.sync returned _ }
-  claim never uses files except [io.File.resize, io.File.write_at, io.File.sync]
+  claim never uses files except [files.read, io.File.resize, io.File.write_at, io.File.sync]
 
   start = encoding.measured_size(@header)
   bytes = encoding.encode_corrections(by_cell)
+
+  // `cat` takes no lock, so it may have added one since the file was opened.
+  refuse_second_stack(@file, start)
 
   // The old section is cut off first, since writing over one whose sync failed may not last.
   @file.resize(start)
