@@ -150,9 +150,7 @@ test "in a long and noisy run of dates, nothing is corrected or trusted on a gue
   for max_dates in [8, 10, 12, 14, 30] { expect_no_guesses(realistic(edit rng, max_dates)) }
 }
 
-test "no loop of trusted grids is off by a step, however long it is" (seed: u32) {
-  var rng = random.new(seed)
-  trial = samples.lost_step(edit rng)
+fn expect_trusted_loops_close(trial: Planted) {
   (cell, loops) = (trial.cell, trial.cell.loops())
   made = find(cell.network, loops, scale, cell.values)
   var errors = copy trial.errors
@@ -165,6 +163,42 @@ test "no loop of trusted grids is off by a step, however long it is" (seed: u32)
   }
 
   expect every_loop_closes(cell.network, errors)
+}
+
+test "no loop of trusted grids is off by a step, however long it is" (seed: u32) {
+  var rng = random.new(seed)
+  expect_trusted_loops_close(samples.lost_step(edit rng))
+}
+
+test "nor is one where noise has opened a loop" (seed: u32) {
+  var rng = random.new(seed)
+  for max_year in List.filled(20, 8) + [12, 30] {
+    quiet = samples.lost_step(edit rng, max_year, spacing: 1 + rng.below(3), max_noise: 0)
+    expect_trusted_loops_close(samples.with_loud_noise(edit rng, quiet))
+  }
+}
+
+test "where noise has opened a loop, nothing is corrected or trusted on a guess" (seed: u32) {
+  var rng = random.new(seed)
+  pairs = samples.realistic_pairs(edit rng, 14)
+  scattered = samples.plant_errors(edit rng, pairs, max_noise: 0)
+  lost = samples.lost_step(edit rng, max_year: 6, spacing: 1 + rng.below(3), max_noise: 0)
+  for quiet in [scattered, lost] { expect_no_guesses(samples.with_loud_noise(edit rng, quiet)) }
+}
+
+// The two together stay under half a step. With more, a loop that's a step off can look like noise.
+test "nor is anything among 13 dates, whichever two grids have the noise" {
+  text = "0-1 0-6=1 1-2 2-3 2-8=1 3-4 4-5 4-10=1 5-6 6-7 6-12=1 7-8 8-9 9-10 10-11 11-12"
+  first = each(0..16)
+  noise = each((24, 24), (24, -24), (-24, 24), (-24, -24))
+  for second in first + 1..16 {
+    var trial = planted(text)
+    for (grid, amount) in [(first, noise.0), (second, noise.1)] {
+      trial.cell.values[grid] = trial.cell.values[grid].map(value => Change(value + amount))
+    }
+
+    expect_no_guesses(trial)
+  }
 }
 
 test "doubt at one end of a run doesn't stop three corrections along it" {

@@ -477,6 +477,56 @@ test "a step in all of the year-long grids is noticed, and isn't chained" with s
   })
 }
 
+// The four long grids are a step too high, and in each cell two grids have 8 mm of noise.
+const noisy_text = """
+  grid 2026-01-05 2026-01-17
+  -11 -3
+  grid 2026-01-05 2026-03-18
+  10 10
+  grid 2026-01-17 2026-01-29
+  -3 -3
+  grid 2026-01-29 2026-02-10
+  -3 -3
+  grid 2026-01-29 2026-04-11
+  10 10
+  grid 2026-02-10 2026-02-22
+  -3 -3
+  grid 2026-02-22 2026-03-06
+  -3 -3
+  grid 2026-02-22 2026-05-05
+  10 10
+  grid 2026-03-06 2026-03-18
+  -3 -3
+  grid 2026-03-18 2026-03-30
+  -3 5
+  grid 2026-03-18 2026-05-29
+  10 10
+  grid 2026-03-30 2026-04-11
+  -3 -3
+  grid 2026-04-11 2026-04-23
+  -3 -3
+  grid 2026-04-23 2026-05-05
+  -3 -3
+  grid 2026-05-05 2026-05-17
+  -3 5
+  grid 2026-05-17 2026-05-29
+  5 -3
+  """
+
+test "such a step isn't chained where noise has opened a loop, either" with scenarios {
+  column = each(0, 1)
+  scenarios.run(main, autostart: false, files: [("text", noisy_text)], () => {
+    expect run_command("pack text stack --step 28") == CommandResult {}
+    var blank = copy analysis.csv_heading
+    for date in 0..13 {
+      blank.add("0,{column},{Date.from_day_number(20_458 + 12 * date)},,,\n")
+    }
+
+    outcome = run_command("history stack --row 0 --column {column}")
+    expect outcome.exit_code == 0 and outcome.stdout == blank
+  })
+}
+
 test "a stored correction of a value that wasn't measured is refused" with scenarios {
   with_stack(() => {
     forged = Map.of_pairs([((3, 0), List.filled(1, corrections.Correction { grid: 1, steps: 1 }))])

@@ -87,7 +87,7 @@ pub fn realistic_pairs(edit rng: random.Rng, max_dates: Int) -> List<(Int, Int)>
 }
 
 // A cell with gaps, noise and up to six wrong grids, which are often close together.
-pub fn plant_errors(edit rng: random.Rng, pairs: [(Int, Int)]) -> Planted {
+pub fn plant_errors(edit rng: random.Rng, pairs: [(Int, Int)], max_noise: Int = 3) -> Planted {
   gap_percent = rng.below(40)
   var errors = pairs.map(_ => if rng.below(100) < gap_percent { none } else { some(0) })
   (start, width) = (rng.below(pairs.size), 6 + rng.below(pairs.size))
@@ -96,19 +96,27 @@ pub fn plant_errors(edit rng: random.Rng, pairs: [(Int, Int)]) -> Planted {
   }
 
   // The most noise opens some long loops, but is far too little to pass for a step.
-  noise = rng.below(4)
+  noise = rng.below(max_noise + 1)
   measure(edit rng, pairs, errors, noise)
 }
 
 // A run of several years, with a year-long grid from most dates. Either those are all a step off,
 // or the short grids across one gap between dates are. Few loops show that, and they're long.
-pub fn lost_step(edit rng: random.Rng) -> Planted {
-  (reach, year) = (1 + rng.below(3), 6 + rng.below(25))
+// With a `spacing` of 2, every other year-long grid is left out.
+pub fn lost_step(
+  edit rng: random.Rng,
+  max_year: Int = 30,
+  spacing: Int = 1,
+  max_noise: Int = 1,
+) -> Planted {
+  (reach, year) = (1 + rng.below(3), 6 + rng.below(max_year - 5))
   date_count = 2 * year + rng.below(year)
   var pairs = List<(Int, Int)>()
   for from in 0..date_count {
     for to in from + 1..date_count {
-      if to - from <= reach or to - from == year { pairs.push((from, to)) }
+      if to - from <= reach or (to - from == year and from % spacing == 0) {
+        pairs.push((from, to))
+      }
     }
   }
 
@@ -123,8 +131,22 @@ pub fn lost_step(edit rng: random.Rng) -> Planted {
     if rng.below(100) < gap_percent { none } else { some(Int(is_wrong)) }
   })
 
-  noise = rng.below(2)
+  noise = rng.below(max_noise + 1)
   measure(edit rng, pairs, errors, noise)
+}
+
+// Gives up to four grids enough noise to open a loop. All of it together is under half a step, so
+// in a cell that had none before, it can't pass for a step or hide one.
+pub fn with_loud_noise(edit rng: random.Rng, take trial: Planted) -> Planted {
+  count = 1 + rng.below(4)
+  most = (scale.step / 2 - 1) / count
+  for _ in 0..count {
+    noise = [-1, 1][rng.below(2)] * (scale.tolerance + 1 + rng.below(most - scale.tolerance))
+    grid = rng.below(trial.errors.size)
+    trial.cell.values[grid] = trial.cell.values[grid].map(value => Change(value + noise))
+  }
+
+  trial
 }
 
 // Measures sinking ground, with these errors in steps, and up to this much noise in each grid.
