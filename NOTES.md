@@ -13,7 +13,7 @@
 2. A grid is corrected only where the loops single it out.
 3. Dates with no chain of measurements between them are never joined.
 4. No command erases or changes the measured values of any stack, even if the power fails.
-5. No height is built on a measurement that the loops leave in doubt.
+5. No height is built on a measurement that the loops leave in doubt, with or without noise.
 6. A damaged file is refused, and never read as ground movement.
 7. An interrupted `correct` is mended by running it again.
 

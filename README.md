@@ -71,6 +71,7 @@ These hold for any dates and any number of grids, in every run that doesn't pani
 **Doubt**
 - A confirmed value has at most half of its loops open, and a closed loop with no doubtful grid. No repair that's as simple as the trial one moves it by a step.
 - Where the only errors are whole steps and the loops that were found close, so does every other loop of trusted grids.
+- Whatever the noise and whichever loops are open, one set of heights is within half a step of every trusted value. Unless a loop is off by over half a step, those heights are exact totals along chains of grids, so they can't hide a step by spreading it over several.
 - A loop that's off by a step always has a doubtful grid. Where every loop closes and the trial repair changes nothing, nothing is doubted.
 - Only confirmed values, and those that lie on no loop at all, are trusted. A grid with no value never is.
 
@@ -89,7 +90,7 @@ These hold for any dates and any number of grids, in every run that doesn't pani
 
 ## What's only tested
 - That the trial repair is small, and leaves no loop off by a step in a cell with noise or an open loop. So the corrections and the trusted values are also compared with a search for every simplest repair. Those cells have up to 30 dates, each joined to the next few, with year-long grids, gaps, noise and up to six wrong grids.
-- That no loop of trusted grids is off by a step where there's noise or an open loop, on runs of up to 90 dates with a year-long grid from most.
+- That no loop of trusted grids is off by a step where there's noise or an open loop, on runs of up to 90 dates with year-long grids. In some of these cells, and of those above, a few grids have enough noise to open a loop, but under half a step in all.
 - That `history` accepts the corrections that `correct` stored.
 - That a cell with several wrong grids gets corrections, and how much of a cell with an open loop stays trusted.
 - That the routes and the chains are the shortest, and that the loops which are reused from cell to cell are those that a fresh search finds.

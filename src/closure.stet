@@ -50,6 +50,13 @@ pub spec fn all_close(loops: Loops, scale: Scale, values: [Change?]) -> Bool {
   }
 }
 
+// Whether each loop totals half a step or less, as it does if only noise has opened it.
+pub spec fn none_is_far_off(loops: Loops, scale: Scale, values: [Change?]) -> Bool {
+  every grid, detours in loops.detours {
+    every detour in detours { 2 * total(grid, detour, values).abs() <= scale.step }
+  }
+}
+
 pub fn misclosure(grid: Size, detour: Detour, values: [Change?]) -> Int {
   claim result == total(grid, detour, values)
 

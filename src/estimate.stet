@@ -22,6 +22,19 @@ pub fn grids_to_change(
     }
   }
 
+  // With any noise, the rest are near one set of heights. Unless a loop is far off, those are
+  // chained.
+  claim any fit: Fit {
+    (every grid in 0..network.pairs.size {
+      result.has(grid) or fit.is_near(grid, network, scale, values)
+    })
+      and if every each in open {
+        2 * closure.total(each.grid, each.detour, values).abs() <= scale.step
+      } {
+        fit.is_chained(network, values)
+      }
+  }
+
   // It finds no fault with exact grids.
   claim every truth: Truth {
     if open.is_empty() and truth.unit == 0 and truth.explains(network, values) { result.is_empty() }
@@ -33,6 +46,10 @@ pub fn grids_to_change(
   // that the grids agree.
   heights = fit_heights(network, values, spared_grids(values, far_off))
   spec fit = Fit { heights }
+  prove if far_off.is_empty() { fit.is_chained(network, values) } by {
+    fit.chains_fix_it(network, values)
+  }
+
   var grids = List<Size>()
   for grid, pair in network.pairs {
     invariant every truth: Truth {
@@ -40,6 +57,8 @@ pub fn grids_to_change(
         every done in 0..grid { grids.has(done) or fit.gives(done, network, values) }
       }
     }
+
+    invariant every done in 0..grid { grids.has(done) or fit.is_near(done, network, scale, values) }
 
     value = values[grid] else continue
     prove every truth: Truth {
@@ -70,6 +89,37 @@ pub spec fn Fit.gives(self, grid: Int, network: Network, values: [Change?]) -> B
   pair = network.pairs.get(grid) else return false
   if 0 <= grid < values.size and values[grid] is some(value) {
     value == true_change(@heights, pair.from, pair.to)
+  }
+}
+
+pub spec fn Fit.is_near(
+  self,
+  grid: Int,
+  network: Network,
+  scale: Scale,
+  values: [Change?],
+) -> Bool {
+  pair = network.pairs.get(grid) else return false
+  if 0 <= grid < values.size and values[grid] is some(value) {
+    2 * (value - true_change(@heights, pair.from, pair.to)).abs() <= scale.step
+  }
+}
+
+// Whether the grids that these heights give exactly are enough to fix the change across every
+// other. Then a grid's misfit is the whole total around a loop, and no step can be spread over
+// several.
+pub spec fn Fit.is_chained(self, network: Network, values: [Change?]) -> Bool {
+  every other: Fit {
+    if every grid in 0..network.pairs.size {
+      if @gives(grid, network, values) { other.gives(grid, network, values) }
+    } {
+      every grid, pair in network.pairs {
+        if grid < values.size and values[grid] is not none {
+          true_change(other.heights, pair.from, pair.to)
+            == true_change(@heights, pair.from, pair.to)
+        }
+      }
+    }
   }
 }
 
@@ -115,7 +165,7 @@ fn spared_grids(values: [Change?], open: [OpenLoop]) -> List<Bool> {
 // chain of grids and then look like a step beside another.
 fn fit_heights(network: Network, values: [Change?], is_spared: [Bool]) -> List<Int> {
   claim every truth: Truth {
-    if truth.explains(network, values) {
+    if truth.explains_chains(result, result.map(_ => true), network, values) {
       every grid, pair in network.pairs {
         if is_spared.get(grid) == true {
           truth.offset(pair.from, result.get(pair.from) else 0)
@@ -151,37 +201,52 @@ fn fit_heights(network: Network, values: [Change?], is_spared: [Bool]) -> List<I
           }
         }
 
-        invariant every truth: Truth {
-          if truth.explains(network, values) {
-            every each in estimates { truth.offset(date, each) == truth.offset(first, 0) }
-          }
+        invariant every each in estimates {
+          any done in legs { leg_gives(done, each, heights, is_placed, values, is_spared) }
         }
 
         if not is_spared[leg.grid] { continue }
         if is_placed[leg.to] {
           estimates.push(heights[leg.to] - leg.change(values))
-          prove every truth: Truth {
-            if truth.explains(network, values) {
-              truth.offset(date, heights[leg.to] - leg.rise(values))
-                == truth.offset(leg.to, heights[leg.to])
-            }
-          } by {
-            truth.offset_carries(leg, heights[leg.to], network, values)
-          }
+          prove leg_gives(
+            leg,
+            heights[leg.to] - leg.rise(values),
+            heights,
+            is_placed,
+            values,
+            is_spared,
+          )
         } else {
           queue.push_back(leg.to)
         }
       }
 
       estimates.sort()
+      spec (old_heights, was_placed) = (heights, is_placed)
       if not estimates.is_empty() { heights[date] = estimates[estimates.size / 2] }
+      is_placed[date] = true
       prove every truth: Truth {
-        if truth.explains(network, values) {
-          truth.offset(date, heights[date]) == truth.offset(first, 0)
+        if truth.explains_chains(heights, is_placed, network, values) {
+          truth.explains_chains(old_heights, was_placed, network, values)
         }
       }
 
-      is_placed[date] = true
+      prove every leg in legs {
+        every truth: Truth {
+          if leg_gives(leg, heights[date], old_heights, was_placed, values, is_spared)
+              and truth.explains_chains(heights, is_placed, network, values) {
+            truth.offset(date, heights[date]) == truth.offset(leg.to, heights[leg.to])
+          }
+        }
+      } by {
+        truth.offset_carries(leg, heights, is_placed, network, values)
+      }
+
+      prove every truth: Truth {
+        if truth.explains_chains(heights, is_placed, network, values) {
+          truth.offset(date, heights[date]) == truth.offset(first, 0)
+        }
+      }
     }
   }
 

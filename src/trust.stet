@@ -37,6 +37,15 @@ pub fn assess(network: Network, loops: Loops, scale: Scale, values: [Change?]) -
     }
   }
 
+  // Whatever the noise, and whichever loops are open, one set of heights fits every trusted value.
+  claim if values.size == network.pairs.size {
+    any fit: Fit {
+      (every grid, standing in result {
+        if standing.is_trusted { fit.is_near(grid, network, scale, values) }
+      }) and if closure.none_is_far_off(loops, scale, values) { fit.is_chained(network, values) }
+    }
+  }
+
   // No repair that's as small as the estimate moves a confirmed value by a step. That there really
   // is a repair of that size is only tested.
   claim if loops.suit(network, values) {

@@ -38,7 +38,7 @@ spec fn are_true(
   heights.size == is_placed.size
     and (every date, placed in is_placed { placed or heights[date] == 0 })
     and every truth: Truth {
-      if truth.explains(network, values) {
+      if truth.explains_chains(heights, is_placed, network, values) {
         every grid, pair in network.pairs {
           if is_spared.get(grid) == true {
             (has_from, has_to) = (is_placed.get(pair.from) == true, is_placed.get(pair.to) == true)
@@ -63,15 +63,89 @@ spec fn Truth.offset(self, date: Int, height: Int) -> Int {
   @reduce(height - (@ground.get(date) else 0))
 }
 
-proof fn Truth.offset_carries(self, leg: Leg, height: Int, network: Network, values: [Change?]) {
-  require @explains(network, values), leg.follows(network.pairs)
-  require leg.grid < values.size, values[leg.grid] is not none
+// Like `explains`, for just the grids between placed dates that these heights give exactly.
+spec fn Truth.explains_chains(
+  self,
+  heights: [Int],
+  is_placed: [Bool],
+  network: Network,
+  values: [Change?],
+) -> Bool {
+  every grid, pair in network.pairs {
+    if grid < values.size
+        and values[grid] is some(value)
+        and is_placed.get(pair.from) == true
+        and is_placed.get(pair.to) == true
+        and value == true_change(heights, pair.from, pair.to) {
+      @reduce(value - true_change(@ground, pair.from, pair.to)) == 0
+    }
+  }
+}
 
-  claim @offset(leg.from, height - leg.rise(values)) == @offset(leg.to, height)
+// Whether a spared grid to a placed date puts the leg's own date at this height.
+spec fn leg_gives(
+  leg: Leg,
+  height: Int,
+  heights: [Int],
+  is_placed: [Bool],
+  values: [Change?],
+  is_spared: [Bool],
+) -> Bool {
+  is_spared.get(leg.grid) == true
+    and is_placed.get(leg.to) == true
+    and leg.grid < values.size
+    and values[leg.grid] is not none
+    and height == (heights.get(leg.to) else 0) - leg.rise(values)
+}
+
+proof fn Truth.offset_carries(
+  self,
+  leg: Leg,
+  heights: [Int],
+  is_placed: [Bool],
+  network: Network,
+  values: [Change?],
+) {
+  require @explains_chains(heights, is_placed, network, values), leg.follows(network.pairs)
+  require leg.grid < values.size, values[leg.grid] is not none
+  require is_placed.get(leg.from) == true, is_placed.get(leg.to) == true
+  require leg.rise(values) == true_change(heights, leg.from, leg.to)
+
+  claim @offset(leg.from, heights.get(leg.from) else 0)
+    == @offset(leg.to, heights.get(leg.to) else 0)
 
   error = leg.rise(values) - true_change(@ground, leg.from, leg.to)
-  above = height - (@ground.get(leg.to) else 0)
+  above = (heights.get(leg.to) else 0) - (@ground.get(leg.to) else 0)
   @drops_units(above, -error)
+}
+
+// Any other fit can stand for the truth, with no errors in the grids that both give.
+proof fn Fit.chains_fix_it(self, network: Network, values: [Change?]) {
+  require every truth: Truth {
+    if truth.explains_chains(@heights, @heights.map(_ => true), network, values) {
+      every grid, pair in network.pairs {
+        if grid < values.size and values[grid] is not none {
+          truth.offset(pair.from, @heights.get(pair.from) else 0)
+            == truth.offset(pair.to, @heights.get(pair.to) else 0)
+        }
+      }
+    }
+  }
+
+  claim @is_chained(network, values)
+
+  prove every other: Fit {
+    if every grid in 0..network.pairs.size {
+      if @gives(grid, network, values) { other.gives(grid, network, values) }
+    } {
+      Truth { ground: other.heights, unit: 0 }.explains_chains(
+        @heights,
+        @heights.map(_ => true),
+        network,
+        values,
+      )
+    }
+  }
 }
 
 proof fn Truth.misfit_is_whole(self, from: Int, to: Int, low: Int, high: Int, value: Int) {
