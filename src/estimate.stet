@@ -208,14 +208,6 @@ fn fit_heights(network: Network, values: [Change?], is_spared: [Bool]) -> List<I
         if not is_spared[leg.grid] { continue }
         if is_placed[leg.to] {
           estimates.push(heights[leg.to] - leg.change(values))
-          prove leg_gives(
-            leg,
-            heights[leg.to] - leg.rise(values),
-            heights,
-            is_placed,
-            values,
-            is_spared,
-          )
         } else {
           queue.push_back(leg.to)
         }

@@ -106,6 +106,5 @@ pub proof fn Header.tiles_follow_on(self, tile: Int) {
     prove (tile + 1) / across == band and (tile + 1) % across == place + 1
   } else {
     prove (tile + 1) / across == band + 1 and (tile + 1) % across == 0
-    prove end == (band * @tile_side + @tile_rows(tile)) * @columns
   }
 }

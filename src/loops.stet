@@ -85,7 +85,6 @@ fn shortest_route(network: Network, is_free: [Bool], start: u32, goal: u32) -> L
   var queue: List<u32> = [start], next = 0
   while arrivals[goal] is none {
     invariant are_arrivals(arrivals, network, is_free)
-    invariant queue.has(start) and next <= queue.size
     invariant every reached, arrival in arrivals {
       arrival is none or any queued in queue { queued == reached }
     }
@@ -104,10 +103,6 @@ fn shortest_route(network: Network, is_free: [Bool], start: u32, goal: u32) -> L
 
     next += 1
     for i, leg in network.legs_from[date] {
-      invariant every reached, arrival in arrivals {
-        arrival is none or any queued in queue { queued == reached }
-      }
-
       invariant have_arrived(network.legs_from[date][..i], arrivals, is_free, start)
 
       if is_free[leg.grid] and leg.to != start and arrivals[leg.to] is none {

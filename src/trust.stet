@@ -170,6 +170,8 @@ fn doubt_unexplained(
   var is_cause = Map<Size, Bool>()
   for i, each in open {
     invariant only_doubts(old standings, standings)
+
+    // Each loop so far that's off by a step has a doubtful grid.
     invariant if outvoted_are_doubted(loops, open_counts, old standings) {
       every done in open[..i] {
         if is_off_by_a_step(done.grid, done.detour, scale, values) {
@@ -251,6 +253,7 @@ fn doubt_unsupported(loops: Loops, scale: Scale, values: [Change?], edit standin
   while not is_stable {
     is_stable = true
     for grid, detours in loops.detours {
+      // A pass that changes nothing has found support for each grid so far.
       invariant if is_stable {
         are_supported(loops.detours[..grid], scale, values, standings)
       }

@@ -35,8 +35,6 @@ proof fn rivals_are_larger(
   }
 
   each_needs_its_own(evidence, grid, detours, changed)
-  prove detours.count(detour => evidence.backs(detour, grid, steps, scale, values))
-    <= detours.count(detour => evidence.is_clear_of(detour, grid) and detour_holds(detour, changed))
 }
 
 // No changed grid lies on two of the loops and routes that are counted.
