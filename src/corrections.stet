@@ -3,7 +3,7 @@ part lemmas/corrections
 
 import ./blame { Blame }
 import ./closure { OpenLoop, Scale }
-import ./estimate
+import ./estimate { Fit }
 import ./evidence { Evidence, is_settled }
 import ./loops { Loops, uses_of }
 import ./network { Change, Leg, Network, true_change, value_of }
@@ -144,6 +144,15 @@ fn complete_repair(
 ) -> List<Size> {
   claim if corrections is [only] and only.is_cure(network, loops, scale, measured) {
     result.size == 1
+  }
+
+  // Whatever the noise, one set of heights fits the rest.
+  claim any fit: Fit {
+    corrected = apply(scale, measured, corrections)
+    (every grid in 0..network.pairs.size {
+      result.has(grid) or fit.is_near(grid, network, scale, corrected)
+    })
+      and if closure.none_is_far_off(loops, scale, corrected) { fit.is_chained(network, corrected) }
   }
 
   values = apply(scale, measured, corrections)

@@ -188,7 +188,10 @@ test "where noise has opened a loop, nothing is corrected or trusted on a guess"
 
 // The two together stay under half a step. With more, a loop that's a step off can look like noise.
 test "nor is anything among 13 dates, whichever two grids have the noise" {
-  text = "0-1 0-6=1 1-2 2-3 2-8=1 3-4 4-5 4-10=1 5-6 6-7 6-12=1 7-8 8-9 9-10 10-11 11-12"
+  text = each(
+    "0-1 0-6=1 1-2 2-3 2-8=1 3-4 4-5 4-10=1 5-6 6-7 6-12=1 7-8 8-9 9-10 10-11 11-12",
+    "0-1 0-6 1-2=1 2-3 2-8 3-4 4-5 4-10=-1 5-6 6-7 6-12 7-8 8-9 9-10 10-11=1 11-12",
+  )
   first = each(0..16)
   noise = each((24, 24), (24, -24), (-24, 24), (-24, -24))
   for second in first + 1..16 {
