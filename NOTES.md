@@ -1,16 +1,11 @@
 # Notes
 
 ## Open questions about the spec
-- **When do the loops "single out one grid"?** Here, when the other routes between its dates outvote it, no other grids anywhere in the cell could account for the open loops as simply, and correcting it opens no loop that was closed. No rule can see errors that cancel around a loop: if two of a date's three grids are off by the same step, the loops look exactly as they would if the third were.
-- **Must every grid that the loops single out be corrected?** The spec says "only when", so the rules err toward doubt. Of the corrections that every simplest repair agrees on, they make over 99.9% in generated cells with one wrong grid, a third to two thirds with two, and under half with three. The rest are doubtful. A search for the simplest repairs would make more, and be much slower.
-- **What if all of a cell's year-long grids have lost a step?** The loops can't tell that from a step in a few short grids, so most or all of the cell is doubtful. Preferring the short grids would save its history, but that's an assumption that the spec doesn't make.
-- **Should TEXT have to end with a newline?** It needn't, so if it's cut off inside its last number, `pack` stores the digits that are left.
-- **Is a grid that lies on no loop "trustworthy"?** Nothing speaks against it, so it's chained, and each height that depends on it is marked as unchecked.
-- **How near to zero must a loop total?** Real grids are noisy, so each stack has a tolerance, which is less than half a step. It's the same for a loop of any length.
+None.
 
 ## Rules that must always hold
 1. A correction is always a whole number of steps.
-2. A grid is corrected only where the loops single it out.
+2. A grid is corrected only where the loops single it out: the other routes between its dates outvote it, no other grids anywhere in the cell could account for the open loops as simply, and correcting it opens no loop that was closed.
 3. Dates with no chain of measurements between them are never joined.
 4. No command erases or changes the measured values of any stack, even if the power fails.
 5. No height is built on a measurement that the loops leave in doubt, with or without noise.

@@ -49,9 +49,16 @@ After that, a value is **doubtful**, and is left out of the history, if any of t
 - The trial repair changes it, or one that's as simple might.
 - Each of its closed loops runs through a doubtful grid.
 
-A *repair* changes some grids so that every loop closes, and the fewer it changes, the simpler it is. The program works out one trial repair, which it never stores: it fits a height to each date, and changes each grid that's over half a step from those. So it also sees a step around a long loop that isn't any grid's other route. It then counts the grids that any rival would have to change. That count is cautious, so a cell with many unresolved places gets fewer corrections and more doubt everywhere. If all of a cell's year-long grids have lost a step, most or all of its history is blank.
+A *repair* changes some grids so that every loop closes, and the fewer it changes, the simpler it is. The program works out one trial repair, which it never stores: it fits a height to each date, and changes each grid that's over half a step from those. So it also sees a step around a long loop that isn't any grid's other route. It then counts the grids that any rival would have to change. That count is cautious, so a cell with many unresolved places gets fewer corrections and more doubt everywhere.
 
-Loops can't show errors that cancel. If two of a date's three grids are off by the same step, the third takes the blame, and if all are, nothing shows. More grids for each date make that rarer. And noise that adds up to half a step around a loop can be taken for a wrong grid, or hide one.
+## Limits
+- **Loops can't show errors that cancel.** If two of a date's three grids are off by the same step, the third takes the blame, and if all are, nothing shows. More grids for each date make that rarer.
+- **Noise that adds up to half a step around a loop** can be taken for a wrong grid, or hide one.
+- **The rules err toward doubt, so some corrections are missed.** Of those that every simplest repair agrees on, they make over 99.9% in generated cells with one wrong grid, a third to two thirds with two, and under half with three. The rest are doubtful.
+- **If all of a cell's year-long grids may have lost a step,** most or all of its history is blank. The loops can't tell that from a step in a few short grids, and the short ones aren't preferred.
+- **A grid that lies on no loop can't be checked.** It's chained, and each height that depends on it is marked as unchecked.
+- **A stack has one tolerance,** for loops of any length, so noise opens a long loop sooner than a short one.
+- **TEXT needn't end with a newline.** If it's cut off inside its last number, `pack` stores the digits that are left.
 
 ## What's proved
 These hold for any dates and any number of grids, in every run that doesn't panic. A loop here is one of those that were found, unless it says otherwise.
