@@ -10,16 +10,24 @@ None.
 4. No command erases or changes the measured values of any stack, even if the power fails.
 5. No height is built on a measurement that the loops leave in doubt, with or without noise.
 6. A damaged file is refused, and never read as ground movement.
-7. An interrupted `correct` is mended by running it again.
+7. An interrupted `correct`, run again with the same arguments, leaves the stack as an uninterrupted one would, stored area included.
+8. With a reference, adding one amount to every value of a grid changes no correction, verdict or height.
+9. Corrections are only ever used with the area that they were worked out for.
 
 ## Other rules
 - A height follows the chain with the fewest grids. Other chains aren't averaged in.
-- Corrections are always worked out from the measured values, so a second `correct` stores the same ones.
+- Corrections are always worked out from the measured values, less any offsets, so a second `correct` stores the same ones.
 - A corrected value may still be doubtful, as when it lies on a loop that stays open. Its correction is stored, and it's left out of the history.
 - A patch is the cells of one grid that share a side and a verdict. Its rows and columns are those of the box around it.
 - A value is at most 2147483.647 mm either way, and a correction that would take it further isn't made.
 - `history` works on a stack that hasn't been corrected. It leaves the wrong patches out, and says so on standard error.
 - `check` and `history` refuse a damaged or unfinished corrections section, and `correct` replaces it.
+- A grid's offset is the median of its values in the reference area. With an even count it's halfway between the middle two, rounded down, or the lower one if they're over half a step apart.
+- The offset is subtracted from all of the grid's values, and the other rules apply to the results. It isn't a correction. A grid with no value in the area is missing everywhere, and so is a result beyond 2147483.647 mm either way.
+- An area that's malformed, backward, outside the grids or without a value in any grid is refused. Two ways of writing one area, such as `3,0` and `3-3,0-0`, are the same area.
+- `check` and `history` refuse a damaged stored area, even if `check` is given another. `correct` replaces it with the area that it's given, or none. If only the corrections are damaged, `correct` still uses the stored area.
+- `correct --reference` writes the area afresh, even if it's the one that's stored. So if that's interrupted, the stack may have no area until it's run again with the option.
+- The offsets are stored too. `history` for one cell takes them as they are. For the whole stack it works them out again, and refuses the stack if they differ.
 - `correct` refuses a stack whose header or tiles are damaged, and leaves it as it was.
 - At a damaged tile, or a stored correction that it wouldn't make itself, `history` stops. Earlier rows may already be on standard output, but `--out` is left as it was.
 - `history` refuses an `--out` file of 8 bytes or more that it can't read, since that may be a stack. `--out /dev/stdout` counts as the file that standard output leads to.
