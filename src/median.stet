@@ -1,0 +1,90 @@
+// Finds the median of values that are too many to hold, by going over them a few times. Each pass
+// counts them into buckets, and the next looks only inside the bucket that has the middle one.
+import ./network { Change }
+
+const bucket_count = 256
+
+// The width of a bucket in each pass. The first pass covers every Change.
+const width_bits: List<WidthBits> = [24, 16, 8, 0]
+
+type WidthBits = Int where 0 <= it <= 24
+
+// The values weren't the same in every pass.
+pub data Unsteady {}
+
+// Returns each grid's median, or none if it has no value. `each_cell` has to visit the same cells
+// whenever it's called.
+pub fn of_grids<E>(
+  grid_count: Size,
+  step: Change,
+  each_cell: fn(fn([Change?])) fails E,
+) -> List<Change?> {
+  var tallies = List.filled(grid_count, Tally.new(i32.min_value(), i32.min_value(), width_bits[0]))
+  for pass, bits in width_bits {
+    if pass > 0 {
+      for edit tally in tallies { tally = tally.narrowed(bits) }
+    }
+
+    each_cell(values => {
+      for grid, value in values {
+        if value is some(change) { tallies[grid].add(change) }
+      }
+    })
+  }
+
+  tallies.map(tally => tally.median(step))
+}
+
+// One pass over a grid's values. With an odd count, both searches are for the same one.
+type Tally { count: Int, lower: Buckets, upper: Buckets }
+
+fn Tally.new(lower_start: Int, upper_start: Int, bits: WidthBits) -> Tally {
+  Tally { count: 0, lower: Buckets(lower_start, bits), upper: Buckets(upper_start, bits) }
+}
+
+fn Tally.add(edit self, value: Change) {
+  @count += 1
+  @lower.add(value)
+  @upper.add(value)
+}
+
+// Where the buckets with the middle two values start, or none if there were no values.
+fn Tally.middle(self) -> (Int, Int)? {
+  if @count == 0 { return none }
+  (@lower.start_of((@count - 1) / 2), @upper.start_of(@count / 2))
+}
+
+fn Tally.narrowed(self, bits: WidthBits) -> Tally {
+  (lower, upper) = @middle() else (@lower.start, @upper.start)
+  Tally(lower, upper, bits)
+}
+
+// Two values that are over half a step apart may lie on either side of a wrong patch's edge, and
+// halfway between them would then be no whole number of steps from either.
+fn Tally.median(self, step: Change) -> Change? {
+  (lower, upper) = try @middle()
+  Change(if 2 * (upper - lower) > step { lower } else { (lower + upper).floor_div(2) })
+}
+
+// Counts the values in equal ranges from `start` on, and those below it.
+type Buckets { start: Int, bits: WidthBits, below: Int, counts: List<Int> }
+
+fn Buckets.new(start: Int, bits: WidthBits) -> Buckets {
+  Buckets { start, bits, below: 0, counts: List.filled(bucket_count, 0) }
+}
+
+fn Buckets.add(edit self, value: Change) {
+  bucket = (value - @start) >> @bits
+  if bucket < 0 { @below += 1 } else if bucket < bucket_count { @counts[bucket] += 1 }
+}
+
+// The start of the bucket with the value that `rank` others come before.
+fn Buckets.start_of(self, rank: Int) -> Int {
+  var before = @below
+  for bucket, count in @counts {
+    if before <= rank < before + count { return @start + (bucket << @bits) }
+    before += count
+  }
+
+  fail Unsteady {}
+}
