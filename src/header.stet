@@ -17,8 +17,24 @@ pub data Header {
   grids: List<Grid>,
 }
 
-// The cells that a tile covers.
+// The cells that a tile or a reference covers.
 pub data Area { top: Int, left: Int, rows: Int, columns: Int }
+
+pub fn Area.bottom(self) -> Int { @top + (@rows - 1) }
+
+pub fn Area.right(self) -> Int { @left + (@columns - 1) }
+
+pub fn Area.has(self, row: Int, column: Int) -> Bool {
+  @top <= row <= @bottom() and @left <= column <= @right()
+}
+
+// Whether the area has cells, and they're all inside the grids.
+pub fn Header.covers(self, area: Area) -> Bool {
+  area.top >= 0
+    and area.left >= 0
+    and 1 <= area.rows <= @rows - area.top
+    and 1 <= area.columns <= @columns - area.left
+}
 
 pub fn Header.dates(self) -> List<Date> {
   claim result.is_sorted()

@@ -5,8 +5,9 @@ import ./analysis { Analysis }
 import ./closure { Scale }
 import ./corrections { ByCell }
 import ./encoding
-import ./header { Extent }
+import ./header { Area, Extent, Header }
 import ./millimeters { Millimeters }
+import ./reference { Choice, Reference }
 import ./stack { Stack, is_stack }
 import ./survey { Survey }
 import ./text_grids
@@ -27,7 +28,7 @@ claim never uses write_history except [history]
 // into a history for each cell.
 type Command =
   | pack(text: cli.FileOrDash, stack: cli.File, Pack)  // make a new stack from grids in text
-  | check(stack: cli.File)  // list the patches that are wrong or in doubt
+  | check(stack: cli.File, Measure)  // list the patches that are wrong or in doubt
   | correct(stack: cli.File)  // list them, and store the corrections
   | history(stack: cli.File, History)  // write each cell's heights as CSV
 
@@ -42,6 +43,13 @@ data Pack {
 Pack is cli.Cli {
   step as "--step MM", tolerance as "--tolerance MM", tile as "--tile CELLS"
 }
+
+data Measure {
+  // stable ground to measure from, as in 35-39,0-4, or none (default: the stored area)
+  reference: Choice?,
+}
+
+Measure is cli.Cli { reference as "--reference ROWS,COLUMNS" }
 
 data History {
   out: cli.File?,  // write to this file, and not to standard output
@@ -72,15 +80,36 @@ fn pack(text: Path?, path: Path, options: Pack) -> u8 {
   0
 }
 
-fn check(path: Path) -> u8 {
+fn last_cell(header: Header) -> Text {
+  "the last cell is row {header.rows - 1}, column {header.columns - 1}"
+}
+
+fn reference_in(stack: Stack, chosen: Area?) -> Reference? {
+  area = try chosen
+  if not stack.header.covers(area) {
+    fail Refusal { message: "--reference reaches outside the grids: {last_cell(stack.header)}" }
+  }
+
+  found = stack.measure(area)
+  if found.offsets.all(offset => offset is none) {
+    fail Refusal { message: "--reference has no value in any grid" }
+  }
+
+  found
+}
+
+fn check(path: Path, choice: Choice?) -> u8 {
   claim never uses files except [files.read, io.File.lock]
 
   stack = Stack.open(path)
   stored = stack.stored_corrections() else Map()
-  found = Survey.of(stack)
-  is_up_to_date = stored == found.corrections
+  area = choice?.area
+  found = Survey.of(stack, reference_in(stack, area))
+  is_up_to_date = area is none and stored == found.corrections
   advice = if is_up_to_date {
     "nothing is left to store"
+  } else if area is not none {
+    "run correct with this --reference to store it"
   } else {
     "run correct to store the corrections"
   }
@@ -100,7 +129,7 @@ fn correct(path: Path) -> u8 {
   claim if succeeds { Stack.store returned _ }
 
   stack = Stack.open_to_correct(path)
-  found = Survey.of(stack)
+  found = Survey.of(stack, none)
   stack.store(found.corrections)
   io.write_stdout("{found.report(stack.header)}the corrections are stored\n")
   0
@@ -138,15 +167,12 @@ fn write_history(stack: Stack, stored: ByCell, options: History) {
   out = options.out?.path()
   rules = Analysis(stack.header)
   if (options.row, options.column) is (some(row), some(column)) {
-    cell = stack.cell(row, column) else fail Refusal {
-      message: "the last cell is row {stack.header.rows - 1}, column {stack.header.columns - 1}",
-    }
-
+    cell = stack.cell(row, column) else fail Refusal { message: last_cell(stack.header) }
     write_csv(out, add => add(analysis.csv_heading + rules.histories([cell], stored)))
   } else {
     write_csv(out, add => {
       add(analysis.csv_heading)
-      stack.each_row(cells => rules.histories(cells, stored), csv => add(csv))
+      stack.each_row(none, cells => rules.histories(cells, stored), csv => add(csv))
     })
   }
 }
@@ -172,7 +198,7 @@ fn run(command: Command) -> u8 {
 
   match command {
     :pack(text, stack, options) => pack(text.path(), stack.path(), options)
-    :check(stack) => check(stack.path())
+    :check(stack, options) => check(stack.path(), options.reference)
     :correct(stack) => correct(stack.path())
     :history(stack, options) => history(stack.path(), options)
   }

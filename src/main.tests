@@ -578,3 +578,75 @@ test "two commands at once act as if one ran after the other" (
 ) with scenarios {
   with_stack(() => check_concurrent(first.arguments, second.arguments))
 }
+
+// Each grid has an offset of its own. The third is also a step off in two cells.
+const offset_text = """
+  grid 2022-01-08 2022-01-20
+  9 9.4 8
+  7 6 5
+  grid 2022-01-08 2022-02-01
+  -17.5 -17.501 -19.5
+  -21.5 -23.5 -25.5
+  grid 2022-01-08 2022-02-13
+  40 68 37
+  34 31 0
+  grid 2022-01-20 2022-02-01
+  -4 -4 -5
+  -6 -7 -8
+  grid 2022-01-20 2022-02-13
+  12.25 12.25 10.25
+  8.25 6.25 4.25
+  grid 2022-02-01 2022-02-13
+  nan -33 -34
+  -35 -36 -37
+  grid 2022-02-13 2022-02-25
+  nan nan 5
+  4 3 2
+  """
+
+fn with_offsets(scene: fn()) {
+  scenarios.run(main, autostart: false, files: [("text", offset_text)], () => {
+    expect run_command("pack text stack --step 28 --tile 1") == CommandResult {}
+    scene()
+  })
+}
+
+// The reference is in a wrong patch, so the rest of that grid looks wrong.
+const corner_report = """
+  7 grids over 5 dates, 2 rows by 3 columns
+  reference: row 1, column 2
+  2022-01-08 to 2022-01-20: 1 cell in row 0, column 0: doubtful
+  2022-01-08 to 2022-02-01: 1 cell in row 0, column 0: doubtful
+  2022-01-08 to 2022-02-13: 1 cell in row 0, column 0: doubtful
+  2022-01-08 to 2022-02-13: 1 cell in row 0, column 1: 2 steps too high
+  2022-01-08 to 2022-02-13: 1 cell in row 0, column 2: 1 step too high
+  2022-01-08 to 2022-02-13: 2 cells in row 1, columns 0-1: 1 step too high
+  2022-01-20 to 2022-02-01: 1 cell in row 0, column 0: doubtful
+  2022-01-20 to 2022-02-13: 1 cell in row 0, column 0: doubtful
+  values after 4 corrections: 3 missing, 4 unchecked, 30 confirmed, 5 doubtful
+  run correct with this --reference to store it
+
+  """
+
+test "check tries out a reference, and changes nothing" with scenarios {
+  with_offsets(() => {
+    before = bytes_of("stack")
+    expect run_command("check stack --reference 1,2")
+      == CommandResult { exit_code: 1, stdout: corner_report }
+    expect run_command("check stack --reference none") == run_command("check stack")
+    expect bytes_of("stack") == before
+  })
+}
+
+test "an area that's malformed, backward, outside the grids or empty is refused" with scenarios {
+  most = Int.max_value()
+  area = each("0", "0,x", "-1,0", "1-0,0", "0-2,0", "0,3", "0,1-{most}", "{most},0", "0-{most},0")
+  with_offsets(() => {
+    _ = run_command("pack - gap --step 5", input: "grid 2026-01-05 2026-01-17\nnan nan 1")
+    for arguments in ["stack --reference {area}", "gap --reference 0,0-1"] {
+      outcome = run_command("check {arguments}")
+      expect outcome.exit_code == 2 and outcome.stdout == ""
+      expect outcome.stderr.contains("--reference")
+    }
+  })
+}

@@ -3,13 +3,16 @@ import io
 import parallel
 import ./corrections { ByCell }
 import ./encoding { Damage }
-import ./header { Header }
+import ./header { Area, Header }
+import ./median
 import ./network { Change }
+import ./reference { Reference, values_from }
 
 const piece_size = 1 << 16  // How much of a file is searched at a time.
 
 pub type Stack { file: io.File, pub readonly header: Header }
 
+// With a reference, `measured` has the values less their offsets.
 pub data Cell { row: Int, column: Int, measured: List<Change?> }
 
 // Whether the path leads to a regular file that begins as a stack does, however damaged the rest
@@ -87,7 +90,7 @@ fn read(file: io.File, at: Int, size: Int) -> List<u8> {
   file.read_exact(at, size) else fail Damage.cut_short
 }
 
-fn Stack.tile(self, number: Int) -> List<Cell> {
+fn Stack.tile(self, number: Int, reference: Reference?) -> List<Cell> {
   // No tile reaches the part of the file that `store` writes.
   claim before io.File.read_exact(_, at, count) {
     if 0 <= number < @header.tile_count() { at + count <= encoding.measured_size(@header) }
@@ -103,19 +106,21 @@ fn Stack.tile(self, number: Int) -> List<Cell> {
   List.filled_by(area.rows * area.columns, i => Cell {
     row: area.top + i / area.columns,
     column: area.left + i % area.columns,
-    measured: values[i * grid_count..(i + 1) * grid_count],
+    measured: values_from(reference, values[i * grid_count..(i + 1) * grid_count]),
   })
 }
 
 // Reads just the tile that the cell is in. Returns none if it's outside the grids.
 pub fn Stack.cell(self, row: Int, column: Int) -> Cell? {
   if not (0 <= row < @header.rows and 0 <= column < @header.columns) { return none }
-  @tile(@header.tile_at(row, column)).first_where(cell => cell.row == row and cell.column == column)
+  @tile(@header.tile_at(row, column), none)
+    .first_where(cell => cell.row == row and cell.column == column)
 }
 
 // Does `work` on each row of cells, on all cores, and passes the results to `emit` in order.
 pub fn Stack.each_row<T: Owned, E>(
   self,
+  reference: Reference?,
   work: pure fn([Cell]) -> T fails Damage,
   emit: fn(T) fails E,
 ) {
@@ -127,11 +132,31 @@ pub fn Stack.each_row<T: Owned, E>(
     area = @header.area(first)
     var rows = List.filled(area.rows, List<Cell>())
     for number in first..first + across {
-      for cell in take @tile(number) { rows[cell.row - area.top].push(cell) }
+      for cell in take @tile(number, reference) { rows[cell.row - area.top].push(cell) }
     }
 
     for outcome in parallel.map(rows, cells => work(cells)) { emit(outcome) }
   }
+}
+
+// Works out each grid's offset. The area is read a tile at a time, since it may be the whole stack.
+pub fn Stack.measure(self, area: Area) -> Reference {
+  require @header.covers(area)
+
+  side = @header.tile_side
+  offsets = median.of_grids(@header.grids.size, @header.scale.step, visit => {
+    for band in area.top / side..=area.bottom() / side {
+      for place in area.left / side..=area.right() / side {
+        for cell in @tile(band * @header.tiles_across() + place, none) {
+          if area.has(cell.row, cell.column) { visit(cell.measured) }
+        }
+      }
+    }
+  }) catch median.Unsteady(_) {
+    fail @file.error(:changed)
+  }
+
+  Reference { area, offsets }
 }
 
 // Returns none if the stack hasn't been corrected.

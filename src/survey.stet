@@ -3,19 +3,21 @@ import ./analysis { Analysis, Findings }
 import ./corrections { ByCell, Correction }
 import ./header { Header }
 import ./patches { Finding, Patch }
+import ./reference { Reference }
 import ./stack { Stack }
 import ./trust { Standing }
 
 pub type Survey {
   finder: patches.Finder = patches.Finder(),
   standing_counts: List<Int> = List.filled(Standing.all.size, 0),
+  pub readonly reference: Reference?,
   pub readonly corrections: ByCell = Map(),
 }
 
-pub fn Survey.of(stack: Stack) -> Survey {
+pub fn Survey.of(stack: Stack, reference: Reference?) -> Survey {
   rules = Analysis(stack.header)
-  var survey = Survey {}
-  stack.each_row(cells => rules.examine(cells), findings => survey.add(findings))
+  var survey = Survey { reference }
+  stack.each_row(reference, cells => rules.examine(cells), findings => survey.add(findings))
   survey
 }
 
@@ -53,10 +55,24 @@ pub fn Survey.has_doubts(self) -> Bool { @standing_counts[Int(Standing.doubtful)
 pub fn Survey.report(self, header: Header) -> Text {
   var text = "{header.grids.size.with_noun("grid")} over {header.dates().size.with_noun("date")}, "
   text.add("{header.rows.with_noun("row")} by {header.columns.with_noun("column")}\n")
+  if @reference is some(reference) { text.add(describe_reference(reference, header)) }
   for patch in @finder.patches() { text.add(describe(patch, header)) }
   counts = Standing.all.map(each => "{@standing_counts[Int(each)].with_commas()} {each.name}")
   corrected = @corrections.map((_, in_cell) => in_cell.size).sum()
   text + "values after {corrected.with_noun("correction")}: {counts.join(", ")}\n"
+}
+
+fn describe_reference(reference: Reference, header: Header) -> Text {
+  area = reference.area
+  var text = "reference: {span("row", area.top, area.bottom())}, "
+  text.add("{span("column", area.left, area.right())}\n")
+  for i, grid in header.grids {
+    if reference.offsets[i] is none {
+      text.add("{grid.from} to {grid.to}: no value in the reference\n")
+    }
+  }
+
+  text
 }
 
 fn describe(patch: Patch, header: Header) -> Text {
