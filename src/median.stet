@@ -3,6 +3,7 @@
 import ./network { Change }
 
 const bucket_count = 256
+const grids_per_task = 32  // A cell's values lie together, so a task takes a run of them.
 
 // The width of a bucket in each pass. The first pass covers every Change.
 const width_bits: List<WidthBits> = [24, 16, 8, 0]
@@ -12,12 +13,12 @@ type WidthBits = Int where 0 <= it <= 24
 // The values weren't the same in every pass.
 pub data Unsteady {}
 
-// Returns each grid's median, or none if it has no value. `each_cell` has to visit the same cells
-// whenever it's called.
+// Returns each grid's median, or none if it has no value. `each_batch` has to visit the same cells
+// whenever it's called, each with a value for every grid.
 pub fn of_grids<E>(
   grid_count: Size,
   step: Change,
-  each_cell: fn(fn([Change?])) fails E,
+  each_batch: fn(fn([List<Change?>])) fails E,
 ) -> List<Change?> {
   var tallies = List.filled(grid_count, Tally.new(i32.min_value(), i32.min_value(), width_bits[0]))
   for pass, bits in width_bits {
@@ -25,11 +26,13 @@ pub fn of_grids<E>(
       for edit tally in tallies { tally = tally.narrowed(bits) }
     }
 
-    each_cell(values => {
-      for grid, value in values {
-        if value is some(change) { tallies[grid].add(change) }
+    each_batch(cells => tallies.parallel_chunks(grids_per_task, (first, edit part) => {
+      for cell in cells {
+        for i, edit tally in part {
+          if cell[first + i] is some(value) { tally.add(value) }
+        }
       }
-    })
+    }))
   }
 
   tallies.map(tally => tally.median(step))

@@ -1,6 +1,6 @@
 fn median_of(values: [Change?], step: Change) -> Change? {
   medians = of_grids(1, step, visit => {
-    for value in values { visit([value]) }
+    for value in values { visit([[value]]) }
   })
 
   medians[0]
@@ -44,15 +44,16 @@ test "it's the middle of the sorted values" (
 
 test "each grid has its own median" {
   cells: List<List<Change?>> = [[1, none, 500], [2, none, none], [9, none, 510]]
-  expect of_grids(3, 100, visit => {
-    for cell in cells { visit(cell) }
-  }) == [2, none, 505]
+  expect of_grids(3, 100, visit => visit(cells)) == [2, none, 505]
+
+  many = List.filled_by(2 * grids_per_task + 1, grid => Change.of(grid))
+  expect of_grids(many.size, 100, visit => visit([many])) == many
 }
 
 test "values that move between passes are refused" {
   var value: Change = 0
   expect of_grids(1, 100, visit => {
     value += 1000
-    visit([value])
+    visit([[value]])
   }) fails Unsteady {}
 }

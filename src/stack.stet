@@ -139,18 +139,21 @@ pub fn Stack.each_row<T: Owned, E>(
   }
 }
 
-// Works out each grid's offset. The area is read a tile at a time, since it may be the whole stack.
+// Works out each grid's offset. The area may be the whole stack, so it's read in rows of tiles too.
 pub fn Stack.measure(self, area: Area) -> Reference {
   require @header.covers(area)
 
   side = @header.tile_side
   offsets = median.of_grids(@header.grids.size, @header.scale.step, visit => {
     for band in area.top / side..=area.bottom() / side {
+      var cells = List<List<Change?>>()
       for place in area.left / side..=area.right() / side {
-        for cell in @tile(band * @header.tiles_across() + place, none) {
-          if area.has(cell.row, cell.column) { visit(cell.measured) }
+        for cell in take @tile(band * @header.tiles_across() + place, none) {
+          if area.has(cell.row, cell.column) { cells.push(cell.measured) }
         }
       }
+
+      visit(cells)
     }
   }) catch median.Unsteady(_) {
     fail @file.error(:changed)
