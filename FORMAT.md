@@ -1,7 +1,7 @@
 # The stack file
 Numbers are little-endian, lengths are in micrometers, and everything is counted from 0.
 
-A stack is the 8 bytes `SINKSTK1`, a `HEAD` section, a `TILE` section for each tile and, once it has been corrected, a `CORR` section. Every section has the same frame:
+A stack is the 8 bytes `SINKSTK1`, a `HEAD` section, a `TILE` section for each tile and, once it has been corrected, either a `CORR` section or, if it has a reference area, an `AREA` and then an `RCOR` section. Every section has the same frame:
 
 | Bytes | Holds |
 |-|-|
@@ -36,4 +36,20 @@ It has a record for each corrected value, sorted by row, column and grid. It may
 | u32, u32, u32 | the row, the column and the grid |
 | i64 | the number of steps to add to the measured value, which isn't 0 |
 
-Everything after the last tile counts as this section, and `correct` replaces it, unless it has the bytes `SINKSTK1` anywhere. Then the file holds more than one stack, and `check`, `correct` and `history` refuse it and leave it as it was. They do so too if those bytes begin in the last tile and end after it.
+## AREA
+| Type | Holds |
+|-|-|
+| u64, u64 | the reference area's first and last rows, which are in order and inside the grids |
+| u64, u64 | its first and last columns, likewise |
+
+## RCOR
+The corrections that were worked out from that area.
+
+| Type | Holds |
+|-|-|
+| 32 bytes | the body of `AREA` again. If the two differ, the corrections count as damaged |
+| i64 for each grid | its offset, at most 2³¹ - 1 either way, or -2³¹ if it has no value in the area |
+| records as in `CORR` | the steps to add to each value, after its offset has been subtracted |
+
+## Replacing them
+Everything after the last tile counts as these sections, and `correct` replaces it, unless it has the bytes `SINKSTK1` anywhere. Then the file holds more than one stack, and `check`, `correct` and `history` refuse it and leave it as it was. They do so too if those bytes begin in the last tile and end after it.

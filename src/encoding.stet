@@ -3,14 +3,17 @@ import crc
 import time { Date }
 import ./closure { Scale }
 import ./corrections { ByCell, Correction }
-import ./header { Extent, Grid, Header }
+import ./header { Area, Extent, Grid, Header }
 import ./network { Change }
+import ./reference { Reference }
 
 pub const magic = "SINKSTK1"
 pub const prefix_size = 12  // A section begins with its name and the size of its body.
 const frame_size = prefix_size + 4
 const fixed_header_size = 20
 const correction_size = 20
+const bounds_size = 32
+pub const area_size = frame_size + bounds_size
 const not_measured = i32.min_value()
 
 pub type Damage = not_a_stack | cut_short | header | tile(Int) | corrections | second_stack
@@ -150,15 +153,16 @@ pub proof fn tiles_lie_within_measured_size(header: Header, tile: Int) {
   mul_monotonic(end, header.rows * header.columns, header.grids.size)
 }
 
+fn to_number(value: Change?) -> i32 {
+  if value is some(change) { change } else { not_measured }
+}
+
 fn encode_tile(tile: Int, values: [Change?]) -> List<u8> {
   claim result.size == frame_size + 8 + 4 * values.size
 
   var body = List<u8>()
   body.put_le64(u64(tile))
-  for value in values {
-    body.put_le32(u32.wrap(if value is some(change) { i32(change) } else { not_measured }))
-  }
-
+  for value in values { body.put_le32(u32.wrap(to_number(value))) }
   section("TILE", body)
 }
 
@@ -212,7 +216,55 @@ pub fn encode_stack(header: Header, value_at: fn(Int, Int, Int) -> Change?) -> L
   bytes
 }
 
-pub fn encode_corrections(by_cell: ByCell) -> List<u8> {
+// What follows the tiles: the corrections, and the reference that they were worked out for.
+pub data Stored { reference: Reference? = none, corrections: ByCell = Map() }
+
+// The area has a section to itself, so that it can stay while the corrections are replaced. They
+// repeat it, since a power loss could leave a new area in front of the old corrections.
+pub fn encode_stored(reference: Reference?, by_cell: ByCell) -> List<u8> {
+  some(Reference { area, offsets }) = reference else return encode_corrections(by_cell)
+
+  // With 8 bytes for each, no bounds or offsets can spell the start of a second stack.
+  var body = List<u8>()
+  for bound in [area.top, area.bottom(), area.left, area.right()] { body.put_le64(u64(bound)) }
+  area_section = section("AREA", body)
+  for offset in offsets { body.put_le64(u64.wrap(Int(to_number(offset)))) }
+  area_section + section("RCOR", body + encode_records(by_cell))
+}
+
+// Returns none unless what follows the tiles begins with a sound area.
+pub fn decode_area(header: Header, bytes: [u8]) -> Area? {
+  body = try body_of("AREA", try bytes.slice(0, area_size))
+  (top, bottom) = (try bound_at(body, 0), try bound_at(body, 8))
+  (left, right) = (try bound_at(body, 16), try bound_at(body, 24))
+  area = Area { top, left, rows: bottom - top + 1, columns: right - left + 1 }
+  if header.covers(area) { area } else { none }
+}
+
+fn bound_at(bytes: [u8], at: Int) -> Int? { Int(try u32.of(bytes.load_le64(at))) }
+
+pub fn decode_stored(header: Header, bytes: [u8]) -> Stored {
+  area = decode_area(header, bytes)
+    else return Stored { corrections: decode_corrections(header, bytes) }
+  body = body_of("RCOR", bytes[area_size..]) else fail Damage.corrections
+  records_start = bounds_size + 8 * header.grids.size
+  if body.size < records_start or body[..bounds_size] != bytes[prefix_size..area_size - 4] {
+    fail Damage.corrections
+  }
+
+  var offsets = List<Change?>()
+  for record in body[bounds_size..records_start].chunks(8) {
+    number = i32.of(Int.wrap(record.load_le64(0))) else fail Damage.corrections
+    offsets.push(Change.of(number))
+  }
+
+  corrections = decode_records(header, body[records_start..])
+  Stored { reference: Reference { area, offsets }, corrections }
+}
+
+pub fn encode_corrections(by_cell: ByCell) -> List<u8> { section("CORR", encode_records(by_cell)) }
+
+fn encode_records(by_cell: ByCell) -> List<u8> {
   var body = List<u8>()
   for (row, column), list in by_cell {
     for correction in list {
@@ -221,13 +273,17 @@ pub fn encode_corrections(by_cell: ByCell) -> List<u8> {
     }
   }
 
-  section("CORR", body)
+  body
 }
 
 pub fn decode_corrections(header: Header, bytes: [u8]) -> ByCell {
   claim if succeeds { is_section("CORR", bytes) }
 
   body = body_of("CORR", bytes) else fail Damage.corrections
+  decode_records(header, body)
+}
+
+fn decode_records(header: Header, body: [u8]) -> ByCell {
   if body.size % correction_size != 0 { fail Damage.corrections }
   var by_cell: ByCell = Map(), previous = (-1, 0, 0)
   for record in body.chunks(correction_size) {

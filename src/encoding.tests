@@ -95,3 +95,58 @@ test "a correction that's outside the stack, empty or repeated is refused" {
   by_cell: ByCell = Map.of_pairs([((row, column), List.filled(copies, Correction { grid, steps }))])
   expect decode_corrections(header_of(2, 3, 1), encode_corrections(by_cell)) fails :corrections
 }
+
+fn reference_at(top: Int, left: Int, take offsets: List<Change?>) -> Reference {
+  Reference { area: Area { top, left, rows: 1, columns: 2 }, offsets }
+}
+
+fn one_correction() -> ByCell {
+  Map.of_pairs([((0, 2), List.filled(1, Correction { grid: 0, steps: -1 }))])
+}
+
+test "a stored reference, worked by hand" {
+  expected = """
+    41524541 2000000000000000
+    0300000000000000 0300000000000000 0100000000000000 0200000000000000 c06ca0d1
+    52434f52 4400000000000000
+    0300000000000000 0300000000000000 0100000000000000 0200000000000000
+    feffffffffffffff 00000080ffffffff
+    00000000 02000000 00000000 ffffffffffffffff 54f9e67f
+    """
+  expect codec.hex(encode_stored(reference_at(3, 1, [-2, none]), one_correction()))
+    == expected.words().list().join("")
+}
+
+test "what's stored reads back" (first: Change?, second: Change, has_area: Bool) {
+  reference = if has_area { some(reference_at(1, 1, [first, second])) } else { none }
+  bytes = encode_stored(reference, one_correction())
+  expect decode_stored(header_of(2, 3, 1), bytes)
+    == Stored { reference, corrections: one_correction() }
+}
+
+test "corrections aren't read with another area, or without their own" {
+  mine = encode_stored(reference_at(0, 0, [5, 5]), one_correction())
+  other = encode_stored(reference_at(0, 1, [5, 5]), one_correction())
+  for bytes in [
+    concat([other[..area_size], mine[area_size..]]),
+    concat([mine[..area_size], encode_corrections(one_correction())]),
+    copy mine[area_size..],
+    copy mine[..area_size],
+  ] {
+    expect decode_stored(header_of(2, 3, 1), bytes) fails :corrections
+  }
+}
+
+test "an impossible area or offset is refused, even with the right checksums" {
+  (at, number) = each((0, 1), (8, 2), (16, 2), (24, 3), (0, -1), (24, 1 << 32), (32, 1 << 31))
+  sound = encode_stored(reference_at(0, 0, [5, 5]), Map())
+  var body = copy sound[area_size + prefix_size..sound.size - 4]
+  body.store_le64(at, u64.wrap(number))
+  bytes = section("AREA", body[..bounds_size]) + section("RCOR", body)
+  expect decode_stored(header_of(2, 3, 1), bytes) fails :corrections
+}
+
+test "so are too few offsets" {
+  bytes = encode_stored(reference_at(0, 0, [5]), Map())
+  expect decode_stored(header_of(2, 3, 1), bytes) fails :corrections
+}
