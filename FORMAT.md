@@ -53,3 +53,5 @@ The corrections that were worked out from that area.
 
 ## Replacing them
 Everything after the last tile counts as these sections, and `correct` replaces it, unless it has the bytes `SINKSTK1` anywhere. Then the file holds more than one stack, and `check`, `correct` and `history` refuse it and leave it as it was. They do so too if those bytes begin in the last tile and end after it.
+
+Without `--reference`, `correct` leaves a sound `AREA` where it is and replaces only what follows, so an interruption can't lose the area. An `AREA` with no sound `RCOR` after it is an unfinished `correct`.

@@ -3,8 +3,7 @@ import io
 import system
 import ./analysis { Analysis }
 import ./closure { Scale }
-import ./corrections { ByCell }
-import ./encoding
+import ./encoding { Damage, Stored }
 import ./header { Area, Extent, Header }
 import ./millimeters { Millimeters }
 import ./reference { Choice, Reference }
@@ -29,7 +28,7 @@ claim never uses write_history except [history]
 type Command =
   | pack(text: cli.FileOrDash, stack: cli.File, Pack)  // make a new stack from grids in text
   | check(stack: cli.File, Measure)  // list the patches that are wrong or in doubt
-  | correct(stack: cli.File)  // list them, and store the corrections
+  | correct(stack: cli.File, Measure)  // list them, and store the corrections
   | history(stack: cli.File, History)  // write each cell's heights as CSV
 
 Command is cli.Cli
@@ -102,13 +101,14 @@ fn check(path: Path, choice: Choice?) -> u8 {
   claim never uses files except [files.read, io.File.lock]
 
   stack = Stack.open(path)
-  stored = stack.stored_corrections() else Map()
-  area = choice?.area
+  stored = stack.stored() else Stored {}
+  stored_area = stored.reference?.area
+  area = if choice is some(given) { given.area } else { stored_area }
   found = Survey.of(stack, reference_in(stack, area))
-  is_up_to_date = area is none and stored == found.corrections
+  is_up_to_date = stored.reference == found.reference and stored.corrections == found.corrections
   advice = if is_up_to_date {
     "nothing is left to store"
-  } else if area is not none {
+  } else if area != stored_area {
     "run correct with this --reference to store it"
   } else {
     "run correct to store the corrections"
@@ -118,19 +118,22 @@ fn check(path: Path, choice: Choice?) -> u8 {
   if is_up_to_date and not found.has_doubts() { 0 } else { 1 }
 }
 
-fn correct(path: Path) -> u8 {
+fn correct(path: Path, choice: Choice?) -> u8 {
   claim never uses files except [files.read, io.open_to_write, io.File.lock, Stack.store]
 
-  claim before Stack.store(_, _) { encoding.decode_tile never failed }
-  claim before Stack.store(_, by_cell) {
+  claim before Stack.store(_, _, _, _) { encoding.decode_tile never failed }
+  claim before Stack.store(_, _, by_cell, _) {
     last Survey.of returned survey and identical(by_cell, survey.corrections)
   }
 
   claim if succeeds { Stack.store returned _ }
 
   stack = Stack.open_to_correct(path)
-  found = Survey.of(stack, none)
-  stack.store(found.corrections)
+  area = if choice is some(given) { given.area } else { stack.stored_area() }
+  found = Survey.of(stack, reference_in(stack, area))
+
+  // An area that's given is written even if it seems to be stored, since its sync may have failed.
+  stack.store(found.reference, found.corrections, keeps_area: choice is none and area is not none)
   io.write_stdout("{found.report(stack.header)}the corrections are stored\n")
   0
 }
@@ -144,8 +147,12 @@ fn history(path: Path, options: History) -> u8 {
   }
 
   claim before write_history(_, used, _) {
-    last Stack.stored_corrections returned section
-      and if section is some(by_cell) { identical(used, by_cell) } else { used.is_empty() }
+    last Stack.stored returned sections
+      and if sections is some(stored) {
+        identical(used, stored)
+      } else {
+        used.reference is none and used.corrections.is_empty()
+      }
   }
 
   if options.out is some(out) and io.is_same_file(out.path(), path) {
@@ -154,8 +161,8 @@ fn history(path: Path, options: History) -> u8 {
 
   refuse_stack(options.out?.path())
   stack = Stack.open(path)
-  stored = stack.stored_corrections()
-  write_history(stack, stored else Map(), options)
+  stored = stack.stored()
+  write_history(stack, stored else Stored {}, options)
   if stored is none {
     io.print_error("sinkstack: this stack hasn't been corrected, so wrong patches were left out")
   }
@@ -163,16 +170,26 @@ fn history(path: Path, options: History) -> u8 {
   0
 }
 
-fn write_history(stack: Stack, stored: ByCell, options: History) {
+fn write_history(stack: Stack, stored: Stored, options: History) {
   out = options.out?.path()
   rules = Analysis(stack.header)
   if (options.row, options.column) is (some(row), some(column)) {
-    cell = stack.cell(row, column) else fail Refusal { message: last_cell(stack.header) }
-    write_csv(out, add => add(analysis.csv_heading + rules.histories([cell], stored)))
+    cell = stack.cell(stored.reference, row, column)
+      else fail Refusal { message: last_cell(stack.header) }
+    write_csv(out, add => add(analysis.csv_heading + rules.histories([cell], stored.corrections)))
   } else {
+    // One cell takes the stored offsets on trust, since the area may be large.
+    if stored.reference is some(reference) and stack.measure(reference.area) != reference {
+      fail Damage.corrections
+    }
+
     write_csv(out, add => {
       add(analysis.csv_heading)
-      stack.each_row(none, cells => rules.histories(cells, stored), csv => add(csv))
+      stack.each_row(
+        stored.reference,
+        cells => rules.histories(cells, stored.corrections),
+        csv => add(csv),
+      )
     })
   }
 }
@@ -195,11 +212,12 @@ fn run(command: Command) -> u8 {
   claim if succeeds { encoding.decode_header never failed }
   claim if succeeds { encoding.decode_tile never failed }
   claim if succeeds { encoding.decode_corrections never failed }
+  claim if succeeds { encoding.decode_stored never failed }
 
   match command {
     :pack(text, stack, options) => pack(text.path(), stack.path(), options)
     :check(stack, options) => check(stack.path(), options.reference)
-    :correct(stack) => correct(stack.path())
+    :correct(stack, options) => correct(stack.path(), options.reference)
     :history(stack, options) => history(stack.path(), options)
   }
 }
@@ -209,7 +227,7 @@ fn main() -> u8 {
   run(command) catch failure {
     message: Text = match failure {
       io.Error(e) => "{e}"
-      encoding.Damage(damage) => "{damage}"
+      Damage(damage) => "{damage}"
       text_grids.Mistake(mistake) => "line {mistake.line}: {mistake.problem.message}"
       Refusal(refusal) => refusal.message
     }

@@ -9,6 +9,7 @@ import time { Date }
 import ./history as chains
 import ./samples { Sample, plant_errors, realistic_pairs, scale }
 import ./trust
+import ./corrections
 
 const example: Str = embed "../example/pluit.txt"
 
@@ -641,12 +642,124 @@ test "check tries out a reference, and changes nothing" with scenarios {
 test "an area that's malformed, backward, outside the grids or empty is refused" with scenarios {
   most = Int.max_value()
   area = each("0", "0,x", "-1,0", "1-0,0", "0-2,0", "0,3", "0,1-{most}", "{most},0", "0-{most},0")
+  command = each("check", "correct")
   with_offsets(() => {
     _ = run_command("pack - gap --step 5", input: "grid 2026-01-05 2026-01-17\nnan nan 1")
+    _ = run_command("correct stack --reference 0,0-1")
+    before = ["stack", "gap"].map(name => bytes_of(name))
     for arguments in ["stack --reference {area}", "gap --reference 0,0-1"] {
-      outcome = run_command("check {arguments}")
+      outcome = run_command("{command} {arguments}")
       expect outcome.exit_code == 2 and outcome.stdout == ""
       expect outcome.stderr.contains("--reference")
+    }
+
+    expect ["stack", "gap"].map(name => bytes_of(name)) == before
+  })
+}
+
+const offset_report = """
+  7 grids over 5 dates, 2 rows by 3 columns
+  reference: row 0, columns 0-1
+  2022-02-13 to 2022-02-25: no value in the reference
+  2022-01-08 to 2022-02-13: 1 cell in row 0, column 1: 1 step too high
+  2022-01-08 to 2022-02-13: 1 cell in row 1, column 2: 1 step too low
+  values after 2 corrections: 7 missing, 0 unchecked, 35 confirmed, 0 doubtful
+
+  """
+
+const offset_history = """
+  row,column,date,since,height_mm,checked
+  0,0,2022-01-08,2022-01-08,0.000,yes
+  0,0,2022-01-20,2022-01-08,-0.200,yes
+  0,0,2022-02-01,2022-01-08,0.001,yes
+  0,0,2022-02-13,2022-01-08,0.000,yes
+  0,0,2022-02-25,,,
+  0,1,2022-01-08,2022-01-08,0.000,yes
+  0,1,2022-01-20,2022-01-08,0.200,yes
+  0,1,2022-02-01,2022-01-08,0.000,yes
+  0,1,2022-02-13,2022-01-08,0.000,yes
+  0,1,2022-02-25,,,
+  0,2,2022-01-08,2022-01-08,0.000,yes
+  0,2,2022-01-20,2022-01-08,-1.200,yes
+  0,2,2022-02-01,2022-01-08,-1.999,yes
+  0,2,2022-02-13,2022-01-08,-3.000,yes
+  0,2,2022-02-25,,,
+  1,0,2022-01-08,2022-01-08,0.000,yes
+  1,0,2022-01-20,2022-01-08,-2.200,yes
+  1,0,2022-02-01,2022-01-08,-3.999,yes
+  1,0,2022-02-13,2022-01-08,-6.000,yes
+  1,0,2022-02-25,,,
+  1,1,2022-01-08,2022-01-08,0.000,yes
+  1,1,2022-01-20,2022-01-08,-3.200,yes
+  1,1,2022-02-01,2022-01-08,-5.999,yes
+  1,1,2022-02-13,2022-01-08,-9.000,yes
+  1,1,2022-02-25,,,
+  1,2,2022-01-08,2022-01-08,0.000,yes
+  1,2,2022-01-20,2022-01-08,-4.200,yes
+  1,2,2022-02-01,2022-01-08,-7.999,yes
+  1,2,2022-02-13,2022-01-08,-12.000,yes
+  1,2,2022-02-25,,,
+
+  """
+
+test "correct stores the area, and later commands use it" with scenarios {
+  with_offsets(() => {
+    stored = CommandResult { stdout: "{offset_report}the corrections are stored\n" }
+    expect run_command("correct stack --reference 0,0-1") == stored
+    corrected = bytes_of("stack")
+    expect run_command("check stack --reference 1,2")
+      == CommandResult { exit_code: 1, stdout: corner_report }
+    expect run_command("correct stack") == stored and bytes_of("stack") == corrected
+    for option in ["", "--reference 0-0,0-1"] {
+      expect run_command("check stack {option}")
+        == CommandResult { stdout: "{offset_report}nothing is left to store\n" }
+    }
+
+    expect run_command("history stack") == CommandResult { stdout: offset_history }
+    expect run_command("history stack --row 1 --column 2").stdout
+      == "{analysis.csv_heading}{offset_history.lines().last_items(5).join("\n")}\n"
+    expect run_command("history stack --reference 0,0-1").exit_code == 2
+  })
+}
+
+test "a new area, or none, leaves no trace of the one before" with scenarios {
+  (before, after) = (each("none", "0,0-1", "1,2"), each("none", "0,0-1", "1,2"))
+  with_offsets(() => {
+    write_file("fresh", bytes_of("stack"))
+    _ = run_command(
+      if after == "none" { "correct fresh" } else { "correct fresh --reference {after}" }
+    )
+    expect run_command("correct stack --reference {before}").exit_code == 0
+    expect run_command("correct stack --reference {after}").exit_code == 0
+    expect bytes_of("stack") == bytes_of("fresh")
+  })
+}
+
+test "check asks for another area to be stored, even if it finds nothing wrong" with scenarios {
+  (stored, given) = (each("none", "0,0", "0,1"), each("none", "0,0", "0,1"))
+  with_offsets(() => {
+    _ = run_command("pack - flat --step 5", input: "grid 2026-01-05 2026-01-17\n3 3")
+    _ = run_command("correct flat --reference {stored}")
+    outcome = run_command("check flat --reference {given}")
+    expect (outcome.exit_code, outcome.stdout.lines().last())
+      == if given == stored {
+        (0, "nothing is left to store")
+      } else {
+        (1, "run correct with this --reference to store it")
+      }
+  })
+}
+
+test "stored offsets that aren't the area's are out of date" with scenarios {
+  with_offsets(() => {
+    _ = run_command("pack - other --step 28 --tile 1", input: offset_text.replace("9 9.4", "9 9.6"))
+    size = bytes_of("other").size
+    _ = run_command("correct other --reference 0,0-1")
+    write_file("stack", concat([bytes_of("stack"), bytes_of("other")[size..]]))
+    expect run_command("history stack") == refused("{Damage.corrections}")
+    expect run_command("check stack") == CommandResult {
+      exit_code: 1,
+      stdout: "{offset_report}run correct to store the corrections\n",
     }
   })
 }

@@ -2,7 +2,7 @@
 import io
 import parallel
 import ./corrections { ByCell }
-import ./encoding { Damage }
+import ./encoding { Damage, Stored }
 import ./header { Area, Header }
 import ./median
 import ./network { Change }
@@ -111,9 +111,9 @@ fn Stack.tile(self, number: Int, reference: Reference?) -> List<Cell> {
 }
 
 // Reads just the tile that the cell is in. Returns none if it's outside the grids.
-pub fn Stack.cell(self, row: Int, column: Int) -> Cell? {
+pub fn Stack.cell(self, reference: Reference?, row: Int, column: Int) -> Cell? {
   if not (0 <= row < @header.rows and 0 <= column < @header.columns) { return none }
-  @tile(@header.tile_at(row, column), none)
+  @tile(@header.tile_at(row, column), reference)
     .first_where(cell => cell.row == row and cell.column == column)
 }
 
@@ -163,14 +163,16 @@ pub fn Stack.measure(self, area: Area) -> Reference {
 }
 
 // Returns none if the stack hasn't been corrected.
-pub fn Stack.stored_corrections(self) -> ByCell? {
+pub fn Stack.stored(self) -> Stored? {
   start = encoding.measured_size(@header)
   size = @file.size() - start
-  if size == 0 {
-    none
-  } else {
-    encoding.decode_corrections(@header, read(@file, start, size))
-  }
+  if size == 0 { none } else { encoding.decode_stored(@header, read(@file, start, size)) }
+}
+
+// Returns none if there's no area or it's damaged, whatever state the corrections are in.
+pub fn Stack.stored_area(self) -> Area? {
+  start = encoding.measured_size(@header)
+  encoding.decode_area(@header, try @file.read_exact(start, encoding.area_size))
 }
 
 // Whether cutting the file off here would take no byte of the 8 that a stack begins with.
@@ -181,8 +183,9 @@ spec fn starts_no_stack_past(contents: [u8], end: Int) -> Bool {
 }
 
 // Writes in place, and only past the measured values, which may be gigabytes. If that's cut short,
-// the section's checksum shows it, and the corrections can be worked out again.
-pub fn Stack.store(self, by_cell: ByCell) {
+// the section's checksum shows it, and the corrections can be worked out again. An area can't be,
+// so `keeps_area` says that this one is stored already, and has to be left where it is.
+pub fn Stack.store(self, reference: Reference?, by_cell: ByCell, keeps_area: Bool) {
   claim before io.File.resize(_, size) { size >= encoding.measured_size(@header) }
   claim before io.File.resize(_, size) {
     every contents: List<u8> {
@@ -191,19 +194,23 @@ pub fn Stack.store(self, by_cell: ByCell) {
   }
 
   claim before io.File.write_at(_, at, _) { at >= encoding.measured_size(@header) }
-  claim before io.File.write_at(_, _, written) { written == encoding.encode_corrections(by_cell) }
+  claim before io.File.write_at(_, at, written) {
+    written == encoding.encode_stored(reference, by_cell)[at - encoding.measured_size(@header)..]
+  }
+
   claim before io.File.sync(_) { io.File.write_at returned _ }
   claim if succeeds { io.File.sync returned _ }
   claim never uses files except [files.read, io.File.resize, io.File.write_at, io.File.sync]
 
   start = encoding.measured_size(@header)
-  bytes = encoding.encode_corrections(by_cell)
+  kept = if keeps_area { encoding.area_size } else { 0 }
+  bytes = encoding.encode_stored(reference, by_cell)
 
   // `cat` takes no lock, so it may have added one since the file was opened.
   refuse_second_stack(@file, start)
 
   // The old section is cut off first, since writing over one whose sync failed may not last.
-  @file.resize(start)
-  @file.write_at(start, bytes)
+  @file.resize(start + kept)
+  @file.write_at(start + kept, bytes[kept..])
   @file.sync()
 }

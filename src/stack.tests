@@ -21,6 +21,6 @@ test "a stack that's appended while the corrections are worked out isn't cut off
   Fs.files["both"] = one_value()
   stack = Stack.open_to_correct("both")
   io.open_to_write("both").add(one_value())
-  expect stack.store(Map()) fails Damage.second_stack
+  expect stack.store(none, Map(), keeps_area: false) fails Damage.second_stack
   expect io.read("both") == one_value() + one_value()
 }
