@@ -10,6 +10,7 @@ import ./history as chains
 import ./samples { Sample, plant_errors, realistic_pairs, scale }
 import ./trust
 import ./corrections
+import ./network { Change }
 
 const example: Str = embed "../example/pluit.txt"
 
@@ -195,6 +196,7 @@ type Act =
   | pack(FileName)
   | check(FileName)
   | correct(FileName)
+  | refer(FileName)
   | history(FileName, out: FileName, is_one_cell: Bool)
   | damage(FileName, position: u16)
   | append(FileName, to: FileName)
@@ -212,6 +214,7 @@ test "no command changes the measured values of any stack" (acts: [Act; 8]) with
         }
         :check(file) => _ = run_command("check {file.name}")
         :correct(file) => _ = run_command("correct {file.name}")
+        :refer(file) => _ = run_command("correct {file.name} --reference 2-3,4-5")
         :history(file, out, is_one_cell) => {
           cell = if is_one_cell { "--row 0 --column 0" } else { "" }
           _ = run_command("history {file.name} --out {out.name} {cell}")
@@ -570,6 +573,7 @@ test "whatever stops correct, the measured values survive and a second run finis
 table Concurrent | arguments: Str {
   check          | "check stack"
   correct        | "correct stack"
+  refer          | "correct stack --reference 2-3,4-5"
   history        | "history stack"
 }
 
@@ -760,6 +764,153 @@ test "stored offsets that aren't the area's are out of date" with scenarios {
     expect run_command("check stack") == CommandResult {
       exit_code: 1,
       stdout: "{offset_report}run correct to store the corrections\n",
+    }
+  })
+}
+
+test "a damaged area is refused and replaced, and a sound one outlives damaged corrections"
+    with scenarios {
+  at = each(0, 4, 12, 20, 47, 48, 60, 92, 150, 191)  // The area's section has 48 bytes, of 192.
+  flipped_bit: u8? = each(none, 0)
+  with_offsets(() => {
+    measured = bytes_of("stack")
+    _ = run_command("correct stack")
+    without_area = bytes_of("stack")
+    _ = run_command("correct stack --reference 0,0-1")
+    with_area = bytes_of("stack")
+    expect with_area.size == measured.size + 192
+    var bytes = copy with_area
+    if flipped_bit is none {
+      bytes.truncate(measured.size + at)
+    } else {
+      bytes[measured.size + at] ^= 1
+    }
+
+    if bytes == measured { return }
+    write_file("stack", bytes)
+    for options in ["check", "check --reference 1,2", "history", "history --row 0 --column 0"] {
+      expect run_command("{options} stack") == refused("{Damage.corrections}")
+    }
+
+    expect run_command("correct stack").exit_code == 0
+    expect bytes_of("stack") == if at < 48 { without_area } else { with_area }
+    write_file("stack", bytes)
+    expect run_command("correct stack --reference 0,0-1").exit_code == 0
+    expect bytes_of("stack") == with_area
+  })
+}
+
+// Stops `correct` in every way, on a stack that has this area stored.
+fn expect_correct_resumes(stored: Str, option: Str) {
+  with_offsets(() => {
+    (measured, uncorrected) = (bytes_of("stack"), run_command("history stack"))
+    _ = run_command("correct stack --reference {stored}")
+    write_file("spare", bytes_of("stack"))
+    _ = run_command("correct spare {option}")
+    sound = [run_command("history stack"), run_command("history spare")]
+    simulate(() => { _ = run_command("correct stack {option}") })
+
+    // In the meantime, no corrections are used with an area that isn't theirs.
+    expect bytes_of("stack").starts_with(measured)
+    outcome = run_command("history stack")
+    expect outcome == refused("{Damage.corrections}")
+      or sound.has(outcome)
+      or (option != "" and outcome == uncorrected)
+
+    expect run_command("correct stack {option}").exit_code == 0
+    scenarios.power_loss()
+    expect bytes_of("stack") == bytes_of("spare")
+  })
+}
+
+test "whatever stops correct, the stored area that it was using survives" with scenarios {
+  expect_correct_resumes("0,0-1", "")
+}
+
+test "whatever stops correct, a second run stores the area that it's given" with scenarios {
+  (stored, given) = each(("none", "0,0-1"), ("0,0-1", "1,2"), ("0,0-1", "0,0-1"), ("0,0-1", "none"))
+  expect_correct_resumes(stored, "--reference {given}")
+}
+
+test "one cell's history needs no tile of the area" with scenarios {
+  with_offsets(() => {
+    size = bytes_of("stack").size
+    _ = run_command("correct stack --reference 1,2")
+    before = run_command("history stack --row 0 --column 1")
+    var bytes = bytes_of("stack")
+    bytes[size - 5] ^= 1
+    write_file("stack", bytes)
+    expect before.exit_code == 0 and run_command("history stack --row 0 --column 1") == before
+    for command in ["check", "correct", "history"] {
+      expect run_command("{command} stack") == refused("tile 5 is damaged")
+    }
+
+    expect bytes_of("stack") == bytes
+  })
+}
+
+test "offsets that spell SINKSTK1 aren't a second stack" with scenarios {
+  with_offsets(() => {
+    text = "grid 2026-01-05 2026-01-17\n1263421.779\ngrid 2026-01-17 2026-01-29\n827020.371"
+    _ = run_command("pack - other --step 5", input: text)
+    expect run_command("correct other --reference 0,0").exit_code == 0
+    expect run_command("check other").exit_code == 0
+  })
+}
+
+// Adds an amount to every value of each grid. Where that's none, the grid has no values left.
+fn shifted(cells: [Sample], amounts: [Int?]) -> List<Sample> {
+  cells.map(cell => Sample {
+    ..cell,
+    values: List.filled_by(amounts.size, grid => {
+      Change.of((try cell.values[grid]) + (try amounts[grid]))
+    }),
+  })
+}
+
+// The offset of a grid that has these values in the area, the slow way.
+fn offset_of(values: [Int]) -> Int? {
+  if values.is_empty() { return none }
+  (in_order, half) = (values.sorted(), values.size / 2)
+  if values.size % 2 == 1 { return in_order[half] }
+  (low, high) = (in_order[half - 1], in_order[half])
+  if 2 * (high - low) > scale.step { low } else { (low + high).floor_div(2) }
+}
+
+test "a reference acts as if the offsets were taken off first, whatever's added to each grid" (
+  seed: u32,
+) with scenarios {
+  var rng = random.new(seed)
+  (rows, columns, tile) = (1 + rng.below(5), 1 + rng.below(5), 1 + rng.below(3))
+  (top, left) = (rng.below(rows), rng.below(columns))
+  (bottom, right) = (top + rng.below(rows - top), left + rng.below(columns - left))
+  pairs = realistic_pairs(edit rng, 8)
+  cells = List.filled_by(rows * columns, _ => plant_errors(edit rng, pairs).cell)
+  offsets = List.filled_by(pairs.size, grid => {
+    var values = List<Int>()
+    for row in top..=bottom {
+      for column in left..=right {
+        if cells[row * columns + column].values[grid] is some(value) { values.push(value) }
+      }
+    }
+
+    offset_of(values)
+  })
+
+  added = pairs.map(_ => some((rng.below(4_000_000_000) - 2_000_000_000) >> rng.below(32)))
+  taken_off = offsets.map(offset => offset.map(amount => -amount))
+  scenarios.run(main, autostart: false, () => {
+    pack_as = "--step 0.1 --tolerance 0.01 --tile {tile}"
+    _ = run_command("pack - plain {pack_as}", input: grids_text(shifted(cells, taken_off), columns))
+    _ = run_command("pack - moved {pack_as}", input: grids_text(shifted(cells, added), columns))
+    plain = run_command("correct plain")
+    moved = run_command("correct moved --reference {top}-{bottom},{left}-{right}")
+    expect (plain.exit_code, moved.exit_code) == (0, 0)
+    expect moved.stdout.lines().filter(line => not line.contains("reference"))
+      == plain.stdout.lines()
+    expect moved.stdout.count("no value in the reference") == offsets.count(each => each is none)
+    for cell in ["", "--row {rows - 1} --column {columns - 1}"] {
+      expect run_command("history moved {cell}") == run_command("history plain {cell}")
     }
   })
 }
