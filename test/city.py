@@ -2,7 +2,8 @@
 """Runs $PROGRAM on a noisy stack with planted errors, and compares what it finds with the truth.
 
 The arguments are the side of a grid in cells, the number of dates, the share of missing values
-and, if there are to be any, the number of year-long grids.
+and, if there are to be any, the number of year-long grids. With --reference, each grid has an
+offset of its own, and is measured from the first 5 rows and columns.
 """
 import datetime
 import os
@@ -12,6 +13,9 @@ import subprocess
 import sys
 import time
 
+has_offsets = "--reference" in sys.argv
+if has_offsets:
+    sys.argv.remove("--reference")
 side, date_count, gap_share = sys.argv[1:4] or (70, 60, 0.02)
 side, date_count, gap_share = int(side), int(date_count), float(gap_share)
 year_long = int(sys.argv[4]) if sys.argv[4:] else 0
@@ -29,6 +33,10 @@ def height(row, column, date):
     return -date * (1 + 4 * (side - row) / side + column / side)
 
 
+def relative_height(row, column, date):
+    return height(row, column, date) - (height(2, 2, date) if has_offsets else 0)
+
+
 def run(*arguments):
     start = time.monotonic()
     subprocess.run([os.environ["PROGRAM"], *arguments], check=True, stdout=subprocess.DEVNULL)
@@ -42,13 +50,16 @@ with open("city.txt", "w") as text:
         print("grid", dates[a], dates[b], file=text)
         steps = random.choice([-2, -1, 1]) if random.random() < 0.1 else 0
         top, left = random.randrange(side), random.randrange(side)
+        offset = random.gauss(0, 20) if has_offsets else 0
+        if has_offsets:
+            top = max(top, 5)  # The reference is clear of wrong patches.
         for row in range(side):
             words = []
             for column in range(side):
                 if random.random() < gap_share:
                     words.append("nan")
                     continue
-                change = height(row, column, b) - height(row, column, a)
+                change = height(row, column, b) - height(row, column, a) + offset
                 if steps and 0 <= row - top < side // 4 and 0 <= column - left < side // 4:
                     change += steps * STEP
                     planted[row, column, grid] = steps
@@ -59,10 +70,11 @@ run("pack", "city.txt", "city.stack", "--step", str(STEP))
 with open("city.stack", "rb") as file:
     measured = file.read()
 
-run("correct", "city.stack")
+run("correct", "city.stack", *(["--reference", "0-4,0-4"] if has_offsets else []))
+records_start = 48 + 12 + 32 + 8 * len(pairs) if has_offsets else 12
 with open("city.stack", "rb") as file:
     assert file.read(len(measured)) == measured, "the measured values changed"
-    corrections = list(struct.iter_unpack("<IIIq", file.read()[12:-4]))
+    corrections = list(struct.iter_unpack("<IIIq", file.read()[records_start:-4]))
 
 for row, column, grid, steps in corrections:
     assert planted.get((row, column, grid)) == -steps, f"a false correction at {row, column, grid}"
@@ -81,7 +93,7 @@ with open("city.csv") as csv:
         if checked != "yes":
             continue
         row, column, date, since = int(row), int(column), positions[date], positions[since]
-        expected = height(row, column, date) - height(row, column, since)
+        expected = relative_height(row, column, date) - relative_height(row, column, since)
         assert abs(float(found) - expected) < STEP / 2, f"a height is off by a step: {line}"
         joined += since == 0
 
