@@ -234,6 +234,10 @@ pub fn encode_stored(reference: Reference?, by_cell: ByCell) -> List<u8> {
 
 // Returns none unless what follows the tiles begins with a sound area.
 pub fn decode_area(header: Header, bytes: [u8]) -> Area? {
+  claim if result is some(area) {
+    bytes.size >= area_size and is_section("AREA", bytes[..area_size]) and header.covers(area)
+  }
+
   body = try body_of("AREA", try bytes.slice(0, area_size))
   (top, bottom) = (try bound_at(body, 0), try bound_at(body, 8))
   (left, right) = (try bound_at(body, 16), try bound_at(body, 24))
@@ -244,6 +248,13 @@ pub fn decode_area(header: Header, bytes: [u8]) -> Area? {
 fn bound_at(bytes: [u8], at: Int) -> Int? { Int(try u32.of(bytes.load_le64(at))) }
 
 pub fn decode_stored(header: Header, bytes: [u8]) -> Stored {
+  claim if succeeds and result.reference is none { is_section("CORR", bytes) }
+  claim if succeeds and result.reference is some(reference) {
+    decode_area(header, bytes) == reference.area
+      and is_section("RCOR", bytes[48..])
+      and bytes[60..92] == bytes[12..44]  // The corrections name the same area.
+  }
+
   area = decode_area(header, bytes)
     else return Stored { corrections: decode_corrections(header, bytes) }
   body = body_of("RCOR", bytes[area_size..]) else fail Damage.corrections

@@ -122,8 +122,21 @@ fn correct(path: Path, choice: Choice?) -> u8 {
   claim never uses files except [files.read, io.open_to_write, io.File.lock, Stack.store]
 
   claim before Stack.store(_, _, _, _) { encoding.decode_tile never failed }
-  claim before Stack.store(_, _, by_cell, _) {
-    last Survey.of returned survey and identical(by_cell, survey.corrections)
+  claim before Stack.store(_, reference, by_cell, _) {
+    last Survey.of returned survey
+      and identical(by_cell, survey.corrections)
+      and reference == survey.reference
+  }
+
+  // It stores the area that it's given. With none given, a stored one is used and left in place.
+  claim before Stack.store(_, reference, _, keeps_area) {
+    if choice is some(given) {
+      reference?.area == given.area and not keeps_area
+    } else {
+      last Stack.stored_area returned area
+        and reference?.area == area
+        and keeps_area == (area is not none)
+    }
   }
 
   claim if succeeds { Stack.store returned _ }
@@ -171,6 +184,10 @@ fn history(path: Path, options: History) -> u8 {
 }
 
 fn write_history(stack: Stack, stored: Stored, options: History) {
+  // The corrections are only used on values that are measured from their own reference.
+  claim before Stack.cell(_, used, _, _) { used == stored.reference }
+  claim before Stack.each_row(_, used, _, _) { used == stored.reference }
+
   out = options.out?.path()
   rules = Analysis(stack.header)
   if (options.row, options.column) is (some(row), some(column)) {

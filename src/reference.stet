@@ -1,5 +1,6 @@
 // Measures every grid from an area of stable ground.
 import ./header { Area }
+import ./median
 import ./network { Change }
 
 // An area, and each grid's offset, which is none if the grid has no value there.
@@ -7,11 +8,48 @@ pub data Reference { area: Area, offsets: List<Change?> }
 
 // The values that the rules judge a cell by, given those that were measured there.
 pub fn values_from(reference: Reference?, measured: [Change?]) -> List<Change?> {
+  claim if reference is none { result == measured }
+  claim if reference is some(used) {
+    result.size == measured.size
+      and every grid, entry in result { is_relative(entry, measured[grid], used.offsets[grid]) }
+  }
+
   some(Reference { offsets, .. }) = reference else return copy measured
   List.filled_by(measured.size, grid => relative(measured[grid], offsets[grid]))
 }
 
 fn relative(value: Change?, offset: Change?) -> Change? { Change.of(Int(try value) - (try offset)) }
+
+spec fn is_relative(entry: Change?, measured: Change?, offset: Change?) -> Bool {
+  (some(value), some(amount)) = (measured, offset) else return entry is none
+  if (Int(value) - amount).abs() > 2_147_483_647 {
+    entry is none
+  } else {
+    entry is some(found) and found == value - amount
+  }
+}
+
+// Adding one amount to a grid's values, in the area and outside it, changes nothing that the rules
+// are given.
+pub proof fn added_amount_cancels(
+  in_area: [Change],
+  moved: [Change],
+  amount: Int,
+  step: Int,
+  offset: Change,
+  moved_offset: Change,
+) {
+  require median.are_moved(moved, in_area, amount)
+  require median.is_median(offset, in_area, step), median.is_median(moved_offset, moved, step)
+
+  claim every value: Change, moved_value: Change {
+    if moved_value == value + amount {
+      relative(moved_value, moved_offset) == relative(value, offset)
+    }
+  }
+
+  median.moves_with_the_values(in_area, moved, amount, step)
+}
 
 // What `--reference` was given: an area, or none.
 pub data Choice { area: Area? }

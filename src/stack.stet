@@ -97,6 +97,7 @@ fn Stack.tile(self, number: Int, reference: Reference?) -> List<Cell> {
   }
 
   claim if succeeds { encoding.decode_tile(number, _) returned _ }
+  claim before values_from(used, _) { used == reference }
 
   proof encoding.tiles_lie_within_measured_size(@header, number)
   (start, size) = encoding.tile_place(@header, number)
@@ -112,6 +113,8 @@ fn Stack.tile(self, number: Int, reference: Reference?) -> List<Cell> {
 
 // Reads just the tile that the cell is in. Returns none if it's outside the grids.
 pub fn Stack.cell(self, reference: Reference?, row: Int, column: Int) -> Cell? {
+  claim before Stack.tile(_, _, used) { used == reference }
+
   if not (0 <= row < @header.rows and 0 <= column < @header.columns) { return none }
   @tile(@header.tile_at(row, column), reference)
     .first_where(cell => cell.row == row and cell.column == column)
@@ -125,6 +128,7 @@ pub fn Stack.each_row<T: Owned, E>(
   emit: fn(T) fails E,
 ) {
   claim if succeeds { encoding.decode_tile never failed }
+  claim before Stack.tile(_, _, used) { used == reference }
 
   across = @header.tiles_across()
   for band in 0..@header.tile_count() / across {
@@ -142,6 +146,8 @@ pub fn Stack.each_row<T: Owned, E>(
 // Works out each grid's offset. The area may be the whole stack, so it's read in rows of tiles too.
 pub fn Stack.measure(self, area: Area) -> Reference {
   require @header.covers(area)
+  claim if succeeds { encoding.decode_tile never failed }
+  claim if succeeds { result.area == area }
 
   side = @header.tile_side
   offsets = median.of_grids(@header.grids.size, @header.scale.step, visit => {
@@ -186,14 +192,15 @@ spec fn starts_no_stack_past(contents: [u8], end: Int) -> Bool {
 // the section's checksum shows it, and the corrections can be worked out again. An area can't be,
 // so `keeps_area` says that this one is stored already, and has to be left where it is.
 pub fn Stack.store(self, reference: Reference?, by_cell: ByCell, keeps_area: Bool) {
-  claim before io.File.resize(_, size) { size >= encoding.measured_size(@header) }
+  spec kept_end = encoding.measured_size(@header) + if keeps_area { encoding.area_size } else { 0 }
+  claim before io.File.resize(_, size) { size == kept_end }
   claim before io.File.resize(_, size) {
     every contents: List<u8> {
       if io.holds(@file.name, contents) { starts_no_stack_past(contents, size) }
     }
   }
 
-  claim before io.File.write_at(_, at, _) { at >= encoding.measured_size(@header) }
+  claim before io.File.write_at(_, at, _) { at == kept_end }
   claim before io.File.write_at(_, at, written) {
     written == encoding.encode_stored(reference, by_cell)[at - encoding.measured_size(@header)..]
   }
