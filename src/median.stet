@@ -161,17 +161,5 @@ pub proof fn moves_with_the_values(values: [Change], moved: [Change], amount: In
   prove every low: Int, high: Int {
     if low + amount <= high { count_below(values, low) <= count_below(moved, high) }
       and if low + amount >= high { count_below(values, low) >= count_below(moved, high) }
-  } by {
-    counts_keep_order(values, moved, amount, low, high)
   }
-}
-
-proof fn counts_keep_order(values: [Change], moved: [Change], amount: Int, limit: Int, other: Int) {
-  require are_moved(moved, values, amount)
-
-  claim if limit + amount <= other { count_below(values, limit) <= count_below(moved, other) }
-  claim if limit + amount >= other { count_below(values, limit) >= count_below(moved, other) }
-
-  if values.is_empty() { return }
-  counts_keep_order(values[..values.size - 1], moved[..moved.size - 1], amount, limit, other)
 }
