@@ -24,15 +24,40 @@ Checks a stack of ground movement grids around loops of dates, corrects the patc
 | Command | What it does |
 |-|-|
 | `pack TEXT STACK --step MM` | Makes a new stack file ([FORMAT.md](FORMAT.md)). `--tolerance MM` says how near to zero a loop has to total, and is a quarter of a step by default. `--tile CELLS` sets the side of a tile. |
-| `check STACK` | Lists the patches that are wrong or in doubt. Exits with 1 if any is in doubt, or corrections are yet to be stored. |
-| `correct STACK` | Lists them, and stores the corrections in a section at the end of the file. If it's interrupted, run it again. |
-| `history STACK` | Writes every cell's heights as CSV, using the stored corrections. If the loops don't single out one of them, it says to run `correct` again. It takes `--row N --column N` for one cell, and `--out FILE`, which it refuses if FILE begins as a stack does, even a damaged one. |
+| `check STACK` | Lists the patches that are wrong or in doubt. Exits with 1 if any is in doubt, or corrections or an area are yet to be stored. `--reference ROWS,COLUMNS` tries out an area to measure from. |
+| `correct STACK` | Lists them, and stores the corrections at the end of the file, with the area if it's given `--reference`. If it's interrupted, run it again with the same arguments. |
+| `history STACK` | Writes every cell's heights as CSV, using the stored corrections and area. If the loops don't single out one of them, it says to run `correct` again. It takes `--row N --column N` for one cell, and `--out FILE`, which it refuses if FILE begins as a stack does, even a damaged one. |
 
 Any failure exits with 2. `check`, `correct` and `history` refuse a file that holds more than one stack, as `cat` would make. Rows and columns count from 0.
 
 In TEXT, each grid is a line `grid FROM TO` and then a line for each row. A value is the change in millimeters, negative where the ground sank, with up to three decimals, or `nan`.
 
 In a history, a height is relative to the date under `since`, which is the earliest that trusted grids chain it to. **Heights with different `since` dates can't be compared.** A date with no trusted grid is left blank. `checked` is `no` if the chain crosses a grid that lies on no loop.
+
+## Measuring from stable ground
+Real grids each arrive with an offset of their own, so no loop closes. Name some stable ground, and every grid is measured from it:
+
+    $ tmp/main correct tmp/pluit.stack --reference 3,4-5
+    8 grids over 5 dates, 4 rows by 6 columns
+    reference: row 3, columns 4-5
+    2026-01-05 to 2026-04-11: 6 cells in rows 1-2, columns 1-3: 1 step too high
+    ...
+    the corrections are stored
+    $ tmp/main history tmp/pluit.stack --row 0 --column 2
+    row,column,date,since,height_mm,checked
+    0,2,2026-01-05,2026-01-05,0.000,yes
+    0,2,2026-02-22,2026-01-05,-6.850,yes
+    0,2,2026-04-11,2026-01-05,-12.850,yes
+    0,2,2026-05-29,2026-01-05,-19.550,yes
+    0,2,2026-07-16,2026-01-05,-26.050,yes
+
+The rows and the columns are each a number, or a range with both ends included. `correct` stores the area, and later commands use it, so heights are relative to that ground. `--reference none` means no area.
+
+A grid's *offset* is the median of its values in the area. With an even count that's halfway between the middle two, rounded down to 0.001 mm, or the lower one if they're over half a step apart. The offset is subtracted from all of the grid's values before they're judged, and the measured values stay as they are. A grid with no value in the area is listed in the report, and counts as missing everywhere.
+
+**Choose an area that's small, stable and clear of wrong patches.** If it moves, every height has that movement taken off. If a wrong patch covers it, the rest of that grid looks wrong.
+
+**Damage can lose the stored area, so keep a note of it.** `check` and `history` refuse a damaged one, and `correct` replaces it with the area that it's given, or with none. A stack that's cut off after its last tile just looks uncorrected. The report's second line shows whether there's an area.
 
 ## How it decides
 Each cell is judged alone, from the grids that have a value there. For each grid, it finds other routes between the same two dates, shortest first, which share no grid with each other. Each makes a loop with the grid, which is *open* if it doesn't total zero within the tolerance.
@@ -86,6 +111,13 @@ These hold for any dates and any number of grids, in every run that doesn't pani
 - Each height is the total along a chain of trusted grids from its `since` date, and is checked just when they're all confirmed. If those grids are exact, so is the height.
 - Two dates have the same `since` just when trusted grids chain them, and a date is blank just when it has no trusted grid.
 
+**The reference**
+- An offset is the median, as described above, of the values that were counted for its grid, and there's none just when none were counted. That those are the area's values, and that the search for it ends with an answer, is only tested.
+- Each value has exactly its grid's offset subtracted. It's missing just when it wasn't measured, there's no offset, or the result is too large. With no area, it's unchanged.
+- Adding one amount to all of a grid's values adds just that to their median, so the results of subtracting it are the same.
+- `correct` stores corrections with the reference that they were worked out for, whose area is the one that was given, or else the stored one. Stored corrections are accepted only after the area that they name, and `history` reads its cells with the reference that was stored with them.
+- Without `--reference`, `correct` cuts off and writes nothing in a sound stored area.
+
 **From a cell to the output**
 - Each cell in a row is judged by these rules, on its own values and gaps. The corrections that are kept for it are the ones that were found, and its lines of CSV are made from its own heights, after its stored corrections.
 - `correct` writes the corrections that were kept, and syncs them before it succeeds. `history` uses the ones that it read, and only if the rules above give each of them too.
@@ -93,7 +125,7 @@ These hold for any dates and any number of grids, in every run that doesn't pani
 **The file**
 - `correct` writes only past all that `pack` writes for the same header, and past every byte that's read as a tile. What it cuts off there has no `SINKSTK1`, unless another program changes the file just then.
 - `check` writes to no file, `pack` only makes a new one, and `history` writes to `--out` only after finding that it isn't a stack: neither the one being read, nor any regular file that begins with `SINKSTK1`.
-- A section is accepted only with the right name, size and checksum, and a tile only with its own number. No command succeeds once a section has been refused, and `correct` doesn't write after a tile has been.
+- A section is accepted only with the right name, size and checksum, and a tile only with its own number. No command succeeds once a section has been refused, except that `correct` replaces a damaged area, and `correct` doesn't write after a tile has been.
 
 ## What's only tested
 - That the trial repair is small, and leaves no loop off by a step in a cell with noise or an open loop. So the corrections and the trusted values are also compared with a search for every simplest repair. Those cells have up to 30 dates, each joined to the next few, with year-long grids, gaps, noise and up to six wrong grids.
@@ -102,9 +134,10 @@ These hold for any dates and any number of grids, in every run that doesn't pani
 - That a cell with several wrong grids gets corrections, and how much of a cell with an open loop stays trusted.
 - That the routes and the chains are the shortest, and that the loops which are reused from cell to cell are those that a fresh search finds.
 - Reading TEXT, how numbers are laid out in a section, cutting the tiles into rows of cells and passing on each row's results, gathering patches, and the wording of the reports and the CSV. Generated stacks are followed from `pack` to the stored bytes and the CSV.
+- Reading `--reference`, refusing a bad area, and picking out its cells. Generated stacks with any amount added to each grid give the same report and CSV as if their offsets had been taken off before `pack`.
 - That a flipped bit or a lost end is noticed by `check`, `correct` and `history`. `history` for one cell reads only that cell's tile.
 - That `check` and `history` refuse a second stack, and that `correct` still replaces anything else after the tiles. Commands are also drawn at random, with any file in any place, and no stack's measured values may change.
-- That the measured values survive a kill, a power loss or a failing disk, and that two commands can run at once.
+- That the measured values survive a kill, a power loss or a failing disk, that running `correct` again then gives the same bytes as an uninterrupted run, area included, and that two commands can run at once.
 
 ## Size
-A stack is read one row of tiles at a time. On four cores, `correct` and `history` each take about 20 s for 400 by 400 cells in 444 grids (290 MB) with scattered gaps. A cell of pure noise, as over water, takes some 20 times as long, and that time grows with the square of the number of grids, so give such cells `nan`. `pack` holds all of its input in memory, which is 620 MB for that stack.
+A stack is read one row of tiles at a time. On four cores, `correct` and `history` each take about 20 s for 400 by 400 cells in 444 grids (290 MB) with scattered gaps. A cell of pure noise, as over water, takes some 20 times as long, and that time grows with the square of the number of grids, so give such cells `nan`. A small reference area adds no time to speak of. Its tiles are read four more times and never held together, so an area of the whole stack adds about 3 s and no memory. The offsets are stored, so one cell's history is as quick with any area. `pack` holds all of its input in memory, which is 620 MB for that stack.

@@ -79,7 +79,8 @@ fn Tally.median(self, step: Change) -> Change? {
   Change(if 2 * (upper - lower) > step { lower } else { (lower + upper).floor_div(2) })
 }
 
-// Counts the values in equal ranges from `start` on, and those below it.
+// Counts the values in equal ranges from `start` on, and those below it. The answer comes from the
+// last pass alone, whose ranges hold one value each, so the claims are about that one.
 type Buckets {
   start: Int,
   bits: WidthBits,
