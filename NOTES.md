@@ -22,10 +22,9 @@ None.
 - A value is at most 2147483.647 mm either way, and a correction that would take it further isn't made.
 - `history` works on a stack that hasn't been corrected. It leaves the wrong patches out, and says so on standard error.
 - `check` and `history` refuse a damaged or unfinished corrections section, and `correct` replaces it.
-- A grid's offset is the median of its values in the reference area. With an even count it's halfway between the middle two, rounded down, or the lower one if they're over half a step apart.
-- The offset is subtracted from all of the grid's values, and the other rules apply to the results. It isn't a correction. A grid with no value in the area is missing everywhere, and so is a result beyond 2147483.647 mm either way.
+- A value that's beyond 2147483.647 mm either way once its offset is subtracted counts as missing.
 - An area that's malformed, backward, outside the grids or without a value in any grid is refused. Two ways of writing one area, such as `3,0` and `3-3,0-0`, are the same area.
-- `check` and `history` refuse a damaged stored area, even if `check` is given another. `correct` replaces it with the area that it's given, or none. If only the corrections are damaged, `correct` still uses the stored area.
+- `check` refuses a damaged stored area even if it's given another. If only the corrections are damaged, `correct` still uses the stored area.
 - `correct --reference` writes the area afresh, even if it's the one that's stored. So if that's interrupted, the stack may have no area until it's run again with the option.
 - The offsets are stored too. `history` for one cell takes them as they are. For the whole stack it works them out again, and refuses the stack if they differ.
 - `correct` refuses a stack whose header or tiles are damaged, and leaves it as it was.
