@@ -1,7 +1,7 @@
 # Notes
 
 ## Open questions about the spec
-None.
+- **What rate should a cell get if its heights have more than one `since` date?** One line through all of them would join dates that no measurements chain, which rule 3 forbids. For now the rate rests on the heights of one `since`: the one with the most dates, or the earliest of those that tie. `first`, `last` and `dates` describe just those, and nothing else on the line shows that some were left out. Such a cell could instead get no rate, or one slope for all of its parts, each with a level of its own.
 
 ## Rules that must always hold
 1. A correction is always a whole number of steps.
@@ -13,9 +13,11 @@ None.
 7. An interrupted `correct`, run again with the same arguments, leaves the stack as an uninterrupted one would, stored area included.
 8. With a reference, adding one amount to every value of a grid changes no correction, verdict or height.
 9. Corrections are only ever used with the area that they were worked out for.
+10. A rate rests only on heights that `history` would write for that same cell, and they all have the same `since`.
 
 ## Other rules
 - A height follows the chain with the fewest grids. Other chains aren't averaged in.
+- A cell has no rate just when all of its dates are blank, since a trusted grid gives two heights.
 - Corrections are always worked out from the measured values, less any offsets, so a second `correct` stores the same ones.
 - A corrected value may still be doubtful, as when it lies on a loop that stays open. Its correction is stored, and it's left out of the history.
 - A patch is the cells of one grid that share a side and a verdict. Its rows and columns are those of the box around it.
