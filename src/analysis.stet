@@ -1,4 +1,5 @@
 // Runs the rules for one cell over a row of cells.
+import time { DayNumber }
 import ./closure { Scale }
 import ./corrections { ByCell, Correction }
 import ./encoding { Damage }
@@ -8,17 +9,29 @@ import ./loops { Loops }
 import ./millimeters { Millimeters }
 import ./network { Change, Network }
 import ./patches { Finding }
+import ./rate
 import ./stack { Cell }
 import ./trust { Standing }
 
-pub const csv_heading = "row,column,date,since,height_mm,checked\n"
+// What the CSV says of each cell.
+pub table Form | heading: Str {
+  heights      | "row,column,date,since,height_mm,checked\n"
+  rates        | "row,column,first,last,dates,mm_per_year,checked\n"
+}
 
-pub type Analysis { network: Network, complete: Loops, scale: Scale, dates: List<Text> }
+pub type Analysis {
+  network: Network,
+  complete: Loops,
+  scale: Scale,
+  dates: List<Text>,
+  days: List<DayNumber>,
+}
   claim @complete.are_sound(@network) and not @complete.has_value.has(false)
 
 pub fn Analysis.new(header: Header) -> Analysis {
   claim result.network == header.network() and result.scale == header.scale
   claim result.dates == header.dates().map(date => "{date}")
+  claim result.days == header.dates().map(date => date.day_number())
 
   network = header.network()
   Analysis {
@@ -26,6 +39,7 @@ pub fn Analysis.new(header: Header) -> Analysis {
     network,
     scale: header.scale,
     dates: header.dates().map(date => "{date}"),
+    days: header.dates().map(date => date.day_number()),
   }
 }
 
@@ -83,16 +97,17 @@ fn findings_in(cell: Cell, made: [Correction], standings: [Standing]) -> List<Fi
   list
 }
 
-// Returns a line of CSV for each cell and date.
-pub fn Analysis.histories(self, cells: [Cell], stored: ByCell) -> Text {
+// Returns the lines of CSV for each cell.
+pub fn Analysis.histories(self, cells: [Cell], stored: ByCell, form: Form) -> Text {
   claim if succeeds {
-    any parts: List<Text> { @prints_all(cells, stored, parts, result) }
+    any parts: List<Text> { @prints_all(cells, stored, form, parts, result) }
   }
 
   var csv = ""
   spec var parts: List<Text> = []
   @each_cell(cells, (cell, loops) => {
-    invariant parts.size <= cells.size and @prints_all(cells[..parts.size], stored, parts, csv)
+    invariant parts.size <= cells.size
+      and @prints_all(cells[..parts.size], stored, form, parts, csv)
 
     made = stored.get((cell.row, cell.column)) else []
     if not made.is_empty() {
@@ -103,18 +118,25 @@ pub fn Analysis.histories(self, cells: [Cell], stored: ByCell) -> Text {
 
     values = corrections.apply(@scale, cell.measured, made)
     standings = trust.assess(@network, loops, @scale, values)
-    lines = @lines(cell, history.chain(@network, values, standings))
-    prove Work { loops, made, values, standings }.prints(cell, stored, lines, self)
-    prove @prints(cell, stored, lines) and cell == cells[parts.size]
+    lines = @lines(form, cell, history.chain(@network, values, standings))
+    prove Work { loops, made, values, standings }.prints(cell, stored, form, lines, self)
+    prove @prints(cell, stored, form, lines) and cell == cells[parts.size]
     spec parts = parts + [lines]
     csv.add(lines)
   })
 
-  prove @prints_all(cells, stored, parts, csv)
+  prove @prints_all(cells, stored, form, parts, csv)
   csv
 }
 
-fn Analysis.lines(self, cell: Cell, heights: [Height?]) -> Text {
+fn Analysis.lines(self, form: Form, cell: Cell, heights: [Height?]) -> Text {
+  match form {
+    :heights => @height_lines(cell, heights)
+    :rates => @rate_line(cell, heights)
+  }
+}
+
+fn Analysis.height_lines(self, cell: Cell, heights: [Height?]) -> Text {
   var csv = ""
   for date, entry in heights {
     csv.add("{cell.row},{cell.column},{@dates[date]},")
@@ -129,6 +151,13 @@ fn Analysis.lines(self, cell: Cell, heights: [Height?]) -> Text {
   csv
 }
 
+fn Analysis.rate_line(self, cell: Cell, heights: [Height?]) -> Text {
+  found = rate.fit(@days, heights) else return "{cell.row},{cell.column},,,,,\n"
+  dates = "{@dates[found.first]},{@dates[found.last]},{found.date_count}"
+  checked = if found.is_checked { "yes" } else { "no" }
+  "{cell.row},{cell.column},{dates},{Millimeters.units(found.micrometers_a_year)},{checked}\n"
+}
+
 spec data Split { parts: List<List<Finding>> }
 
 // Whether the list is made of one part for each cell, in order.
@@ -138,10 +167,17 @@ spec fn Analysis.reports_all(self, cells: [Cell], parts: [List<Finding>], list: 
     and every i, cell in cells { @reports(cell, parts[i]) }
 }
 
-spec fn Analysis.prints_all(self, cells: [Cell], stored: ByCell, parts: [Text], csv: [u8]) -> Bool {
+spec fn Analysis.prints_all(
+  self,
+  cells: [Cell],
+  stored: ByCell,
+  form: Form,
+  parts: [Text],
+  csv: [u8],
+) -> Bool {
   parts.size == cells.size
     and csv == parts.flat_map(part => part.bytes)
-    and every i, cell in cells { @prints(cell, stored, parts[i]) }
+    and every i, cell in cells { @prints(cell, stored, form, parts[i]) }
 }
 
 spec fn Analysis.reports(self, cell: Cell, list: [Finding]) -> Bool {
@@ -149,9 +185,9 @@ spec fn Analysis.reports(self, cell: Cell, list: [Finding]) -> Bool {
   any work: Work { work.reports(cell, list, self) }
 }
 
-spec fn Analysis.prints(self, cell: Cell, stored: ByCell, lines: Str) -> Bool {
+spec fn Analysis.prints(self, cell: Cell, stored: ByCell, form: Form, lines: Str) -> Bool {
   opaque
-  any work: Work { work.prints(cell, stored, lines, self) }
+  any work: Work { work.prints(cell, stored, form, lines, self) }
 }
 
 // What's worked out on the way to a cell's findings or heights. Only claims use this.
@@ -180,13 +216,20 @@ spec fn Work.reports(self, cell: Cell, list: [Finding], rules: Analysis) -> Bool
     and are_findings(list, cell, @made, @standings)
 }
 
-spec fn Work.prints(self, cell: Cell, stored: ByCell, lines: Str, rules: Analysis) -> Bool {
+spec fn Work.prints(
+  self,
+  cell: Cell,
+  stored: ByCell,
+  form: Form,
+  lines: Str,
+  rules: Analysis,
+) -> Bool {
   @made == (stored.get((cell.row, cell.column)) else [])
     and (every each in @made { @finds(each, cell, rules) })
     and @assesses(cell, rules)
     and history.chain(rules.network, @values, @standings) returns _
-    and rules.lines(cell, history.chain(rules.network, @values, @standings)) returns _
-    and lines == rules.lines(cell, history.chain(rules.network, @values, @standings))
+    and rules.lines(form, cell, history.chain(rules.network, @values, @standings)) returns _
+    and lines == rules.lines(form, cell, history.chain(rules.network, @values, @standings))
 }
 
 spec fn are_findings(

@@ -1,7 +1,7 @@
 import cli
 import io
 import system
-import ./analysis { Analysis }
+import ./analysis { Analysis, Form }
 import ./closure { Scale }
 import ./encoding { Damage, Stored }
 import ./header { Area, Extent, Header }
@@ -29,7 +29,7 @@ type Command =
   | pack(text: cli.FileOrDash, stack: cli.File, Pack)  // make a new stack from grids in text
   | check(stack: cli.File, Measure)  // list the patches that are wrong or in doubt
   | correct(stack: cli.File, Measure)  // list them, and store the corrections
-  | history(stack: cli.File, History)  // write each cell's heights as CSV
+  | history(stack: cli.File, History)  // write each cell's heights, or its rate, as CSV
 
 Command is cli.Cli
 
@@ -51,6 +51,7 @@ data Measure {
 Measure is cli.Cli { reference as "--reference ROWS,COLUMNS" }
 
 data History {
+  rates: Bool,     // write one line for each cell, with its rate in millimeters a year
   out: cli.File?,  // write to this file, and not to standard output
   row: Size?,      // with --column, write just this cell
   column: Size?,
@@ -190,10 +191,11 @@ fn write_history(stack: Stack, stored: Stored, options: History) {
 
   out = options.out?.path()
   rules = Analysis(stack.header)
+  form = if options.rates { Form.rates } else { Form.heights }
   if (options.row, options.column) is (some(row), some(column)) {
     cell = stack.cell(stored.reference, row, column)
       else fail Refusal { message: last_cell(stack.header) }
-    write_csv(out, add => add(analysis.csv_heading + rules.histories([cell], stored.corrections)))
+    write_csv(out, add => add(form.heading + rules.histories([cell], stored.corrections, form)))
   } else {
     // One cell takes the stored offsets on trust, since the area may be large.
     if stored.reference is some(reference) and stack.measure(reference.area) != reference {
@@ -201,10 +203,10 @@ fn write_history(stack: Stack, stored: Stored, options: History) {
     }
 
     write_csv(out, add => {
-      add(analysis.csv_heading)
+      add(form.heading)
       stack.each_row(
         stored.reference,
-        cells => rules.histories(cells, stored.corrections),
+        cells => rules.histories(cells, stored.corrections, form),
         csv => add(csv),
       )
     })

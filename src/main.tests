@@ -102,10 +102,10 @@ test "history starts again where no grid crosses a gap" with scenarios {
 
 test "history has every cell and date in order, however the tiles are cut" with scenarios {
   with_stack(() => {
-    var expected = copy analysis.csv_heading
+    var expected = copy Form.heights.heading
     for cell in 0..24 {
       one = run_command("history stack --row {cell / 6} --column {cell % 6}").stdout
-      expected.add(one.trim_prefix(analysis.csv_heading))
+      expected.add(one.trim_prefix(Form.heights.heading))
     }
 
     expect expected.lines().size == 1 + 24 * 5
@@ -423,7 +423,7 @@ test "what's stored and printed for a cell is what the rules give it alone" (see
   (rows, columns, tile) = (1 + rng.below(4), 1 + rng.below(4), 1 + rng.below(3))
   pairs = realistic_pairs(edit rng, 12)
   cells = List.filled_by(rows * columns, _ => plant_errors(edit rng, pairs).cell)
-  var records = List<u8>(), csv = copy analysis.csv_heading
+  var records = List<u8>(), csv = copy Form.heights.heading
   for i, cell in cells {
     (row, column, loops) = (i / columns, i % columns, cell.loops())
     made = corrections.find(cell.network, loops, scale, cell.values)
@@ -521,7 +521,7 @@ test "such a step isn't chained where noise has opened a loop, either" with scen
   column = each(0, 1)
   scenarios.run(main, autostart: false, files: [("text", noisy_text)], () => {
     expect run_command("pack text stack --step 28") == CommandResult {}
-    var blank = copy analysis.csv_heading
+    var blank = copy Form.heights.heading
     for date in 0..13 {
       blank.add("0,{column},{Date.from_day_number(20_458 + 12 * date)},,,\n")
     }
@@ -721,7 +721,7 @@ test "correct stores the area, and later commands use it" with scenarios {
 
     expect run_command("history stack") == CommandResult { stdout: offset_history }
     expect run_command("history stack --row 1 --column 2").stdout
-      == "{analysis.csv_heading}{offset_history.lines().last_items(5).join("\n")}\n"
+      == "{Form.heights.heading}{offset_history.lines().last_items(5).join("\n")}\n"
     expect run_command("history stack --reference 0,0-1").exit_code == 2
   })
 }
@@ -912,5 +912,93 @@ test "a reference acts as if the offsets were taken off first, whatever's added 
     for cell in ["", "--row {rows - 1} --column {columns - 1}"] {
       expect run_command("history moved {cell}") == run_command("history plain {cell}")
     }
+  })
+}
+
+const rates_text = """
+  grid 2022-01-08 2022-01-20
+  1.000 -3.000 -4.000 2.000
+  nan nan nan -2.000
+  grid 2022-01-08 2022-02-01
+  2.000 -6.000 -9.500 2.000
+  nan nan -7.000 24.000
+  grid 2022-01-08 2022-02-13
+  3.000 -9.000 15.600 0.000
+  nan nan -8.000 nan
+  grid 2022-01-20 2022-02-01
+  1.000 -3.000 -5.000 0.000
+  nan -2.500 nan -2.000
+  grid 2022-01-20 2022-02-13
+  2.000 -6.000 -8.000 -2.000
+  nan nan nan nan
+  grid 2022-02-01 2022-02-13
+  1.000 -3.000 -3.000 -2.000
+  nan nan -1.000 nan
+  grid 2022-02-13 2022-03-09
+  2.000 nan nan nan
+  nan nan -12.000 nan
+
+  """
+
+fn with_rates(scene: fn()) {
+  scenarios.run(main, autostart: false, files: [("text", rates_text)], () => {
+    expect run_command("pack text stack --step 28 --tile 2") == CommandResult {}
+    scene()
+  })
+}
+
+const uncorrected_rates = """
+  row,column,first,last,dates,mm_per_year,checked
+  0,0,2022-01-08,2022-03-09,5,30.438,no
+  0,1,2022-01-08,2022-02-13,4,-91.313,yes
+  0,2,2022-01-08,2022-02-13,4,-126.316,yes
+  0,3,2022-01-08,2022-02-13,4,0.000,yes
+  1,0,,,,,
+  1,1,2022-01-20,2022-02-01,2,-76.094,no
+  1,2,2022-01-08,2022-03-09,4,-118.238,no
+  1,3,,,,,
+
+  """
+
+test "--rates gives each cell a line, and stores nothing" with scenarios {
+  with_rates(() => {
+    before = bytes_of("stack")
+    remark = "sinkstack: this stack hasn't been corrected, so wrong patches were left out\n"
+    expect run_command("history stack --rates")
+      == CommandResult { stdout: uncorrected_rates, stderr: remark }
+    expect run_command("history stack --rates --out csv") == CommandResult { stderr: remark }
+    expect read_file("csv") == uncorrected_rates and bytes_of("stack") == before
+  })
+}
+
+const referred_rates = """
+  row,column,first,last,dates,mm_per_year,checked
+  0,0,2022-01-08,2022-03-09,5,0.000,no
+  0,1,2022-01-08,2022-02-13,4,-121.750,yes
+  0,2,2022-01-08,2022-02-13,4,-160.406,yes
+  0,3,2022-01-08,2022-02-13,4,-30.438,yes
+  1,0,,,,,
+  1,1,2022-01-20,2022-02-01,2,-106.531,no
+  1,2,2022-01-08,2022-03-09,4,-148.675,no
+  1,3,,,,,
+
+  """
+
+test "a rate follows the stored corrections and area" with scenarios {
+  with_rates(() => {
+    expect run_command("correct stack").exit_code == 0
+    expect run_command("history stack --rates --row 0 --column 2")
+      == CommandResult { stdout: "{Form.rates.heading}0,2,2022-01-08,2022-02-13,4,-129.968,yes\n" }
+
+    expect run_command("correct stack --reference 0,0").exit_code == 0
+    expect run_command("history stack --rates") == CommandResult { stdout: referred_rates }
+  })
+}
+
+// This cell sinks steadily. A line through all five of its heights would give -17.197.
+test "a rate doesn't reach across a gap that no grid crosses" with scenarios {
+  with_stack(() => {
+    expect run_command("history stack --rates --row 3 --column 0").stdout
+      == "{Form.rates.heading}3,0,2026-04-11,2026-07-16,3,-43.373,yes\n"
   })
 }
