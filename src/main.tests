@@ -1002,3 +1002,103 @@ test "a rate doesn't reach across a gap that no grid crosses" with scenarios {
       == "{Form.rates.heading}3,0,2026-04-11,2026-07-16,3,-43.373,yes\n"
   })
 }
+
+// One cell's line of rates, worked out the slow way from its lines of heights.
+fn rate_from(lines: [Str]) -> Text {
+  rows = lines.map(line => line.split(',').list())
+  var used = List<List<Str>>()
+  for start in rows {
+    part = rows.filter(row => row[3] == start[2])
+    if part.size > used.size { used = part }
+  }
+
+  cell = "{rows[0][0]},{rows[0][1]}"
+  if used.size < 2 { return "{cell},,,,,\n" }
+  points = used.map(row => {
+    date = Date.parse(row[2]) else panic("that's a date")
+    height = Millimeters.read(row[4]) else panic("that's a height")
+    (date.day_number(), height.units)
+  })
+
+  var rise = 0, run = 0
+  for (day, height) in points {
+    for (other_day, other_height) in points {
+      rise += (other_day - day) * (other_height - height) * 36_525
+      run += (other_day - day) * (other_day - day) * 100
+    }
+  }
+
+  rounded = length_text(rise.sign() * ((2 * rise.abs() + run) / (2 * run)))
+  checked = if used.any(row => row[5] == "no") { "no" } else { "yes" }
+  "{cell},{used[0][2]},{used[used.size - 1][2]},{used.size},{rounded},{checked}\n"
+}
+
+test "each rate is the slope of heights that history writes for that cell" (seed: u32)
+    with scenarios {
+  var rng = random.new(seed)
+  (rows, columns, tile) = (1 + rng.below(4), 1 + rng.below(4), 1 + rng.below(3))
+  pairs = realistic_pairs(edit rng, 12)
+  cells = List.filled_by(rows * columns, _ => plant_errors(edit rng, pairs).cell)
+  before = ["check stack", "correct stack", "correct stack --reference 0,0"][rng.below(3)]
+  scenarios.run(main, autostart: false, () => {
+    write_file("text", grids_text(cells, columns))
+    expect run_command("pack text stack --step 0.1 --tolerance 0.01 --tile {tile}").exit_code == 0
+    _ = run_command(before)
+    for cell in ["", "--row {rows - 1} --column {columns - 1}"] {
+      heights = run_command("history stack {cell}")
+      lines = heights.stdout.lines()
+      rates = lines[1..].chunks(cells[0].network.date_count()).map(part => rate_from(part))
+      expect run_command("history stack --rates {cell}")
+        == CommandResult { stdout: Form.rates.heading + rates.join(""), stderr: heights.stderr }
+    }
+  })
+}
+
+// The ground sinks 0.048 mm every 12 days, which is 1.461 mm a year.
+test "steady ground gets its true rate or none, whichever grids are missing" (
+  is_missing: [Bool; 15],
+) with scenarios {
+  var text = "", grid = 0
+  for from in 0..9 {
+    for to in from + 1..min(from + 3, 9) {
+      value: Text = if is_missing[grid] { "nan" } else { length_text(-48 * (to - from)) }
+      text.add("grid {date_text(from)} {date_text(to)}\n{value}\n")
+      grid += 1
+    }
+  }
+
+  scenarios.run(main, autostart: false, () => {
+    expect run_command("pack - stack --step 28", input: text) == CommandResult {}
+    expect run_command("history stack --rates").stdout.lines()[1].split(',').get(5)
+      == if is_missing.has(false) { "-1.461" } else { "" }
+  })
+}
+
+test "history refuses the same things with --rates" with scenarios {
+  arguments = each(
+    "stack --out stack",
+    "stack --out torn",
+    "stack --row 2 --column 0",
+    "stack --row 0",
+    "text",
+    "absent",
+    "torn --out csv",
+    "torn --row 1 --column 3",
+    "unfinished",
+    "forged --out csv",
+    "both",
+  )
+  with_rates(() => {
+    measured = bytes_of("stack")
+    var torn = copy measured
+    torn[torn.size - 5] ^= 1
+    write_file("torn", torn)
+    write_file("unfinished", concat([measured, "CORR"]))
+    guess = Map.of_pairs([((1, 3), List.filled(1, corrections.Correction { grid: 1, steps: -1 }))])
+    write_file("forged", measured + encoding.encode_corrections(guess))
+    write_file("both", measured + measured)
+    outcome = run_command("history --rates {arguments}")
+    expect outcome.exit_code == 2 and outcome == run_command("history {arguments}")
+    expect read_file("csv") is none and bytes_of("stack") == measured and bytes_of("torn") == torn
+  })
+}

@@ -6,8 +6,10 @@ and, if there are to be any, the number of year-long grids. With --reference, ea
 offset of its own, and is measured from the first 5 rows and columns.
 """
 import datetime
+import itertools
 import os
 import random
+import statistics
 import struct
 import subprocess
 import sys
@@ -98,3 +100,27 @@ with open("city.csv") as csv:
         joined += since == 0
 
 assert joined >= 0.99 * side * side * date_count, f"only {joined} heights reach the first date"
+
+# Each rate is compared with Python's own fit of the heights, and with the truth.
+run("history", "city.stack", "--rates", "--out", "rates.csv")
+with open("city.csv") as csv, open("rates.csv") as rates:
+    next(csv), next(rates)
+    cells = itertools.groupby((line.strip().split(",") for line in csv), lambda fields: fields[:2])
+    for (cell, lines), line in zip(cells, rates, strict=True):
+        lines = [fields for fields in lines if fields[3]]
+        fields = line.strip().split(",")
+        if not lines:
+            assert fields == cell + [""] * 5, f"a rate with no heights: {line}"
+            continue
+        since = statistics.mode(each[3] for each in lines)
+        used = [each for each in lines if each[3] == since]
+        checked = "yes" if all(each[5] == "yes" for each in used) else "no"
+        found = float(fields.pop(5))
+        assert fields == cell + [since, used[-1][2], str(len(used)), checked], line
+        years = [12 * positions[each[2]] / 365.25 for each in used]
+        fitted = statistics.linear_regression(years, [float(each[4]) for each in used]).slope
+        assert abs(found - fitted) < 0.000501, f"a rate isn't the heights' slope: {line}"
+        if checked == "yes":
+            true_rate = relative_height(*map(int, cell), 1) * 365.25 / 12
+            drift = (found - true_rate) * (years[-1] - years[0])
+            assert abs(drift) < STEP / 2, f"a rate is off by a step over its dates: {line}"
