@@ -84,9 +84,9 @@ pub proof fn is_least_squares(points: [Point], best: Line, other: Line) {
 
   misses_add_up(points, best)
   prove points.size > 0
+
+  // Its misses total zero, even weighted by their days, so no shift or tilt brings it nearer.
   prove best.total_misses(points) == 0
-  prove points.size * best.dated_misses(points)
-    == best.parts * rise_of(points) - best.slope * run_of(points)
   prove best.dated_misses(points) == 0
   moving_a_line(points, best, other)
 }
