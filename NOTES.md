@@ -17,7 +17,6 @@
 
 ## Other rules
 - A height follows the chain with the fewest grids. Other chains aren't averaged in.
-- A cell has no rate just when all of its dates are blank, since a trusted grid gives two heights.
 - Corrections are always worked out from the measured values, less any offsets, so a second `correct` stores the same ones.
 - A corrected value may still be doubtful, as when it lies on a loop that stays open. Its correction is stored, and it's left out of the history.
 - A patch is the cells of one grid that share a side and a verdict. Its rows and columns are those of the box around it.

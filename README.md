@@ -1,5 +1,5 @@
 # sinkstack
-Checks a stack of ground movement grids around loops of dates, corrects the patches that are off by whole steps, and chains the trustworthy values into a height history for each cell.
+Checks a stack of ground movement grids around loops of dates, corrects the patches that are off by whole steps, and chains the trustworthy values into a height history, or a rate, for each cell.
 
 ## Try it
 `stet build` makes tmp/main.
@@ -26,13 +26,28 @@ Checks a stack of ground movement grids around loops of dates, corrects the patc
 | `pack TEXT STACK --step MM` | Makes a new stack file ([FORMAT.md](FORMAT.md)). `--tolerance MM` says how near to zero a loop has to total, and is a quarter of a step by default. `--tile CELLS` sets the side of a tile. |
 | `check STACK` | Lists the patches that are wrong or in doubt. Exits with 1 if any is in doubt, or corrections or an area are yet to be stored. `--reference ROWS,COLUMNS` tries out an area to measure from. |
 | `correct STACK` | Lists them, and stores the corrections at the end of the file, with the area if it's given `--reference`. If it's interrupted, run it again with the same arguments. |
-| `history STACK` | Writes every cell's heights as CSV, using the stored corrections and area. If the loops don't single out one of them, it says to run `correct` again. It takes `--row N --column N` for one cell, and `--out FILE`, which it refuses if FILE begins as a stack does, even a damaged one. |
+| `history STACK` | Writes every cell's heights as CSV, using the stored corrections and area. If the loops don't single out one of them, it says to run `correct` again. It takes `--rates` for a rate in place of the heights, `--row N --column N` for one cell, and `--out FILE`, which it refuses if FILE begins as a stack does, even a damaged one. |
 
 Any failure exits with 2. `check`, `correct` and `history` refuse a file that holds more than one stack, as `cat` would make. Rows and columns count from 0.
 
 In TEXT, each grid is a line `grid FROM TO` and then a line for each row. A value is the change in millimeters, negative where the ground sank, with up to three decimals, or `nan`.
 
 In a history, a height is relative to the date under `since`, which is the earliest that trusted grids chain it to. **Heights with different `since` dates can't be compared.** A date with no trusted grid is left blank. `checked` is `no` if the chain crosses a grid that lies on no loop.
+
+## Rates
+For a map, `--rates` gives each cell one line:
+
+    $ tmp/main history tmp/pluit.stack --rates
+    row,column,first,last,dates,mm_per_year,checked
+    0,0,2026-01-05,2026-07-16,5,-78.833,yes
+    0,1,2026-01-05,2026-07-16,5,-85.834,yes
+    ...
+    3,0,2026-04-11,2026-07-16,3,-43.373,yes
+    ...
+
+`mm_per_year` is the slope of the least-squares line through the heights that `history` gives, with 365.25 days to a year. It's negative where the ground sinks, and is rounded once to 0.001, with halves going away from zero. `first`, `last` and `dates` say which dates it rests on, and `checked` is `no` if any of their heights is unchecked. Two dates are enough. A cell whose dates are all blank has the last five fields empty, as in `1,0,,,,,`.
+
+**Where a cell's heights have different `since` dates, its rate rests on just one part of them:** the part with the most dates, or the earliest of those that tie. Row 3, column 0 is such a cell. So look at `first`, `last` and `dates` before you compare two cells, whose rates may cover different times.
 
 ## Measuring from stable ground
 Real grids each arrive with an offset of their own, so no loop closes. Name some stable ground, and every grid is measured from it:
@@ -111,6 +126,11 @@ These hold for any dates and any number of grids, in every run that doesn't pani
 - Each height is the total along a chain of trusted grids from its `since` date, and is checked just when they're all confirmed. If those grids are exact, so is the height.
 - Two dates have the same `since` just when trusted grids chain them, and a date is blank just when it has no trusted grid.
 
+**Rates**
+- A rate rests on all of a cell's heights that have one `since`, and on no others. No other `since` has more dates, and no earlier one has as many. There's no rate just when no two heights share a `since`.
+- Its first date, last date and count are those of these heights, and it's checked just when they all are.
+- It's their exact slope, rounded as described above. No straight line is nearer to them, by squared distances, than one with that slope, and heights that lie on a line give that line's slope.
+
 **The reference**
 - An offset is the median, as described above, of the values that were counted for its grid, and there's none just when none were counted. That those are the area's values, and that the search for it ends with an answer, is only tested.
 - Each value has exactly its grid's offset subtracted. It's missing just when it wasn't measured, there's no offset, or the result is too large. With no area, it's unchanged.
@@ -119,7 +139,7 @@ These hold for any dates and any number of grids, in every run that doesn't pani
 - Without `--reference`, `correct` cuts off and writes nothing in a sound stored area.
 
 **From a cell to the output**
-- Each cell in a row is judged by these rules, on its own values and gaps. The corrections that are kept for it are the ones that were found, and its lines of CSV are made from its own heights, after its stored corrections.
+- Each cell in a row is judged by these rules, on its own values and gaps. The corrections that are kept for it are the ones that were found, and its lines of CSV, with or without `--rates`, are made from its own heights, after its stored corrections.
 - `correct` writes the corrections that were kept, and syncs them before it succeeds. `history` uses the ones that it read, and only if the rules above give each of them too.
 
 **The file**
@@ -134,10 +154,11 @@ These hold for any dates and any number of grids, in every run that doesn't pani
 - That a cell with several wrong grids gets corrections, and how much of a cell with an open loop stays trusted.
 - That the routes and the chains are the shortest, and that the loops which are reused from cell to cell are those that a fresh search finds.
 - Reading TEXT, how numbers are laid out in a section, cutting the tiles into rows of cells and passing on each row's results, gathering patches, and the wording of the reports and the CSV. Generated stacks are followed from `pack` to the stored bytes and the CSV.
+- That a cell's rate is written out as it was found, that the sums behind it can't overflow, and that `--rates` changes none of `history`'s refusals. Rates are compared with a slow fit of the CSV of heights, and with the true speed of generated ground.
 - Reading `--reference`, refusing a bad area, and picking out its cells. Generated stacks with any amount added to each grid give the same report and CSV as if their offsets had been taken off before `pack`.
 - That a flipped bit or a lost end is noticed by `check`, `correct` and `history`. `history` for one cell reads only that cell's tile.
 - That `check` and `history` refuse a second stack, and that `correct` still replaces anything else after the tiles. Commands are also drawn at random, with any file in any place, and no stack's measured values may change.
 - That the measured values survive a kill, a power loss or a failing disk, that running `correct` again then gives the same bytes as an uninterrupted run, area included, and that two commands can run at once.
 
 ## Size
-A stack is read one row of tiles at a time. On four cores, `correct` and `history` each take about 20 s for 400 by 400 cells in 444 grids (290 MB) with scattered gaps. A cell of pure noise, as over water, takes some 20 times as long, and that time grows with the square of the number of grids, so give such cells `nan`. A small reference area adds no time to speak of. Its tiles are read four more times and never held together, so an area of the whole stack adds about 3 s and no memory. The offsets are stored, so one cell's history is as quick with any area. `pack` holds all of its input in memory, which is 620 MB for that stack.
+A stack is read one row of tiles at a time. On four cores, `correct` and `history` each take about 20 s for 400 by 400 cells in 444 grids (290 MB) with scattered gaps. With `--rates`, `history` takes as long, in half the memory. A cell of pure noise, as over water, takes some 20 times as long, and that time grows with the square of the number of grids, so give such cells `nan`. A small reference area adds no time to speak of. Its tiles are read four more times and never held together, so an area of the whole stack adds about 3 s and no memory. The offsets are stored, so one cell's history is as quick with any area. `pack` holds all of its input in memory, which is 620 MB for that stack.
