@@ -101,7 +101,9 @@ A *repair* changes some grids so that every loop closes, and the fewer it change
 - **TEXT needn't end with a newline.** If it's cut off inside its last number, `pack` stores the digits that are left.
 
 ## What's proved
-These hold for any dates and any number of grids, in every run that doesn't panic. A loop here is one of those that were found, unless it says otherwise.
+These hold for any dates and any number of grids, in every run that doesn't panic. A *loop* here is one that the program found, unless it says otherwise. A *trusted* value is one that heights may be built on: it's either *confirmed* by its loops, or on no loop at all.
+
+The rules that compare other repairs with the trial one say nothing if no repair is that small, as can happen when noise has opened a loop.
 
 **Loops**
 - A grid's other routes are real, and share no grid with it or with each other. If none is found, it lies on no loop at all.
@@ -109,8 +111,8 @@ These hold for any dates and any number of grids, in every run that doesn't pani
 **Corrections**
 - A correction moves its value by exactly its whole number of steps, and moves no other value. No value gets two.
 - Each has a majority of the routes behind it, and together they open no loop that was closed.
-- Every repair that changes no more grids than the trial one makes each of them too, to within twice the tolerance. That says nothing if there's no repair that small, as when noise has opened a loop.
-- Where the only errors are whole steps and the loops that were found close, the trial repair is a real one. In other cells that's only tested.
+- Every repair that changes no more grids than the trial one makes each of them too, to within twice the tolerance.
+- Where the only errors are whole steps and the loops that were found close, the trial repair really leaves every loop closed, found or not. In other cells that's only tested.
 - The trial repair changes nothing where every loop closes and the values are exact. With noise, that's only tested.
 - If one grid is wrong by any amount, no other is corrected, as long as the noise in the rest can't add up to a step less the tolerance around a loop.
 - If one correction would close every loop and leave the trial repair nothing to change, and two other routes were found for its grid, then it's made, and no other is.
@@ -118,7 +120,7 @@ These hold for any dates and any number of grids, in every run that doesn't pani
 **Doubt**
 - A confirmed value has at most half of its loops open, and a closed loop with no doubtful grid. No repair that's as simple as the trial one moves it by a step.
 - Where the only errors are whole steps and the loops that were found close, so does every other loop of trusted grids.
-- Whatever the noise and whichever loops are open, one set of heights is within half a step of every trusted value. Unless a loop is off by over half a step, those heights are exact totals along chains of grids, so they can't hide a step by spreading it over several.
+- Whatever the noise and whichever loops are open, some set of heights fits every trusted value to within half a step. They needn't be the heights that `history` writes. Unless a loop is off by over half a step, they're exact totals along chains of grids, so they can't hide a step by spreading it over several.
 - A loop that's off by a step always has a doubtful grid. Where every loop closes and the trial repair changes nothing, nothing is doubted.
 - Only confirmed values, and those that lie on no loop at all, are trusted. A grid with no value never is.
 
@@ -136,16 +138,19 @@ These hold for any dates and any number of grids, in every run that doesn't pani
 - Each value has exactly its grid's offset subtracted. It's missing just when it wasn't measured, there's no offset, or the result is too large. With no area, it's unchanged.
 - Adding one amount to all of a grid's values adds just that to their median, so the results of subtracting it are the same.
 - `correct` stores corrections with the reference that they were worked out for, whose area is the one that was given, or else the stored one. Stored corrections are accepted only after the area that they name, and `history` reads its cells with the reference that was stored with them.
-- Without `--reference`, `correct` cuts off and writes nothing in a sound stored area.
+- Without `--reference`, `correct` leaves a stored area untouched once it has found one. That it finds every undamaged one is only tested.
 
 **From a cell to the output**
-- Each cell in a row is judged by these rules, on its own values and gaps. The corrections that are kept for it are the ones that were found, and its lines of CSV, with or without `--rates`, are made from its own heights, after its stored corrections.
+- Each cell in a row is judged by these rules, on its own values and gaps. The corrections that are kept for it are the ones that were found.
+- The heights that go to the CSV, or to a rate, are the cell's own, after its stored corrections. That the CSV shows the right numbers, dates and `checked` for them is only tested.
 - `correct` writes the corrections that were kept, and syncs them before it succeeds. `history` uses the ones that it read, and only if the rules above give each of them too.
 
 **The file**
-- `correct` writes only past all that `pack` writes for the same header, and past every byte that's read as a tile. What it cuts off there has no `SINKSTK1`, unless another program changes the file just then.
+
+These don't cover a file that another program changes while a command runs. **A stack that's copied over the one that `correct` is working on can lose its measured values** ([REVIEWS.md](REVIEWS.md)).
+- `correct` changes only what follows the last tile of the stack that it opened. What it cuts off there has no `SINKSTK1`, so it isn't the start of another stack.
 - `check` writes to no file, `pack` only makes a new one, and `history` writes to `--out` only after finding that it isn't a stack: neither the one being read, nor any regular file that begins with `SINKSTK1`.
-- A section is accepted only with the right name, size and checksum, and a tile only with its own number. No command succeeds once a section has been refused, except that `correct` replaces a damaged area, and `correct` doesn't write after a tile has been.
+- A section is accepted only with the right name, size and checksum, and a tile only with its own number. A command fails if it meets a damaged section, except that `correct` replaces a damaged area or damaged corrections. If it meets a damaged tile, `correct` writes nothing.
 
 ## What's only tested
 - That the trial repair is small, and leaves no loop off by a step in a cell with noise or an open loop. So the corrections and the trusted values are also compared with a search for every simplest repair. Those cells have up to 30 dates, each joined to the next few, with year-long grids, gaps, noise and up to six wrong grids.
@@ -153,8 +158,8 @@ These hold for any dates and any number of grids, in every run that doesn't pani
 - That `history` accepts the corrections that `correct` stored.
 - That a cell with several wrong grids gets corrections, and how much of a cell with an open loop stays trusted.
 - That the routes and the chains are the shortest, and that the loops which are reused from cell to cell are those that a fresh search finds.
-- Reading TEXT, how numbers are laid out in a section, cutting the tiles into rows of cells and passing on each row's results, gathering patches, and the wording of the reports and the CSV. Generated stacks are followed from `pack` to the stored bytes and the CSV.
-- That a cell's rate is written out as it was found, that the sums behind it can't overflow, and that `--rates` changes none of `history`'s refusals. Rates are compared with a slow fit of the CSV of heights, and with the true speed of generated ground.
+- Reading TEXT, how numbers are laid out in a section, cutting the tiles into rows of cells and passing on each row's results, gathering patches, and writing out the reports and the CSV. Generated stacks are followed from `pack` to the stored bytes and the CSV.
+- That the sums behind a rate can't overflow, and that `--rates` changes none of `history`'s refusals. Rates are compared with a slow fit of the CSV of heights, and with the true speed of generated ground.
 - Reading `--reference`, refusing a bad area, and picking out its cells. Generated stacks with any amount added to each grid give the same report and CSV as if their offsets had been taken off before `pack`.
 - That a flipped bit or a lost end is noticed by `check`, `correct` and `history`. `history` for one cell reads only that cell's tile.
 - That `check` and `history` refuse a second stack, and that `correct` still replaces anything else after the tiles. Commands are also drawn at random, with any file in any place, and no stack's measured values may change.
