@@ -5,6 +5,7 @@ import server/scenarios {
   CommandResult, check_all_or_nothing, check_concurrent, main_host, read_file, read_file_bytes,
   run_command, write_file,
 }
+import sim
 import time { Date }
 import ./history as chains
 import ./samples { Sample, plant_errors, realistic_pairs, scale }
@@ -1100,5 +1101,61 @@ test "history refuses the same things with --rates" with scenarios {
     outcome = run_command("history --rates {arguments}")
     expect outcome.exit_code == 2 and outcome == run_command("history {arguments}")
     expect read_file("csv") is none and bytes_of("stack") == measured and bytes_of("torn") == torn
+  })
+}
+
+// Packs 2 by 2 cells that all sink by this many millimeters from one date to the next.
+fn sinking_stack(name: Str, dates: Int, speed: Int) -> List<u8> {
+  var text = ""
+  for from in 0..dates {
+    for to in from + 1..min(from + 3, dates) {
+      change = speed * (from - to)
+      text.add("grid {date_text(from)} {date_text(to)}\n{change} {change}\n{change} {change}\n")
+    }
+  }
+
+  expect run_command("pack - {name} --step 28 --tile 1", input: text) == CommandResult {}
+  bytes_of(name)
+}
+
+// Runs a command, and copies these bytes over `stack` just before one of its file operations.
+// Returns none if it doesn't make that many.
+fn run_with_copy(command: Str, operation: Int, bytes: [u8]) -> CommandResult? {
+  (outcome, copied) = sim.pause_at_file_operation(
+    operation,
+    1m,
+    () => run_command(command),
+    _ => {
+      scenarios.wait(1s)
+      write_file("stack", bytes)
+    },
+  )
+
+  copied.map(_ => outcome)
+}
+
+const changed = "the stack changed while it was being read"
+
+test "correct leaves a stack that's copied over its own as it was copied" with scenarios {
+  (dates, option) = each((5, ""), (4, "--reference 0,0"))
+  scenarios.run(main, autostart: false, () => {
+    _ = sinking_stack("stack", 4, 1)
+    newer = sinking_stack("newer", dates, 2)
+    outcome = run_with_copy("correct stack {option}", 12, newer)
+    expect bytes_of("stack") == newer and outcome == refused(changed)
+  })
+}
+
+// Either stack alone gives 0.000 everywhere.
+test "history doesn't mix its stack with one that's copied over it" with scenarios {
+  scenarios.run(main, autostart: false, () => {
+    for (name, speed) in [("stack", 1), ("newer", 2)] {
+      _ = sinking_stack(name, 4, speed)
+      expect run_command("correct {name} --reference 0,0").exit_code == 0
+    }
+
+    outcome = run_with_copy("history stack --rates", 15, bytes_of("newer")) else panic("it ended")
+    expect not outcome.stdout.contains("-30.438")
+    expect CommandResult { ..outcome, stdout: "" } == refused(changed)
   })
 }
