@@ -1159,3 +1159,72 @@ test "history doesn't mix its stack with one that's copied over it" with scenari
     expect CommandResult { ..outcome, stdout: "" } == refused(changed)
   })
 }
+
+// What's written over a corrected stack.
+type Arrival = same_size | larger | smaller | other_area | half_copied
+
+fn arrival_bytes(arrival: Arrival) -> List<u8> {
+  (dates, speed, area) = match arrival {
+    :same_size | :half_copied => (4, 2, "0,0")
+    :larger => (5, 2, "0,0")
+    :smaller => (3, 2, "0,0")
+    :other_area => (4, 1, "1,1")
+  }
+
+  _ = sinking_stack("newer", dates, speed)
+  expect run_command("correct newer --reference {area}").exit_code == 0
+  bytes = bytes_of("newer")
+  if arrival == :half_copied { copy bytes[..bytes.size / 2] } else { bytes }
+}
+
+// What a command said, and the files that it left.
+data Ending { outcome: CommandResult, stack: List<u8>, csv: Text? }
+
+fn ending(outcome: CommandResult) -> Ending {
+  Ending { outcome, stack: bytes_of("stack"), csv: read_file("csv") }
+}
+
+fn start_with(stack: [u8]) {
+  write_file("stack", stack)
+  write_file("csv", "as it was")
+}
+
+test "whenever a stack is copied in, a command acts on one whole stack or says that it changed"
+    with scenarios {
+  command = each(
+    "check stack",
+    "check stack --reference 0,1",
+    "correct stack",
+    "correct stack --reference 0,1",
+    "correct stack --reference none",
+    "history stack",
+    "history stack --rates --out csv",
+    "history stack --row 1 --column 1 --out csv",
+  )
+  arrival = each(Arrival.all)
+  scenarios.run(main, autostart: false, () => {
+    _ = sinking_stack("stack", 4, 1)
+    expect run_command("correct stack --reference 0,0").exit_code == 0
+    (older, newer) = (bytes_of("stack"), arrival_bytes(arrival))
+    start_with(newer)
+    copied_first = ending(run_command(command))
+    start_with(older)
+    copied_last = Ending { ..ending(run_command(command)), stack: newer }
+
+    var endings = List<Ending>()
+    loop {
+      start_with(older)
+      outcome = run_with_copy(command, endings.size + 1, newer) else break
+      endings.push(ending(outcome))
+    }
+
+    // It ends with a cut, a write and a sync, and can't see a copy just before the first two.
+    if command.starts_with("correct") { endings.remove_range(endings.size - 3, endings.size - 1) }
+    for found in endings {
+      if found == copied_first or found == copied_last { continue }
+      expect CommandResult { ..found.outcome, stdout: "" } == refused(changed)
+      expect found.stack == newer and found.csv == "as it was"
+      expect copied_last.outcome.stdout.starts_with(found.outcome.stdout)
+    }
+  })
+}
