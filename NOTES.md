@@ -14,6 +14,7 @@
 8. With a reference, adding one amount to every value of a grid changes no correction, verdict or height.
 9. Corrections are only ever used with the area that they were worked out for.
 10. A rate rests only on heights that `history` would write for that same cell, and they all have the same `since`.
+11. No command succeeds with an answer that's mixed from two stacks.
 
 ## Other rules
 - A height follows the chain with the fewest grids. Other chains aren't averaged in.
@@ -31,5 +32,6 @@
 - `correct` refuses a stack whose header or tiles are damaged, and leaves it as it was.
 - At a damaged tile, or a stored correction that it wouldn't make itself, `history` stops. Earlier rows may already be on standard output, but `--out` is left as it was.
 - `history` refuses an `--out` file of 8 bytes or more that it can't read, since that may be a stack. `--out /dev/stdout` counts as the file that standard output leads to.
-- `history` looks at `--out` again once the CSV is ready. `correct` looks for a second stack again just before it writes. A stack that arrives in the moment between that look and the write is still lost.
+- `history` looks at `--out` again once the CSV is ready. `correct` looks for a change to the stack again just before it writes. A stack that arrives in the moment between that look and the write is still lost.
+- If a stack is replaced after `check` or `history` has read all that it needs, the answer is the old stack's. One that's appended while a command runs counts as a change.
 - `pack` reads standard input if TEXT is `-`, and ignores blank lines and anything after a `#`.

@@ -28,7 +28,7 @@ Checks a stack of ground movement grids around loops of dates, corrects the patc
 | `correct STACK` | Lists them, and stores the corrections at the end of the file, with the area if it's given `--reference`. If it's interrupted, run it again with the same arguments. |
 | `history STACK` | Writes every cell's heights as CSV, using the stored corrections and area. If the loops don't single out one of them, it says to run `correct` again. It takes `--rates` for a rate in place of the heights, `--row N --column N` for one cell, and `--out FILE`, which it refuses if FILE begins as a stack does, even a damaged one. |
 
-Any failure exits with 2. `check`, `correct` and `history` refuse a file that holds more than one stack, as `cat` would make. Rows and columns count from 0.
+Any failure exits with 2. `check`, `correct` and `history` refuse a file that holds more than one stack, as `cat` would make. They also fail if the stack changes while they read it, as when another is copied over it. Then the new stack and `--out` are left as they were, though rows of the old one may already be on standard output. Rows and columns count from 0.
 
 In TEXT, each grid is a line `grid FROM TO` and then a line for each row. A value is the change in millimeters, negative where the ground sank, with up to three decimals, or `nan`.
 
@@ -98,6 +98,7 @@ A *repair* changes some grids so that every loop closes, and the fewer it change
 - **If all of a cell's year-long grids may have lost a step,** most or all of its history is blank. The loops can't tell that from a step in a few short grids, and the short ones aren't preferred.
 - **A grid that lies on no loop can't be checked.** It's chained, and each height that depends on it is marked as unchecked.
 - **A stack has one tolerance,** for loops of any length, so noise opens a long loop sooner than a short one.
+- **A change to a stack is seen by the file's size and times.** So renaming it, linking to it or changing its permissions stops a running command too. A copy of the same size can be missed if it comes within one tick of the disk's clock after the change before it, which is 2 s on FAT. One that comes in the moment between `correct`'s last look and its write can still be damaged.
 - **TEXT needn't end with a newline.** If it's cut off inside its last number, `pack` stores the digits that are left.
 
 ## What's proved
@@ -147,7 +148,8 @@ The rules that compare other repairs with the trial one say nothing if no repair
 
 **The file**
 
-These don't cover a file that another program changes while a command runs. **A stack that's copied over the one that `correct` is working on can lose its measured values** ([REVIEWS.md](REVIEWS.md)).
+Apart from the first, these don't cover a file that another program changes while a command runs.
+- Bytes that are read from the stack are used only if its size and times are then still those that it was opened with. That this notices a copy, and that `correct` looks once more just before it writes, is only tested.
 - `correct` changes only what follows the last tile of the stack that it opened. What it cuts off there has no `SINKSTK1`, so it isn't the start of another stack.
 - `check` writes to no file, `pack` only makes a new one, and `history` writes to `--out` only after finding that it isn't a stack: neither the one being read, nor any regular file that begins with `SINKSTK1`.
 - A section is accepted only with the right name, size and checksum, and a tile only with its own number. A command fails if it meets a damaged section, except that `correct` replaces a damaged area or damaged corrections. If it meets a damaged tile, `correct` writes nothing.
@@ -163,6 +165,7 @@ These don't cover a file that another program changes while a command runs. **A 
 - Reading `--reference`, refusing a bad area, and picking out its cells. Generated stacks with any amount added to each grid give the same report and CSV as if their offsets had been taken off before `pack`.
 - That a flipped bit or a lost end is noticed by `check`, `correct` and `history`. `history` for one cell reads only that cell's tile.
 - That `check` and `history` refuse a second stack, and that `correct` still replaces anything else after the tiles. Commands are also drawn at random, with any file in any place, and no stack's measured values may change.
+- That a command acts on one whole stack, or says that it changed, whichever of its file operations a copy comes before.
 - That the measured values survive a kill, a power loss or a failing disk, that running `correct` again then gives the same bytes as an uninterrupted run, area included, and that two commands can run at once.
 
 ## Size

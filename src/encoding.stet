@@ -16,7 +16,14 @@ const bounds_size = 32
 pub const area_size = frame_size + bounds_size
 const not_measured = i32.min_value()
 
-pub type Damage = not_a_stack | cut_short | header | tile(Int) | corrections | second_stack
+pub type Damage =
+  | not_a_stack
+  | cut_short
+  | header
+  | tile(Int)
+  | corrections
+  | second_stack
+  | changed
 
 pub Damage is Shown {
   fn text(self) -> Text {
@@ -27,6 +34,7 @@ pub Damage is Shown {
       :tile(number) => "tile {number} is damaged"
       :corrections => "the corrections are damaged, unfinished or out of date, so run correct again"
       :second_stack => "this file holds more than one stack"
+      :changed => "the stack changed while it was being read"
     }
   }
 }

@@ -23,6 +23,9 @@ claim never uses files except [
 
 claim never uses write_history except [history]
 
+// What's read from a stack is used only if the file is found unchanged afterward.
+claim never uses io.File.read_exact except [stack.read, is_stack]
+
 // Checks a stack of ground movement grids around loops of dates, and chains the trustworthy ones
 // into a history for each cell.
 type Command =

@@ -1,6 +1,8 @@
 // An open stack file. It's read a row of tiles at a time, so it needn't fit in memory.
+import file_details
 import io
 import parallel
+import system { FileTime }
 import ./corrections { ByCell }
 import ./encoding { Damage, Stored }
 import ./header { Area, Header }
@@ -10,7 +12,11 @@ import ./reference { Reference, values_from }
 
 const piece_size = 1 << 16  // How much of a file is searched at a time.
 
-pub type Stack { file: io.File, pub readonly header: Header }
+pub type Stack { file: io.File, opened: Stamp, pub readonly header: Header }
+
+// Tells one state of a file from the next, since `cp` takes no lock. `cp -p` can put `modified`
+// back, but not `changed`, which some disks don't keep.
+data Stamp { size: Int, modified: FileTime, changed: FileTime }
 
 // With a reference, `measured` has the values less their offsets.
 pub data Cell { row: Int, column: Int, measured: List<Change?> }
@@ -53,17 +59,19 @@ pub fn Stack.open_to_correct(path: Path) -> Stack {
   Stack.of(file)
 }
 
+// The file has to be locked first, or the `correct` that it waits for would count as a change.
 fn Stack.of(take file: io.File) -> Stack {
+  opened = stamp_of(file)
   size = file.size()
-  start = read(file, 0, min(size, encoding.magic.size + encoding.prefix_size))
-  bytes = read(file, encoding.magic.size, encoding.header_size(start, size))
+  start = read(file, opened, 0, min(size, encoding.magic.size + encoding.prefix_size))
+  bytes = read(file, opened, encoding.magic.size, encoding.header_size(start, size))
   header = encoding.decode_header(bytes, size)
-  refuse_second_stack(file, encoding.measured_size(header))
-  Stack { file, header }
+  refuse_second_stack(file, opened, encoding.measured_size(header))
+  Stack { file, opened, header }
 }
 
 // `end` is where the first stack's tiles end. What follows may be too large to hold in memory.
-fn refuse_second_stack(file: io.File, end: Int) {
+fn refuse_second_stack(file: io.File, opened: Stamp, end: Int) {
   claim every contents: List<u8> {
     if succeeds and io.holds(file.name, contents) { starts_no_stack_past(contents, end) }
   }
@@ -82,12 +90,33 @@ fn refuse_second_stack(file: io.File, end: Int) {
 
     start = done - (encoding.magic.size - 1)
     done = min(done + piece_size, size)
-    if read(file, start, done - start).contains(encoding.magic) { fail Damage.second_stack }
+    if read(file, opened, start, done - start).contains(encoding.magic) { fail Damage.second_stack }
   }
 }
 
-fn read(file: io.File, at: Int, size: Int) -> List<u8> {
-  file.read_exact(at, size) else fail Damage.cut_short
+fn stamp_of(file: io.File) -> Stamp {
+  found = file_details.metadata_of(file)
+  Stamp { size: found.size, modified: found.modified, changed: found.changed }
+}
+
+fn refuse_change(file: io.File, opened: Stamp) {
+  claim if succeeds {
+    last file_details.metadata_of returned now
+      and (now.size, now.modified, now.changed) == (opened.size, opened.modified, opened.changed)
+  }
+
+  if stamp_of(file) != opened { fail Damage.changed }
+}
+
+// Every read of a stack comes through here, so no byte of another one is used, or taken for damage.
+fn read(file: io.File, opened: Stamp, at: Int, size: Int) -> List<u8> {
+  claim after io.File.read_exact(_, _, _) returned _ {
+    if succeeds { refuse_change(_, opened) returned _ }
+  }
+
+  bytes = file.read_exact(at, size)
+  refuse_change(file, opened)
+  bytes else fail Damage.cut_short
 }
 
 fn Stack.tile(self, number: Int, reference: Reference?) -> List<Cell> {
@@ -101,7 +130,7 @@ fn Stack.tile(self, number: Int, reference: Reference?) -> List<Cell> {
 
   proof encoding.tiles_lie_within_measured_size(@header, number)
   (start, size) = encoding.tile_place(@header, number)
-  values = encoding.decode_tile(number, read(@file, start, size))
+  values = encoding.decode_tile(number, read(@file, @opened, start, size))
   area = @header.area(number)
   grid_count = @header.grids.size
   List.filled_by(area.rows * area.columns, i => Cell {
@@ -162,7 +191,7 @@ pub fn Stack.measure(self, area: Area) -> Reference {
       visit(cells)
     }
   }) catch median.Unsteady(_) {
-    fail @file.error(:changed)
+    fail Damage.changed
   }
 
   Reference { area, offsets }
@@ -171,14 +200,19 @@ pub fn Stack.measure(self, area: Area) -> Reference {
 // Returns none if the stack hasn't been corrected.
 pub fn Stack.stored(self) -> Stored? {
   start = encoding.measured_size(@header)
-  size = @file.size() - start
-  if size == 0 { none } else { encoding.decode_stored(@header, read(@file, start, size)) }
+  size = @opened.size - start
+  if size == 0 {
+    none
+  } else {
+    encoding.decode_stored(@header, read(@file, @opened, start, size))
+  }
 }
 
 // Returns none if there's no area or it's damaged, whatever state the corrections are in.
 pub fn Stack.stored_area(self) -> Area? {
   start = encoding.measured_size(@header)
-  encoding.decode_area(@header, try @file.read_exact(start, encoding.area_size))
+  size = min(@opened.size - start, encoding.area_size)
+  encoding.decode_area(@header, read(@file, @opened, start, size))
 }
 
 // Whether cutting the file off here would take no byte of the 8 that a stack begins with.
@@ -200,6 +234,7 @@ pub fn Stack.store(self, reference: Reference?, by_cell: ByCell, keeps_area: Boo
     }
   }
 
+  claim before io.File.resize(_, _) { refuse_change(_, @opened) returned _ }
   claim before io.File.write_at(_, at, _) { at == kept_end }
   claim before io.File.write_at(_, at, written) {
     written == encoding.encode_stored(reference, by_cell)[at - encoding.measured_size(@header)..]
@@ -213,8 +248,9 @@ pub fn Stack.store(self, reference: Reference?, by_cell: ByCell, keeps_area: Boo
   kept = if keeps_area { encoding.area_size } else { 0 }
   bytes = encoding.encode_stored(reference, by_cell)
 
-  // `cat` takes no lock, so it may have added one since the file was opened.
-  refuse_second_stack(@file, start)
+  // Neither `cat` nor `cp` takes a lock, so a stack may have arrived since the last read.
+  refuse_second_stack(@file, @opened, start)
+  refuse_change(@file, @opened)
 
   // The old section is cut off first, since writing over one whose sync failed may not last.
   @file.resize(start + kept)

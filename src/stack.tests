@@ -23,7 +23,7 @@ test "a stack that's appended while the corrections are worked out isn't cut off
   Fs.files["both"] = one_value()
   stack = Stack.open_to_correct("both")
   io.open_to_write("both").add(one_value())
-  expect stack.store(none, Map(), keeps_area: false) fails Damage.second_stack
+  expect stack.store(none, Map(), keeps_area: false) fails Damage.changed
   expect io.read("both") == one_value() + one_value()
 }
 
@@ -33,5 +33,5 @@ test "a copy is noticed even if it keeps the size and the time, as cp -p can" {
   _ = tasks.sleep(1s)
   io.open_to_write("stack").write_at(0, one_value(71))
   file_details.set_times("stack", before.modified, before.accessed)
-  expect stack.cell(none, 0, 0) fails _
+  expect stack.cell(none, 0, 0) fails Damage.changed
 }
