@@ -37,3 +37,23 @@ test "each mistake is reported with its line" {
     panic("this was accepted: {text}")
   }
 }
+
+fn mistake_in(text: Str) -> Mistake? {
+  _ = packed(text) catch mistake { return mistake }
+  none
+}
+
+test "a # that's part of a word makes it a bad value" {
+  (text, line) = each(
+    ("{first}#N/A -1\n-2 -3\n{second}#N/A -1.5\n-2 -3\n", 2),
+    ("{first}-1 -2\n-3 -1.#IND  # from an older program\n", 3),
+    ("# Two rows.\n{first}-1 -2\n-3 -4# resurveyed\n", 4),
+  )
+  expect mistake_in(text) == Mistake { line, problem: :bad_value }
+}
+
+test "a # that stands alone begins a comment, whatever follows it" {
+  text = "#\n  # Track #47, where #N/A is now nan.\ngrid 2026-01-05 2026-01-17\t#\tfirst pass\n"
+    + "-1.5 nan #\r\n#\r\n-2 -3 # was -1.#IND\n#"
+  expect packed(text) == packed("{first}-1.5 nan\n-2 -3\n")
+}
