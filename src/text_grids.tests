@@ -57,3 +57,30 @@ test "a # that stands alone begins a comment, whatever follows it" {
     + "-1.5 nan #\r\n#\r\n-2 -3 # was -1.#IND\n#"
   expect packed(text) == packed("{first}-1.5 nan\n-2 -3\n")
 }
+
+// The marks that may turn up in a line of a file, apart from those of numbers.
+table Mark | text: Str {
+  hash     | "#"
+  space    | " "
+  tab      | "\t"
+  letter   | "x"
+}
+
+test "anything after a line's words is refused, unless it's white space or a comment" (
+  marks: [Mark; 4],
+  count: u8,
+) {
+  lines = "{first}-1.5\n-2\n{second}nan\n3\n\n".lines()
+  added = marks[..1 + count % 4].map(mark => mark.text).join("")
+  for at, line in lines {
+    var altered = lines.map(each => copy each)
+    altered[at] = line + added
+    rest = added.replace("\t", " ") + " "
+    is_apart = line.is_empty() or rest.starts_with(" ")
+    if rest.is_blank() or (is_apart and rest.trim_start().starts_with("# ")) {
+      expect packed(altered.join("\n")) == packed(lines.join("\n"))
+    } else {
+      expect mistake_in(altered.join("\n"))?.line == at + 1
+    }
+  }
+}
