@@ -34,4 +34,4 @@
 - `history` refuses an `--out` file of 8 bytes or more that it can't read, since that may be a stack. `--out /dev/stdout` counts as the file that standard output leads to.
 - `history` looks at `--out` again once the CSV is ready. `correct` looks for a change to the stack again just before it writes. A stack that arrives in the moment between that look and the write is still lost.
 - If a stack is replaced after `check` or `history` has read all that it needs, the answer is the old stack's. One that's appended while a command runs counts as a change.
-- `pack` reads standard input if TEXT is `-`, and ignores blank lines and anything after a `#`.
+- `pack` reads standard input if TEXT is `-`, and ignores blank lines.

@@ -30,7 +30,7 @@ Checks a stack of ground movement grids around loops of dates, corrects the patc
 
 Any failure exits with 2. `check`, `correct` and `history` refuse a file that holds more than one stack, as `cat` would make. They also fail if the stack changes while they read it, as when another is copied over it. Then the new stack and `--out` are left as they were, though rows of the old one may already be on standard output. Rows and columns count from 0.
 
-In TEXT, each grid is a line `grid FROM TO` and then a line for each row. A value is the change in millimeters, negative where the ground sank, with up to three decimals, or `nan`.
+In TEXT, each grid is a line `grid FROM TO` and then a line for each row. A value is the change in millimeters, negative where the ground sank, with up to three decimals, or `nan`. A comment begins at a `#` that stands alone, with white space or the line's edge on both sides. Any other `#` is part of its word, so `pack` refuses `#N/A`, `-1.#IND` and `#note`.
 
 In a history, a height is relative to the date under `since`, which is the earliest that trusted grids chain it to. **Heights with different `since` dates can't be compared.** A date with no trusted grid is left blank. `checked` is `no` if the chain crosses a grid that lies on no loop.
 

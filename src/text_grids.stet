@@ -32,7 +32,8 @@ pub fn Reader.new() -> Reader { Reader {} }
 
 pub fn Reader.add_line(edit self, line: [u8]) {
   @line += 1
-  words = line.cut('#').0.words().list()
+  var words = line.words().list()
+  if words.find("#".bytes) is some(comment) { words.truncate(comment) }
   if words.is_empty() { return }
   if words[0] == "grid".bytes { @start_grid(words[1..]) } else { @add_row(words) }
 }
@@ -51,6 +52,9 @@ fn Reader.start_grid(edit self, words: [[u8]]) {
 
 fn Reader.add_row(edit self, words: [[u8]]) {
   (grid, _) = @current else fail @mistake(:no_grid)
+
+  // The words after such a one may be meant as a comment, so their count would mislead.
+  if words.any(word => word.has('#')) { fail @mistake(:bad_value) }
   if @columns is some(columns) and columns != words.size { fail @mistake(:wrong_width) }
   @columns = words.size
   row = words.map(word => parse_value(word)) catch problem { fail @mistake(problem) }
