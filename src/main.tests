@@ -1228,3 +1228,35 @@ test "whenever a stack is copied in, a command acts on one whole stack or says t
     }
   })
 }
+
+// Five years of dates, each joined to the next two. Column 0 has two wrong values in its first
+// seven weeks, column 1 has one bad date, and column 2 is sound. Column 3 is column 0, but no grid
+// joins its first 30 dates to the rest.
+fn five_years_text() -> Text {
+  early = Map.of_pairs([((1, 3), 28), ((3, 4), 28)])
+  bad_date = Map.of_pairs([((73, 75), -28), ((75, 76), -28), ((75, 77), 56)])
+  day = Date.parse("2020-01-01")?.day_number() else panic("that's a date")
+  var text = ""
+  for from in 0..150 {
+    for to in from + 1..min(from + 3, 150) {
+      dates = [from, to].map(date => "{Date.from_day_number(day + 12 * date)}")
+      (first, second) = (early.get((from, to)) else 0, bad_date.get((from, to)) else 0)
+      last: Text = if from < 30 <= to { "nan" } else { "{from - to + first}" }
+      text.add("grid {dates.join(" ")}\n")
+      text.add("{from - to + first} {from - to + second} {from - to} {last}\n")
+    }
+  }
+
+  text
+}
+
+test "trouble in one place leaves a cell its rate" with scenarios {
+  before = each("check", "correct")
+  scenarios.run(main, autostart: false, () => {
+    expect run_command("pack - stack --step 28", input: five_years_text()) == CommandResult {}
+    _ = run_command("{before} stack")
+    rates = run_command("history stack --rates").stdout.lines()[1..].map(line => copy line)
+    expect rates.map(line => line.ends_with(",-30.438,yes")) == [true; 4]
+    expect rates[3] == "0,3,2020-12-26,2024-11-23,120,-30.438,yes"
+  })
+}
