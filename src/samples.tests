@@ -86,6 +86,16 @@ pub fn realistic_pairs(edit rng: random.Rng, max_dates: Int) -> List<(Int, Int)>
   pairs
 }
 
+// A run of dates, each joined to the next `reach`.
+pub fn run_pairs(date_count: Int, reach: Int) -> List<(Int, Int)> {
+  var pairs = List<(Int, Int)>()
+  for from in 0..date_count {
+    for to in from + 1..min(from + reach + 1, date_count) { pairs.push((from, to)) }
+  }
+
+  pairs
+}
+
 // A cell with gaps, noise and up to six wrong grids, which are often close together.
 pub fn plant_errors(edit rng: random.Rng, pairs: [(Int, Int)], max_noise: Int = 3) -> Planted {
   gap_percent = rng.below(40)
@@ -150,7 +160,7 @@ pub fn with_loud_noise(edit rng: random.Rng, take trial: Planted) -> Planted {
 }
 
 // Measures sinking ground, with these errors in steps, and up to this much noise in each grid.
-fn measure(edit rng: random.Rng, pairs: [(Int, Int)], errors: [Int?], noise: Int) -> Planted {
+pub fn measure(edit rng: random.Rng, pairs: [(Int, Int)], errors: [Int?], noise: Int) -> Planted {
   date_count = 1 + (pairs.map(pair => pair.1).max() else 0)
   ground = List.filled_by(date_count, date => -70 * date + rng.below(50))
   grids = List.filled_by(pairs.size, grid => {

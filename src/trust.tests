@@ -1,5 +1,7 @@
 import random
-import ./samples { Flaw, Sample, flawed, sample, scale }
+import ./corrections
+import ./history
+import ./samples { Flaw, Sample, flawed, run_pairs, sample, scale }
 
 fn standings_of(cell: Sample) -> List<Standing> {
   assess(cell.network, cell.loops(), scale, cell.values)
@@ -68,5 +70,56 @@ test "where two of a date's grids disagree with the other two, none of them is t
 
   for grid, standing in standings_of(sample(grids)) {
     if grids[grid].0 == 6 or grids[grid].1 == 6 { expect standing == :doubtful }
+  }
+}
+
+// Puts trouble in up to three places. Each is up to three dates in a row, some or all of whose
+// grids are off, by whole steps or by any amount.
+fn troubles(edit rng: random.Rng, pairs: [(Int, Int)], date_count: Int) -> List<Int> {
+  var errors = pairs.map(_ => 0)
+  for _ in 0..1 + rng.below(3) {
+    first = rng.below(date_count)
+    last = first + rng.below(3)
+    (unit, percent) = ([1, scale.step][rng.below(2)], [30, 100][rng.below(2)])
+    most = 4 * scale.step / unit
+    for grid, (from, to) in pairs {
+      if (first <= from <= last or first <= to <= last) and rng.below(100) < percent {
+        errors[grid] = unit * (rng.below(2 * most + 1) - most)
+      }
+    }
+  }
+
+  errors
+}
+
+test "a date that's over three spans from every wrong grid keeps its height" (seed: u32) {
+  var rng = random.new(seed)
+  reach = [2, 2, 3, 4, 6, 10][rng.below(6)]
+  date_count = min(20 * reach, 100)
+  pairs = run_pairs(date_count, reach)
+  errors = troubles(edit rng, pairs, date_count)
+  noise = rng.below(2)
+  cell = sample(List.filled_by(pairs.size, grid => {
+    (from, to) = pairs[grid]
+    (from, to, some(errors[grid] + rng.below(2 * noise + 1) - noise))
+  }))
+
+  var is_far = List.filled(date_count, true)
+  for grid, (from, to) in pairs {
+    if errors[grid] == 0 { continue }
+    for date in max(from - 3 * reach, 0)..min(to + 3 * reach + 1, date_count) {
+      is_far[date] = false
+    }
+  }
+
+  loops = cell.loops()
+  made = corrections.find(cell.network, loops, scale, cell.values)
+  for values in [cell.values, corrections.apply(scale, cell.values, made)] {
+    heights = history.chain(cell.network, values, assess(cell.network, loops, scale, values))
+    for date, height in heights {
+      if not is_far[date] { continue }
+      expect height is some(found) and found.is_checked
+      if date > 0 and is_far[date - 1] { expect height?.since == heights[date - 1]?.since }
+    }
   }
 }
