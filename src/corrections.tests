@@ -150,6 +150,19 @@ test "in a long and noisy run of dates, nothing is corrected or trusted on a gue
   for max_dates in [8, 10, 12, 14, 30] { expect_no_guesses(realistic(edit rng, max_dates)) }
 }
 
+test "nor is anything in a run with a bad date or two" (seed: u32) {
+  var rng = random.new(seed)
+  (date_count, gap_percent) = (12 + rng.below(14), rng.below(20))
+  pairs = samples.run_pairs(date_count, 2)
+  bad = [rng.below(date_count), rng.below(date_count)]
+  errors = pairs.map(((from, to)) => {
+    steps = if bad.has(from) or bad.has(to) { rng.below(5) - 2 } else { 0 }
+    if rng.below(100) < gap_percent { none } else { some(steps) }
+  })
+
+  expect_no_guesses(samples.measure(edit rng, pairs, errors, 1))
+}
+
 fn expect_trusted_loops_close(trial: Planted) {
   (cell, loops) = (trial.cell, trial.cell.loops())
   made = find(cell.network, loops, scale, cell.values)

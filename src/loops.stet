@@ -71,7 +71,7 @@ fn find_detours(network: Network, has_value: [Bool], grid: Size) -> List<Detour>
 }
 
 // A breadth-first search over the free grids.
-fn shortest_route(network: Network, is_free: [Bool], start: u32, goal: u32) -> List<Leg>? {
+pub fn shortest_route(network: Network, is_free: [Bool], start: u32, goal: u32) -> List<Leg>? {
   require start != goal
   claim if result is some(route) { is_route(route, network, is_free, start, goal) }
   claim if result is none {

@@ -5,6 +5,7 @@ import ./estimate { Fit, Truth }
 import ./evidence { Evidence, is_settled }
 import ./loops { Detour, Loops }
 import ./network { Change, Network }
+import ./stretch
 
 pub table Standing | is_trusted: Bool {
   missing          | false
@@ -89,7 +90,15 @@ pub fn assess(network: Network, loops: Loops, scale: Scale, values: [Change?]) -
   if open.is_empty() and to_change.is_empty() { return standings }
   doubt_unexplained(loops, scale, values, open, open_counts, edit standings)
   doubt_each(to_change, edit standings)
-  doubt_unsettled(Evidence(open, to_change), loops, scale, values, edit standings)
+  doubt_unsettled(
+    Evidence(open, to_change),
+    to_change,
+    network,
+    loops,
+    scale,
+    values,
+    edit standings,
+  )
   doubt_unsupported(loops, scale, values, edit standings)
   standings
 }
@@ -212,8 +221,12 @@ fn doubt_each(grids: [Size], edit standings: [Standing]) {
 }
 
 // A grid's own loops may confirm it, and yet one of the cell's simplest repairs may change it.
+// Counting what a rival would change takes in the whole cell, so trouble anywhere can unsettle a
+// grid. It's kept if that trouble is out of reach.
 fn doubt_unsettled(
   evidence: Evidence,
+  to_change: [Size],
+  network: Network,
   loops: Loops,
   scale: Scale,
   values: [Change?],
@@ -224,11 +237,15 @@ fn doubt_unsettled(
     are_settled(standings, evidence.repair_size, loops, scale, values)
   }
 
-  for grid in 0..standings.size {
-    if standings[grid] == :confirmed and not evidence.settles(grid, 0, loops, scale, values) {
-      standings[grid] = :doubtful
+  var unsettled = List<Size>()
+  for grid, standing in standings {
+    if standing == :confirmed and not evidence.settles(grid, 0, loops, scale, values) {
+      unsettled.push(grid)
     }
   }
+
+  safe = stretch.out_of_reach(network, loops.has_value, to_change, unsettled)
+  doubt_each(unsettled.filter(grid => not safe.has(grid)), edit standings)
 }
 
 spec fn are_settled(
