@@ -86,16 +86,21 @@ A value is **corrected** only if all of these hold:
 After that, a value is **doubtful**, and is left out of the history, if any of these holds:
 - More than half of its loops are open.
 - It lies on a loop that's off by a step or more, with no grid plainly the cause.
-- The trial repair changes it, or one that's as simple might.
+- The trial repair changes it, or one of the simplest repairs might.
 - Each of its closed loops runs through a doubtful grid.
 
-A *repair* changes some grids so that every loop closes, and the fewer it changes, the simpler it is. The program works out one trial repair, which it never stores: it fits a height to each date, and changes each grid that's over half a step from those. So it also sees a step around a long loop that isn't any grid's other route. It then counts the grids that any rival would have to change. That count is cautious, so a cell with many unresolved places gets fewer corrections and more doubt everywhere.
+A *repair* changes some grids so that every loop closes, and the fewer it changes, the simpler it is. The program works out one trial repair, which it never stores: it fits a height to each date, and changes each grid that's over half a step from those. So it also sees a step around a long loop that isn't any grid's other route. It then counts the grids that any rival would have to change. That count is cautious and takes in the whole cell, so one bad date can stop corrections everywhere in it.
+
+Doubt stays near its cause, though. Take a *stretch* of dates at which the trial repair changes nothing, and that no grid passes over. If the grids at its ends are well enough joined, any repair that changes one further in can be made simpler, so those aren't doubted for trouble elsewhere. Where each date is joined to the next two or more, a date keeps its height if it's further from the wrong grids than three times the longest grid's span. It may have a later `since`, and then the rate rests on just one part.
 
 ## Limits
 - **Loops can't show errors that cancel.** If two of a date's three grids are off by the same step, the third takes the blame, and if all are, nothing shows. More grids for each date make that rarer.
 - **Noise that adds up to half a step around a loop** can be taken for a wrong grid, or hide one.
 - **The rules err toward doubt, so some corrections are missed.** Of those that every simplest repair agrees on, they make over 99.9% in generated cells with one wrong grid, a third to two thirds with two, and under half with three. The rest are doubtful.
-- **If all of a cell's year-long grids may have lost a step,** most or all of its history is blank. The loops can't tell that from a step in a few short grids, and the short ones aren't preferred.
+- **A whole history can still be lost** where no stretch is found:
+  - The wrong grids are spread through it, with only a few spans between them, as over water or in a stack with offsets and no reference.
+  - Long grids pass over the sound dates. If all of a cell's year-long grids may have lost a step, the loops can't tell that from a step in a few short grids, and the short ones aren't preferred.
+  - The grids skip dates, as when each date is joined to the next two and the tenth, or only to the next and the third, or most values are missing. Then a stretch's ends may be too thinly joined, and a few bad dates can blank the cell.
 - **A grid that lies on no loop can't be checked.** It's chained, and each height that depends on it is marked as unchecked.
 - **A stack has one tolerance,** for loops of any length, so noise opens a long loop sooner than a short one.
 - **A change to a stack is seen by the file's size and times.** So renaming it, linking to it or changing its permissions stops a running command too. A copy of the same size can be missed if it comes within one tick of the disk's clock after the change before it, which is 2 s on FAT. One that comes in the moment between `correct`'s last look and its write can still be damaged.
@@ -119,7 +124,7 @@ The rules that compare other repairs with the trial one say nothing if no repair
 - If one correction would close every loop and leave the trial repair nothing to change, and two other routes were found for its grid, then it's made, and no other is.
 
 **Doubt**
-- A confirmed value has at most half of its loops open, and a closed loop with no doubtful grid. No repair that's as simple as the trial one moves it by a step.
+- A confirmed value has at most half of its loops open, and a closed loop with no doubtful grid. Either no repair that's as simple as the trial one moves it by a step, or no simplest repair changes it. The second takes the grids that the trial repair leaves alone as exact, and the others as off by any amount.
 - Where the only errors are whole steps and the loops that were found close, so does every other loop of trusted grids.
 - Whatever the noise and whichever loops are open, some set of heights fits every trusted value to within half a step. They needn't be the heights that `history` writes. Unless a loop is off by over half a step, they're exact totals along chains of grids, so they can't hide a step by spreading it over several.
 - A loop that's off by a step always has a doubtful grid. Where every loop closes and the trial repair changes nothing, nothing is doubted.
@@ -158,7 +163,7 @@ Apart from the first, these don't cover a file that another program changes whil
 - That the trial repair is small, and leaves no loop off by a step in a cell with noise or an open loop. So the corrections and the trusted values are also compared with a search for every simplest repair. Those cells have up to 30 dates, each joined to the next few, with year-long grids, gaps, noise and up to six wrong grids.
 - That no loop of trusted grids is off by a step where there's noise or an open loop, on runs of up to 90 dates with year-long grids. In some of these cells, and of those above, a few grids have enough noise to open a loop, but under half a step in all.
 - That `history` accepts the corrections that `correct` stored.
-- That a cell with several wrong grids gets corrections, and how much of a cell with an open loop stays trusted.
+- That a cell with several wrong grids gets corrections, and how much of a cell with an open loop stays trusted. That dates over three spans from the wrong grids keep their heights is tested with each date joined to the next 2 to 10, up to nine bad dates, slight noise and no gaps.
 - That the routes and the chains are the shortest, and that the loops which are reused from cell to cell are those that a fresh search finds.
 - Reading TEXT, how numbers are laid out in a section, cutting the tiles into rows of cells and passing on each row's results, gathering patches, and writing out the reports and the CSV. Generated stacks are followed from `pack` to the stored bytes and the CSV.
 - That the sums behind a rate can't overflow, and that `--rates` changes none of `history`'s refusals. Rates are compared with a slow fit of the CSV of heights, and with the true speed of generated ground.

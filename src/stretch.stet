@@ -5,8 +5,10 @@
 // before it moves by one amount, and all that's after it by another. Then no grid inside the
 // stretch is changed, but more of those that enter it may be. If some grids of the stretch are
 // sure to make up for that, no simplest repair changes any of the others.
-import ./loops
-import ./network { Leg, Network, Pair }
+part lemmas/stretch
+
+import ./loops { is_path }
+import ./network { Leg, Network, Pair, true_change }
 
 // The dates from `start` up to `end`, which is left out.
 data Stretch { start: Int, end: Int }
@@ -29,15 +31,30 @@ pub fn out_of_reach(
   to_change: [Size],
   suspects: [Size],
 ) -> Set<Size> {
+  claim if has_value.size == network.pairs.size {
+    every grid: Size {
+      if result.has(grid) { is_left_alone(grid, network, has_value, to_change) }
+    }
+  }
+
   var is_troubled = List.filled(network.date_count(), false)
-  for grid in to_change {
+  for i, grid in to_change {
+    invariant every done in to_change[..i] { is_marked(done, network, is_troubled) }
+
     is_troubled[network.pairs[grid].from] = true
     is_troubled[network.pairs[grid].to] = true
   }
 
   var safe = Set<Size>(), start: Size = 0
   while start < is_troubled.size {
+    invariant if has_value.size == network.pairs.size {
+      every grid: Size {
+        if safe.has(grid) { is_left_alone(grid, network, has_value, to_change) }
+      }
+    }
+
     end = start + (is_troubled[start..].find(true) else is_troubled.size - start)
+    prove Stretch { start, end }.is_clear_of(to_change, network)
     safe.extend(safe_in(Stretch { start, end }, network, has_value, suspects))
     start = end + 1
   }
@@ -45,11 +62,62 @@ pub fn out_of_reach(
   safe
 }
 
+// Another way to repair a cell. It moves each date from its trial height, and changes each grid
+// that doesn't then fit. `misfits` has how far each grid is from the trial heights, noise apart.
+spec data Rival { misfits: List<Int>, moves: Moves }
+
+spec data Moves { amounts: List<Int> }
+
+// Whether no simplest repair changes the grid, however far off the grids to change are.
+pub spec fn is_left_alone(
+  grid: Int,
+  network: Network,
+  has_value: [Bool],
+  to_change: [Size],
+) -> Bool {
+  opaque
+  every rival: Rival {
+    if rival.agrees_with_trial(to_change) and rival.is_simplest(network, has_value) {
+      not rival.changes(grid, network, has_value)
+    }
+  }
+}
+
+spec fn Rival.agrees_with_trial(self, to_change: [Size]) -> Bool {
+  every grid, misfit in @misfits {
+    misfit == 0 or any each in to_change { each == grid }
+  }
+}
+
+spec fn Rival.changes(self, grid: Int, network: Network, has_value: [Bool]) -> Bool {
+  pair = network.pairs.get(grid) else return false
+  has_value.get(grid) == true
+    and true_change(@moves.amounts, pair.from, pair.to) != (@misfits.get(grid) else 0)
+}
+
+spec fn Rival.size(self, network: Network, has_value: [Bool]) -> Int {
+  range_list(0, network.pairs.size).count(grid => @changes(grid, network, has_value))
+}
+
+spec fn Rival.is_simplest(self, network: Network, has_value: [Bool]) -> Bool {
+  every other: Rival {
+    if other.misfits == @misfits { @size(network, has_value) <= other.size(network, has_value) }
+  }
+}
+
 // Gaps may leave an end of the stretch with too few grids, so it's trimmed until both have enough.
 // Some networks never do, so it's trimmed by twice as much each time.
 fn safe_in(whole: Stretch, network: Network, has_value: [Bool], suspects: [Size]) -> List<Size> {
+  claim every to_change: List<Size> {
+    if has_value.size == network.pairs.size and whole.is_clear_of(to_change, network) {
+      every grid in result { is_left_alone(grid, network, has_value, to_change) }
+    }
+  }
+
   var stretch = whole
   while suspects.any(grid => stretch.holds(network.pairs[grid])) {
+    invariant whole.start <= stretch.start and stretch.end <= whole.end
+
     for grid, pair in network.pairs {
       if has_value[grid] and stretch.is_passed_by(pair) { return [] }
     }
@@ -70,6 +138,18 @@ fn safe_in(whole: Stretch, network: Network, has_value: [Bool], suspects: [Size]
       continue
     }
 
+    prove every to_change: List<Size> {
+      if has_value.size == network.pairs.size and whole.is_clear_of(to_change, network) {
+        every grid, safe in is_safe {
+          if safe { is_left_alone(grid, network, has_value, to_change) }
+        }
+      }
+    } by {
+      stretch.rest_is_left_alone(
+        network, has_value, to_change, is_free, is_left, is_safe, earlier, later,
+      )
+    }
+
     return suspects.filter(grid => is_safe[grid])
   }
 
@@ -78,8 +158,12 @@ fn safe_in(whole: Stretch, network: Network, has_value: [Bool], suspects: [Size]
 
 // The legs that lead into the stretch from this side.
 fn Stretch.entries(self, side: Side, network: Network, has_value: [Bool]) -> List<Leg> {
+  claim @are_entries(result, side, network, has_value, network.pairs.size)
+
   var legs = List<Leg>()
   for grid, pair in network.pairs {
+    invariant @are_entries(legs, side, network, has_value, grid)
+
     if not has_value[grid] or not @touches(pair) { continue }
     if side == :earlier and pair.from < @start {
       legs.push(Leg { grid: u32(grid), from: pair.from, to: pair.to })
@@ -100,23 +184,104 @@ fn Stretch.entries(self, side: Side, network: Network, has_value: [Bool]) -> Lis
 // changes as many grids on them as leveling changes entries, on average and so for one of the
 // dates.
 fn set_aside(stretch: Stretch, entries: [Leg], network: Network, is_free: [Bool]) -> List<Bool>? {
+  claim if result is some(is_left)
+      and is_free.size == network.pairs.size
+      and (every entry in entries { entry.follows(network.pairs) }) {
+    makes_up_for(entries, is_free, is_left, network)
+  }
+
   if entries.is_empty() { return copy is_free }
   goals = Set.of(entries.map(entry => entry.to)).keys()
   var room = is_free.map(free => if free { Int(goals.size) } else { 0 })
   var is_open =
     List.filled_by(is_free.size, grid => { is_free[grid] and stretch.holds(network.pairs[grid]) })
 
-  for goal in goals {
-    for entry in entries {
-      for leg in try route_from(entry, goal, entries, network, is_open) {
-        if room[leg.grid] == 0 { return none }
-        room[leg.grid] -= 1
-        if room[leg.grid] == 0 { is_open[leg.grid] = false }
+  spec full = room
+  spec is_sound =
+    is_free.size == network.pairs.size and (every entry in entries { entry.follows(network.pairs) })
+  for i, goal in goals {
+    invariant is_within(room, full)
+    invariant every moves: Moves {
+      if is_sound {
+        weight(moves, room, network) + strays_in_all(moves, entries, goals[..i])
+          <= weight(moves, full, network)
+      }
+    }
+
+    spec before = room
+    for j, entry in entries {
+      invariant is_within(room, full)
+      invariant every moves: Moves {
+        if is_sound {
+          weight(moves, room, network) + strays(moves, entries[..j], goal)
+            <= weight(moves, before, network)
+        }
+      }
+
+      route = try route_from(entry, goal, entries, network, is_open)
+      prove every moves: Moves {
+        if is_sound and move_of(moves, entry.from) != move_of(moves, goal) {
+          route.count(leg => splits(moves, leg.grid, network)) >= 1
+        }
+      } by {
+        route_is_split(moves, route, network, entry.from, goal)
+      }
+
+      if not take_room(route, edit room, edit is_open) { return none }
+    }
+  }
+
+  is_left = room.map(left => left == goals.size)
+  prove if is_sound { makes_up_for(entries, is_free, is_left, network) } by {
+    some_goal_will_do(entries, goals, full, room, is_free, is_left, network)
+  }
+
+  is_left
+}
+
+// Returns false if a grid has no room left for the route.
+fn take_room(route: [Leg], edit room: [Int], edit is_open: [Bool]) -> Bool {
+  claim every grid, left in room {
+    if (old room)[grid] >= 0 { 0 <= left <= (old room)[grid] }
+  }
+
+  claim every network: Network {
+    every moves: Moves {
+      if result {
+        weight(moves, room, network) + route.count(leg => splits(moves, leg.grid, network))
+          == weight(moves, old room, network)
       }
     }
   }
 
-  room.map(left => left == goals.size)
+  for i, leg in route {
+    invariant every grid, left in room {
+      if (old room)[grid] >= 0 { 0 <= left <= (old room)[grid] }
+    }
+
+    invariant every network: Network {
+      every moves: Moves {
+        weight(moves, room, network) + route[..i].count(each => splits(moves, each.grid, network))
+          == weight(moves, old room, network)
+      }
+    }
+
+    if room[leg.grid] == 0 { return false }
+    spec before = room
+    room[leg.grid] -= 1
+    prove every network: Network {
+      every moves: Moves {
+        weight(moves, room, network) + Int(splits(moves, leg.grid, network))
+          == weight(moves, before, network)
+      }
+    } by {
+      one_less(moves, before, room, leg.grid, network)
+    }
+
+    if room[leg.grid] == 0 { is_open[leg.grid] = false }
+  }
+
+  true
 }
 
 // Another entry is taken if it leads straight there. Each still lies on just n routes, since it
@@ -128,6 +293,12 @@ fn route_from(
   network: Network,
   is_open: [Bool],
 ) -> List<Leg>? {
+  claim if result is some(route)
+      and entry.follows(network.pairs)
+      and (every each in entries { each.follows(network.pairs) }) {
+    is_path(route, network, entry.from, goal)
+  }
+
   if entry.to == goal { return [entry] }
   if entries.first_where(other => other.from == entry.from and other.to == goal) is some(direct) {
     return [direct]

@@ -47,13 +47,14 @@ pub fn assess(network: Network, loops: Loops, scale: Scale, values: [Change?]) -
     }
   }
 
-  // No repair that's as small as the estimate moves a confirmed value by a step. That there really
-  // is a repair of that size is only tested.
+  // Either no repair that's as small as the estimate moves a confirmed value by a step, or no
+  // simplest one changes it. That the estimate really is a repair is only tested.
   claim if loops.suit(network, values) {
     found = closure.open_loops(loops, scale, values)
     are_settled(
       result,
-      estimate.grids_to_change(network, scale, values, found).size,
+      estimate.grids_to_change(network, scale, values, found),
+      network,
       loops,
       scale,
       values,
@@ -233,12 +234,23 @@ fn doubt_unsettled(
   edit standings: [Standing],
 ) {
   claim only_doubts(old standings, standings)
-  claim if evidence.applies(loops, scale, values) and standings.size == loops.detours.size {
-    are_settled(standings, evidence.repair_size, loops, scale, values)
+  claim if evidence.applies(loops, scale, values)
+      and evidence.repair_size == to_change.size
+      and loops.suit(network, values)
+      and standings.size == loops.detours.size {
+    are_settled(standings, to_change, network, loops, scale, values)
   }
 
   var unsettled = List<Size>()
   for grid, standing in standings {
+    invariant if evidence.applies(loops, scale, values) and standings.size == loops.detours.size {
+      every done in 0..grid {
+        standings[done] != :confirmed
+          or unsettled.has(done)
+          or is_settled(done, 0, evidence.repair_size, loops, scale, values)
+      }
+    }
+
     if standing == :confirmed and not evidence.settles(grid, 0, loops, scale, values) {
       unsettled.push(grid)
     }
@@ -250,13 +262,17 @@ fn doubt_unsettled(
 
 spec fn are_settled(
   standings: [Standing],
-  repair_size: Int,
+  to_change: [Size],
+  network: Network,
   loops: Loops,
   scale: Scale,
   values: [Change?],
 ) -> Bool {
   every grid, standing in standings {
-    if standing == :confirmed { is_settled(grid, 0, repair_size, loops, scale, values) }
+    if standing == :confirmed {
+      is_settled(grid, 0, to_change.size, loops, scale, values)
+        or stretch.is_left_alone(grid, network, loops.has_value, to_change)
+    }
   }
 }
 
