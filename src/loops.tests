@@ -1,4 +1,5 @@
-import ./samples { Flaws, Sample, earliest_joined, flawed, sample }
+import random
+import ./samples { Flaws, Sample, earliest_joined, flawed, run_pairs, sample }
 
 // The dates that each of a grid's detours arrives at.
 fn stops(cell: Sample, grid: Size) -> Text {
@@ -51,5 +52,26 @@ test "refitting gives the same loops as a fresh search" (first: Flaws, second: F
     fresh = flawed(flaws).loops()
     loops.refit(network, complete, fresh.has_value)
     expect loops == fresh
+  }
+}
+
+// The answers depend on which of the shortest routes is taken, so they have to be the very same.
+test "it does so with any gaps, on long, dense or ragged networks" (seed: u32) {
+  var rng = random.new(seed)
+  (date_count, reach) = [(14, 13), (30, 10), (70, 4), (135, 2)][rng.below(4)]
+  (kept_percent, long_count) = ([100, 100, 60][rng.below(3)], rng.below(2) * rng.below(20))
+  var pairs = run_pairs(date_count, reach).filter(_ => rng.below(100) < kept_percent)
+  for _ in 0..long_count {
+    from = rng.below(date_count - 1)
+    pairs.push_unique((from, from + 1 + rng.below(date_count - from - 1)))
+  }
+
+  network = sample(pairs.sorted().map(((from, to)) => (from, to, some(0)))).network
+  complete = Loops(network, List.filled(pairs.size, true))
+  var loops = copy complete
+  for gap_percent in [2, rng.below(80), 2] {
+    has_value = pairs.map(_ => rng.below(100) >= gap_percent)
+    loops.refit(network, complete, has_value)
+    expect loops == Loops(network, has_value)
   }
 }
