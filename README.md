@@ -112,7 +112,7 @@ These hold for any dates and any number of grids, in every run that doesn't pani
 The rules that compare other repairs with the trial one say nothing if no repair is that small, as can happen when noise has opened a loop.
 
 **Loops**
-- A grid's other routes are real, and share no grid with it or with each other. If none is found, it lies on no loop at all.
+- A grid's other routes are real, and share no grid with it or with each other. If none is found, it lies on no loop at all. Where gaps call for new routes, a quicker search offers the short ones, and that they're real and separate is checked on every call.
 
 **Corrections**
 - A correction moves its value by exactly its whole number of steps, and moves no other value. No value gets two.
@@ -164,7 +164,7 @@ Apart from the first, these don't cover a file that another program changes whil
 - That no loop of trusted grids is off by a step where there's noise or an open loop, on runs of up to 90 dates with year-long grids. In some of these cells, and of those above, a few grids have enough noise to open a loop, but under half a step in all.
 - That `history` accepts the corrections that `correct` stored.
 - That a cell with several wrong grids gets corrections, and how much of a cell with an open loop stays trusted. That dates over three spans from the wrong grids keep their heights is tested with each date joined to the next 2 to 10, up to nine bad dates, slight noise and no gaps.
-- That the routes and the chains are the shortest, and that the loops which are reused from cell to cell are those that a fresh search finds.
+- That the routes and the chains are the shortest, and that the loops which are reused from cell to cell are those that a fresh search finds, as are those from the quicker search.
 - Reading TEXT, how numbers are laid out in a section, cutting the tiles into rows of cells and passing on each row's results, gathering patches, and writing out the reports and the CSV. Generated stacks are followed from `pack` to the stored bytes and the CSV.
 - That the sums behind a rate can't overflow, and that `--rates` changes none of `history`'s refusals. Rates are compared with a slow fit of the CSV of heights, and with the true speed of generated ground.
 - Reading `--reference`, refusing a bad area, and picking out its cells. Generated stacks with any amount added to each grid give the same report and CSV as if their offsets had been taken off before `pack`.
@@ -175,3 +175,5 @@ Apart from the first, these don't cover a file that another program changes whil
 
 ## Size
 A stack is read one row of tiles at a time. On four cores, `correct` and `history` each take about 20 s for 400 by 400 cells in 444 grids (290 MB) with scattered gaps. With `--rates`, `history` takes as long, in half the memory. A cell of pure noise, as over water, takes some 20 times as long, and that time grows with the square of the number of grids, so give such cells `nan`. A small reference area adds no time to speak of. Its tiles are read four more times and never held together, so an area of the whole stack adds about 3 s and no memory. The offsets are stored, so one cell's history is as quick with any area. `pack` holds all of its input in memory, which is 620 MB for that stack.
+
+Gaps still cost time, since a grid's routes are searched for again in each cell where one of them crosses a gap. The more grids each date has, the more that is. With 100 by 100 cells over 150 dates, each joined to the next ten, `correct` and `history` each take about 1 s with no gaps, and 8 s with 2% of the values missing. With 10% to 40% missing, they take 12 to 15 s. Noise of 1 mm adds little, and neighboring cells with the same gaps share one search.

@@ -2,7 +2,8 @@
 //
 // A detour is another route between a grid's two dates, and makes a loop with it. The detours of
 // one grid share no grid with each other, so a wrong value elsewhere can spoil only one of them.
-import ./network { Change, Leg, Network }
+import ./links { Links }
+import ./network { Change, Leg, Network, Pair }
 
 // The legs from a grid's first date to its second.
 pub data Detour { legs: List<Leg> }
@@ -19,7 +20,7 @@ pub fn Loops.new(network: Network, take has_value: List<Bool>) -> Loops {
 
   var detours = List<List<Detour>>()
   for grid in 0..has_value.size {
-    detours.push(if has_value[grid] { find_detours(network, has_value, grid) } else { [] })
+    detours.push(if has_value[grid] { find_detours(network, has_value, grid, []) } else { [] })
   }
 
   Loops { has_value, detours }
@@ -37,11 +38,14 @@ pub fn Loops.refit(edit self, network: Network, complete: Loops, take has_value:
   }
 
   if has_value == @has_value { return }
+  var links = Links(network, has_value)
   for grid, usual in complete.detours {
     if not has_value[grid] {
       @detours[grid] = []
     } else if not usual.all(detour => detour.legs.all(leg => has_value[leg.grid])) {
-      @detours[grid] = find_detours(network, has_value, grid)
+      var detours = replace(edit @detours[grid], [])
+      links.find_short_detours(network.pairs[grid].from, network.pairs[grid].to, edit detours)
+      @detours[grid] = find_detours(network, has_value, grid, detours)
     } else if @detours[grid] != usual {
       @detours[grid] = usual
     }
@@ -50,14 +54,30 @@ pub fn Loops.refit(edit self, network: Network, complete: Loops, take has_value:
   @has_value = has_value
 }
 
-// Takes the shortest detour, then the shortest among the grids that are left, and so on.
-fn find_detours(network: Network, has_value: [Bool], grid: Size) -> List<Detour> {
+// Takes the shortest detour, then the shortest among the grids that are left, and so on. It goes
+// on from the first few, if those are given, once it has checked them.
+fn find_detours(
+  network: Network,
+  has_value: [Bool],
+  grid: Size,
+  take detours: List<Detour>,
+) -> List<Detour> {
   claim are_separate_routes(result, network, has_value, grid)
   claim leave_no_route(result, network, has_value, grid)
 
   pair = network.pairs[grid]
-  var is_free = copy has_value, detours = List<Detour>()
+  var is_free = copy has_value
   is_free[grid] = false
+  for i, detour in detours {
+    invariant are_separate_routes(detours[..i], network, has_value, grid)
+    invariant every other, free in is_free {
+      free == (has_value[other] and other != grid and uses_of(other, detours[..i]) == 0)
+    }
+
+    if not is_free_route(detour.legs, network, is_free, pair) { panic("a quick detour is real") }
+    for leg in detour.legs { is_free[leg.grid] = false }
+  }
+
   while shortest_route(network, is_free, pair.from, pair.to) is some(legs) {
     invariant every other, free in is_free {
       free == (has_value[other] and other != grid and uses_of(other, detours) == 0)
@@ -68,6 +88,22 @@ fn find_detours(network: Network, has_value: [Bool], grid: Size) -> List<Detour>
   }
 
   detours
+}
+
+fn is_free_route(legs: [Leg], network: Network, is_free: [Bool], pair: Pair) -> Bool {
+  claim if result { is_route(legs, network, is_free, pair.from, pair.to) }
+
+  var date = pair.from
+  for i, leg in legs {
+    invariant is_route(legs[..i], network, is_free, pair.from, date)
+
+    joined = network.pairs[leg.grid]
+    is_followed = joined.from == min(date, leg.to) and joined.to == max(date, leg.to)
+    if leg.from != date or not is_followed or not is_free[leg.grid] { return false }
+    date = leg.to
+  }
+
+  date == pair.to
 }
 
 // A breadth-first search over the free grids.
