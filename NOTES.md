@@ -1,8 +1,5 @@
 # Notes
 
-## Open questions about the spec
-- **What rate should a cell get if its heights have more than one `since` date?** One line through all of them would join dates that no measurements chain, which rule 3 forbids. For now the rate rests on the heights of one `since`: the one with the most dates, or the earliest of those that tie. `first`, `last` and `dates` describe just those, and nothing else on the line shows that some were left out. Such a cell could instead get no rate, or one slope for all of its parts, each with a level of its own.
-
 ## Rules that must always hold
 1. A correction is always a whole number of steps.
 2. A grid is corrected only where the loops single it out: the other routes between its dates outvote it, no other grids anywhere in the cell could account for the open loops as simply, and correcting it opens no loop that was closed.
