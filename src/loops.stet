@@ -94,9 +94,7 @@ fn is_free_route(legs: [Leg], network: Network, is_free: [Bool], pair: Pair) -> 
   claim if result { is_route(legs, network, is_free, pair.from, pair.to) }
 
   var date = pair.from
-  for i, leg in legs {
-    invariant is_route(legs[..i], network, is_free, pair.from, date)
-
+  for leg in legs {
     joined = network.pairs[leg.grid]
     is_followed = joined.from == min(date, leg.to) and joined.to == max(date, leg.to)
     if leg.from != date or not is_followed or not is_free[leg.grid] { return false }

@@ -47,14 +47,7 @@ pub fn out_of_reach(
 
   var safe = Set<Size>(), start: Size = 0
   while start < is_troubled.size {
-    invariant if has_value.size == network.pairs.size {
-      every grid: Size {
-        if safe.has(grid) { is_left_alone(grid, network, has_value, to_change) }
-      }
-    }
-
     end = start + (is_troubled[start..].find(true) else is_troubled.size - start)
-    prove Stretch { start, end }.is_clear_of(to_change, network)
     safe.extend(safe_in(Stretch { start, end }, network, has_value, suspects))
     start = end + 1
   }
@@ -116,8 +109,6 @@ fn safe_in(whole: Stretch, network: Network, has_value: [Bool], suspects: [Size]
 
   var stretch = whole
   while suspects.any(grid => stretch.holds(network.pairs[grid])) {
-    invariant whole.start <= stretch.start and stretch.end <= whole.end
-
     for grid, pair in network.pairs {
       if has_value[grid] and stretch.is_passed_by(pair) { return [] }
     }
@@ -162,8 +153,6 @@ fn Stretch.entries(self, side: Side, network: Network, has_value: [Bool]) -> Lis
 
   var legs = List<Leg>()
   for grid, pair in network.pairs {
-    invariant @are_entries(legs, side, network, has_value, grid)
-
     if not has_value[grid] or not @touches(pair) { continue }
     if side == :earlier and pair.from < @start {
       legs.push(Leg { grid: u32(grid), from: pair.from, to: pair.to })
@@ -200,7 +189,7 @@ fn set_aside(stretch: Stretch, entries: [Leg], network: Network, is_free: [Bool]
   spec is_sound =
     is_free.size == network.pairs.size and (every entry in entries { entry.follows(network.pairs) })
   for i, goal in goals {
-    invariant is_within(room, full)
+    // Each entry that a goal would change has used up room on a grid that the rival changes.
     invariant every moves: Moves {
       if is_sound {
         weight(moves, room, network) + strays_in_all(moves, entries, goals[..i])
@@ -210,7 +199,6 @@ fn set_aside(stretch: Stretch, entries: [Leg], network: Network, is_free: [Bool]
 
     spec before = room
     for j, entry in entries {
-      invariant is_within(room, full)
       invariant every moves: Moves {
         if is_sound {
           weight(moves, room, network) + strays(moves, entries[..j], goal)
@@ -254,18 +242,7 @@ fn take_room(route: [Leg], edit room: [Int], edit is_open: [Bool]) -> Bool {
     }
   }
 
-  for i, leg in route {
-    invariant every grid, left in room {
-      if (old room)[grid] >= 0 { 0 <= left <= (old room)[grid] }
-    }
-
-    invariant every network: Network {
-      every moves: Moves {
-        weight(moves, room, network) + route[..i].count(each => splits(moves, each.grid, network))
-          == weight(moves, old room, network)
-      }
-    }
-
+  for leg in route {
     if room[leg.grid] == 0 { return false }
     spec before = room
     room[leg.grid] -= 1

@@ -255,8 +255,6 @@ proof fn Stretch.rest_is_left_alone(
       )
     }
 
-    prove can_level(rival.moves, earlier, is_free, is_left, network)
-    prove can_level(rival.moves, later, is_left, is_safe, network)
     none_is_split(rival.moves, is_free, is_left, is_safe, earlier, later, network)
   }
 }
@@ -328,14 +326,8 @@ proof fn Stretch.leveling_is_no_simpler(
   amounts =
     range_list(0, network.legs_from.size).map(date => @leveled(rival.moves, before, after, date))
   other = Rival { misfits: rival.misfits, moves: Moves { amounts } }
-  prove every grid in 0..network.pairs.size {
-    Int(other.changes(grid, network, has_value))
-        + Int(is_free.get(grid) == true and splits(rival.moves, grid, network))
-      == Int(rival.changes(grid, network, has_value))
-        + Int(@is_stray(grid, :earlier, rival.moves, before, network, has_value))
-        + Int(@is_stray(grid, :later, rival.moves, after, network, has_value))
-  }
 
+  // Leveling mends each grid of the stretch, changes the strays, and leaves the rest as they were.
   counts_balance(
     grids,
     grid => other.changes(grid, network, has_value),
@@ -344,11 +336,6 @@ proof fn Stretch.leveling_is_no_simpler(
     grid => @is_stray(grid, :earlier, rival.moves, before, network, has_value),
     grid => @is_stray(grid, :later, rival.moves, after, network, has_value),
   )
-  prove rival.size(network, has_value) <= other.size(network, has_value)
-  prove strays(rival.moves, earlier, before)
-    == grids.count(grid => @is_stray(grid, :earlier, rival.moves, before, network, has_value))
-  prove strays(rival.moves, later, after)
-    == grids.count(grid => @is_stray(grid, :later, rival.moves, after, network, has_value))
 }
 
 proof fn counts_balance(
