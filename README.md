@@ -95,7 +95,7 @@ Doubt stays near its cause, though. Take a *stretch* of dates at which the trial
 
 ## Limits
 - **Loops can't show errors that cancel.** If two of a date's three grids are off by the same step, the third takes the blame, and if all are, nothing shows. More grids for each date make that rarer.
-- **Noise that adds up to half a step around a loop** can be taken for a wrong grid, or hide one.
+- **Noise that adds up to half a step around a loop** can be taken for a wrong grid, or hide one. And junk that's under half a step can pass for noise, and get into the heights.
 - **The rules err toward doubt, so some corrections are missed.** Of those that every simplest repair agrees on, they make over 99.9% in generated cells with one wrong grid, a third to two thirds with two, and under half with three. The rest are doubtful.
 - **A whole history can still be lost** where no stretch is found:
   - The wrong grids are spread through it, with only a few spans between them, as over water or in a stack with offsets and no reference.

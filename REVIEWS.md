@@ -1,4 +1,5 @@
 # Reviews
+Bugs 1 to 4 and gap 7 have since been fixed, and the owner has kept the rule behind gap 1.
 
 ## 2027-01-08, at 05aee63
 Two bugs. Both use this script, `make.py`, whose ground sinks steadily, with no noise and no wrong patch:
