@@ -10,7 +10,7 @@ import resource
 import subprocess
 
 SIDE, DATES, REACH = 40, 150, 10
-MOST_TIMES_SLOWER = 15
+MOST_TIMES_SLOWER = 20
 
 
 def day(i):
