@@ -176,4 +176,4 @@ Apart from the first, these don't cover a file that another program changes whil
 ## Size
 A stack is read one row of tiles at a time. On four cores, `correct` and `history` each take about 13 s for 400 by 400 cells in 444 grids (290 MB) with scattered gaps. With `--rates`, `history` takes as long, in half the memory. A cell of pure noise, as over water, takes some 20 times as long, and that time grows with the square of the number of grids, so give such cells `nan`. A small reference area adds no time to speak of. Its tiles are read four more times and never held together, so an area of the whole stack adds about 3 s and no memory. The offsets are stored, so one cell's history is as quick with any area. `pack` holds all of its input in memory, which is 620 MB for that stack.
 
-Gaps still cost time, since a grid's routes are searched for again in each cell where one of them crosses a gap. The more grids each date has, the more that is. With 100 by 100 cells over 150 dates, each joined to the next ten, `correct` and `history` each take about 1 s with no gaps, and 8 s with 2% of the values missing. The worst is about 15 s, with 5% to 10% missing. Noise of 1 mm adds little, and neighboring cells with the same gaps share one search.
+Gaps still cost time, since a grid's routes are searched for again in each cell where one of them crosses a gap. The more grids each date has, the more that is. With 100 by 100 cells over 150 dates, each joined to the next ten, `correct` and `history` each take about 1 s with no gaps, and 8 s with 2% of the values missing. The worst is about 10 s, with 5% to 10% missing. Noise of 1 mm adds little, and neighboring cells with the same gaps share one search.
