@@ -1,7 +1,9 @@
 import random
 import ./trust
 import ./repairs { every_loop_closes, simplest_repairs }
-import ./samples { Flaw, Flaws, Planted, Sample, flawed, planted, realistic, sample, scale }
+import ./samples {
+  Flaw, Flaws, Planted, Sample, flawed, planted, realistic, run_pairs, sample, sample_over, scale,
+}
 
 fn found(cell: Sample) -> List<(Int, Int)> {
   find(cell.network, cell.loops(), scale, cell.values).map(each => (Int(each.grid), each.steps))
@@ -153,7 +155,7 @@ test "in a long and noisy run of dates, nothing is corrected or trusted on a gue
 test "nor is anything in a run with a bad date or two" (seed: u32) {
   var rng = random.new(seed)
   (date_count, gap_percent) = (12 + rng.below(14), rng.below(20))
-  pairs = samples.run_pairs(date_count, 2)
+  pairs = run_pairs(date_count, 2)
   bad = [rng.below(date_count), rng.below(date_count)]
   errors = pairs.map(((from, to)) => {
     steps = if bad.has(from) or bad.has(to) { rng.below(5) - 2 } else { 0 }
@@ -218,22 +220,19 @@ test "nor is anything among 13 dates, whichever two grids have the noise" {
 }
 
 test "doubt at one end of a run doesn't stop three corrections along it" {
-  errors = Map.of_pairs([((8, 9), 100), ((16, 18), -200), ((24, 27), 100)])
-  var grids: List<(Int, Int, Int?)> = [(0, 1, 100), (0, 2, 0)]
-  for from in 1..32 {
-    for to in from + 1..min(from + 4, 32) { grids.push((from, to, errors.get((from, to)) else 1)) }
-  }
-
-  cell = sample(grids)
+  errors =
+    Map.of_pairs([((0, 1), 100), ((0, 2), 0), ((8, 9), 100), ((16, 18), -200), ((24, 27), 100)])
+  pairs = run_pairs(32, 3).filter(pair => pair != (0, 3))
+  cell = sample_over(pairs, (from, to) => errors.get((from, to)) else 1)
   made = find(cell.network, cell.loops(), scale, cell.values)
-  expect made.map(each => (grids[each.grid].0, each.steps)) == [(8, -1), (16, 2), (24, -1)]
+  expect made.map(each => (pairs[each.grid].0, each.steps)) == [(8, -1), (16, 2), (24, -1)]
   standings = trust.assess(cell.network, cell.loops(), scale, apply(scale, cell.values, made))
 
   // Either of the first date's grids could be the wrong one, so each loop through them is doubted.
   // That leaves the grid from 3 to 4 with no closed loop that's free of doubt.
   unexplained = closure.open_loops(cell.loops(), scale, cell.values).filter(each => each.has(0))
   for grid, standing in standings {
-    is_nearby = unexplained.any(each => each.has(grid)) or grids[grid] is (3, 4, _)
+    is_nearby = unexplained.any(each => each.has(grid)) or pairs[grid] == (3, 4)
     expect standing == if is_nearby { trust.Standing.doubtful } else { :confirmed }
   }
 }

@@ -1,6 +1,6 @@
 import random
 import ./repairs { simplest_repairs }
-import ./samples { Sample, planted, realistic, sample, scale }
+import ./samples { Sample, planted, realistic, run_pairs, sample_over, scale }
 
 fn estimate_for(cell: Sample) -> List<Size> {
   open = closure.open_loops(cell.loops(), scale, cell.values)
@@ -22,11 +22,14 @@ test "one grid may lie on every open loop that was found, and yet not be enough"
 
 // Every short loop closes, but the even dates alone drift three steps away from the odd ones.
 test "noise that builds up over a long run isn't taken for wrong grids" {
-  var grids = List<(Int, Int, Int?)>()
-  for date in 0..100 {
-    grids.push((date, date + 1, if date == 50 { 100 } else { 0 }))
-    grids.push((date, date + 2, if date % 2 == 0 { 3 } else { -3 }))
-  }
+  pairs = run_pairs(102, 2).filter(((from, _)) => from < 100)
+  cell = sample_over(pairs, (from, to) => {
+    if to == from + 1 {
+      return if from == 50 { 100 } else { 0 }
+    }
 
-  expect estimate_for(sample(grids)) == [100]
+    if from % 2 == 0 { 3 } else { -3 }
+  })
+
+  expect estimate_for(cell) == [100]
 }

@@ -1,5 +1,5 @@
 import random
-import ./samples { Flaws, Sample, earliest_joined, flawed, run_pairs, sample }
+import ./samples { Flaws, Sample, earliest_joined, flawed, run_pairs, sample, sample_over }
 
 // The dates that each of a grid's detours arrives at.
 fn stops(cell: Sample, grid: Size) -> Text {
@@ -66,7 +66,7 @@ test "it does so with any gaps, on long, dense or ragged networks" (seed: u32) {
     pairs.push_unique((from, from + 1 + rng.below(date_count - from - 1)))
   }
 
-  network = sample(pairs.sorted().map(((from, to)) => (from, to, some(0)))).network
+  network = sample_over(pairs.sorted(), (_, _) => 0).network
   complete = Loops(network, List.filled(pairs.size, true))
   var loops = copy complete
   for gap_percent in [2, rng.below(80), 2] {

@@ -8,7 +8,9 @@ import server/scenarios {
 import sim
 import time { Date }
 import ./history as chains
-import ./samples { Sample, plant_errors, realistic_pairs, scale }
+import ./samples {
+  Sample, plant_errors, realistic_pairs, run_pairs, sample_over, scale, year_pairs,
+}
 import ./trust
 import ./corrections
 import ./network { Change }
@@ -397,7 +399,8 @@ test "history goes around a wrong grid until its correction is stored" with scen
   })
 }
 
-fn date_text(date: Int) -> Text { "{Date.from_day_number(20_000 + 12 * date)}" }
+// Generated dates are 12 days apart, from 2020-01-01 on.
+fn date_text(date: Int) -> Text { "{Date.from_day_number(18_262 + 12 * date)}" }
 
 fn length_text(micrometers: Int) -> Text {
   sign = if micrometers < 0 { "-" } else { "" }
@@ -460,14 +463,9 @@ test "what's stored and printed for a cell is what the rules give it alone" (see
 // Three years of dates, each joined to the next three and to the one a year later. The ground sinks
 // so fast that in one cell every year-long grid has lost a step, which no short loop shows.
 test "a step in all of the year-long grids is noticed, and isn't chained" with scenarios {
+  pairs = year_pairs(90, 3, 30, _ => true)
   cells = [0, 100].map(lost => {
-    var grids = List<(Int, Int, Int?)>()
-    for from in 0..90 {
-      for to in from + 1..min(from + 4, 90) { grids.push((from, to, -10 * (to - from))) }
-      if from + 30 < 90 { grids.push((from, from + 30, -300 + lost)) }
-    }
-
-    samples.sample(grids)
+    sample_over(pairs, (from, to) => -10 * (to - from) + if to - from == 30 { lost } else { 0 })
   })
 
   scenarios.run(main, autostart: false, () => {
@@ -1059,15 +1057,12 @@ test "each rate is the slope of heights that history writes for that cell" (seed
 test "steady ground gets its true rate or none, whichever grids are missing" (
   is_missing: [Bool; 15],
 ) with scenarios {
-  var text = "", grid = 0
-  for from in 0..9 {
-    for to in from + 1..min(from + 3, 9) {
-      value: Text = if is_missing[grid] { "nan" } else { length_text(-48 * (to - from)) }
-      text.add("grid {date_text(from)} {date_text(to)}\n{value}\n")
-      grid += 1
-    }
+  var cell = sample_over(run_pairs(9, 2), (from, to) => -48 * (to - from))
+  for grid, edit value in cell.values {
+    if is_missing[grid] { value = none }
   }
 
+  text = grids_text([cell], 1)
   scenarios.run(main, autostart: false, () => {
     expect run_command("pack - stack --step 28", input: text) == CommandResult {}
     expect run_command("history stack --rates").stdout.lines()[1].split(',').get(5)
@@ -1106,14 +1101,8 @@ test "history refuses the same things with --rates" with scenarios {
 
 // Packs 2 by 2 cells that all sink by this many millimeters from one date to the next.
 fn sinking_stack(name: Str, dates: Int, speed: Int) -> List<u8> {
-  var text = ""
-  for from in 0..dates {
-    for to in from + 1..min(from + 3, dates) {
-      change = speed * (from - to)
-      text.add("grid {date_text(from)} {date_text(to)}\n{change} {change}\n{change} {change}\n")
-    }
-  }
-
+  cell = sample_over(run_pairs(dates, 2), (from, to) => -1000 * speed * (to - from))
+  text = grids_text(List.filled(4, cell), 2)
   expect run_command("pack - {name} --step 28 --tile 1", input: text) == CommandResult {}
   bytes_of(name)
 }
@@ -1235,19 +1224,13 @@ test "whenever a stack is copied in, a command acts on one whole stack or says t
 fn five_years_text() -> Text {
   early = Map.of_pairs([((1, 3), 28), ((3, 4), 28)])
   bad_date = Map.of_pairs([((73, 75), -28), ((75, 76), -28), ((75, 77), 56)])
-  day = Date.parse("2020-01-01")?.day_number() else panic("that's a date")
-  var text = ""
-  for from in 0..150 {
-    for to in from + 1..min(from + 3, 150) {
-      dates = [from, to].map(date => "{Date.from_day_number(day + 12 * date)}")
-      (first, second) = (early.get((from, to)) else 0, bad_date.get((from, to)) else 0)
-      last: Text = if from < 30 <= to { "nan" } else { "{from - to + first}" }
-      text.add("grid {dates.join(" ")}\n")
-      text.add("{from - to + first} {from - to + second} {from - to} {last}\n")
-    }
-  }
+  columns = [(early, false), (bad_date, false), (Map<(Int, Int), Int>(), false), (early, true)]
+  cells = columns.map(((errors, is_cut)) => sample_over(run_pairs(150, 2), (from, to) => {
+    if is_cut and from < 30 <= to { return none }
+    1000 * (from - to + (errors.get((from, to)) else 0))
+  }))
 
-  text
+  grids_text(cells, 4)
 }
 
 test "trouble in one place leaves a cell its rate" with scenarios {

@@ -17,6 +17,11 @@ pub fn sample(grids: [(Int, Int, Int?)]) -> Sample {
   }
 }
 
+// Makes a cell with a grid for each pair of dates. `value_of` is given the two dates.
+pub fn sample_over(pairs: [(Int, Int)], value_of: fn(Int, Int) -> Int?) -> Sample {
+  sample(pairs.map(((from, to)) => (from, to, value_of(from, to))))
+}
+
 pub fn Sample.loops(self) -> Loops { Loops(@network, @values.map(value => value is not none)) }
 
 // What a grid of a generated cell is like.
@@ -36,15 +41,11 @@ pub type Flaws = [Flaw; 15]
 pub const true_heights = [0, -31, -170, -164, -395, -523]
 
 pub fn flawed(flaws: Flaws) -> Sample {
-  var grids = List<(Int, Int, Int?)>()
-  for from in 0..6 {
-    for to in from + 1..6 {
-      change = true_heights[to] - true_heights[from]
-      grids.push((from, to, flaws[grids.size].error.map(error => change + error)))
-    }
-  }
-
-  sample(grids)
+  pairs = run_pairs(6, 5)
+  sample(List.filled_by(pairs.size, grid => {
+    (from, to) = pairs[grid]
+    (from, to, flaws[grid].error.map(error => true_heights[to] - true_heights[from] + error))
+  }))
 }
 
 // A cell with planted errors, and the whole steps that each of its values is off by.
@@ -74,16 +75,7 @@ pub fn realistic_pairs(edit rng: random.Rng, max_dates: Int) -> List<(Int, Int)>
   (date_count, reach) = (6 + rng.below(max_dates - 5), 2 + rng.below(3))
   year = date_count * 2 / 3
   long_from = List.filled_by(rng.below(5), _ => rng.below(date_count - year))
-  var pairs = List<(Int, Int)>()
-  for from in 0..date_count {
-    for to in from + 1..date_count {
-      if to - from <= reach or (to - from == year and long_from.has(from)) {
-        pairs.push((from, to))
-      }
-    }
-  }
-
-  pairs
+  year_pairs(date_count, reach, year, from => long_from.has(from))
 }
 
 // A run of dates, each joined to the next `reach`.
@@ -94,6 +86,17 @@ pub fn run_pairs(date_count: Int, reach: Int) -> List<(Int, Int)> {
   }
 
   pairs
+}
+
+// A run of dates, each joined to the next `reach`, and some to the one that's `year` dates later.
+pub fn year_pairs(
+  date_count: Int,
+  reach: Int,
+  year: Int,
+  starts_a_year: fn(Int) -> Bool,
+) -> List<(Int, Int)> {
+  run_pairs(date_count, max(reach, year))
+    .filter(((from, to)) => to - from <= reach or (to - from == year and starts_a_year(from)))
 }
 
 // A cell with gaps, noise and up to six wrong grids, which are often close together.
@@ -121,15 +124,7 @@ pub fn lost_step(
 ) -> Planted {
   (reach, year) = (1 + rng.below(3), 6 + rng.below(max_year - 5))
   date_count = 2 * year + rng.below(year)
-  var pairs = List<(Int, Int)>()
-  for from in 0..date_count {
-    for to in from + 1..date_count {
-      if to - from <= reach or (to - from == year and from % spacing == 0) {
-        pairs.push((from, to))
-      }
-    }
-  }
-
+  pairs = year_pairs(date_count, reach, year, from => from % spacing == 0)
   (is_in_long, last_before, gap_percent) = (rng.below(2) == 0, rng.below(date_count), rng.below(10))
   errors = pairs.map(((from, to)) => {
     is_wrong = if to - from == year {

@@ -1,7 +1,7 @@
 import random
 import ./corrections
 import ./history
-import ./samples { Flaw, Sample, flawed, run_pairs, sample, scale }
+import ./samples { Flaw, Sample, flawed, run_pairs, sample, sample_over, scale, year_pairs }
 
 fn standings_of(cell: Sample) -> List<Standing> {
   assess(cell.network, cell.loops(), scale, cell.values)
@@ -29,14 +29,9 @@ test "among many loops, only the wrong grid is doubted" {
 // Each of 12 dates is joined to the next two, around a ring, and all three grids that cross one
 // place in it are off by the same amount. Only a loop around the whole ring shows that.
 fn ring(error: Int) -> Sample {
-  var grids = List<(Int, Int, Int?)>()
-  for from in 0..12 {
-    for to in from + 1..=from + 2 {
-      grids.push(if to < 12 { (from, to, 0) } else { (to - 12, from, error) })
-    }
-  }
-
-  sample(grids)
+  across = [(0, 10), (0, 11), (1, 11)]
+  pairs = run_pairs(12, 2) + across
+  sample_over(pairs, (from, to) => if across.has((from, to)) { error } else { 0 })
 }
 
 test "a step that only a long loop shows is doubted, but noise there isn't" {
@@ -46,30 +41,19 @@ test "a step that only a long loop shows is doubted, but noise there isn't" {
 
 test "noise alone puts nothing in doubt, with a year-long grid from every date" (seed: u32) {
   var rng = random.new(seed)
-  var grids = List<(Int, Int, Int?)>()
-  for from in 0..90 {
-    for to in from + 1..90 {
-      if to - from > 3 and to - from != 30 { continue }
-      grids.push((from, to, -10 * (to - from) + rng.below(3) - 1))
-    }
-  }
-
-  expect standings_of(sample(grids)).all(standing => standing == :confirmed)
+  pairs = year_pairs(90, 3, 30, _ => true)
+  cell = sample_over(pairs, (from, to) => -10 * (to - from) + rng.below(3) - 1)
+  expect standings_of(cell).all(standing => standing == :confirmed)
 }
 
 // This cell came from a large run of test/city.py.
 test "where two of a date's grids disagree with the other two, none of them is trusted" {
   gaps = [(3, 5), (3, 6), (4, 7), (5, 6), (7, 9)]
   errors = Map.of_pairs([((4, 6), -100), ((6, 7), 100)])
-  var grids = List<(Int, Int, Int?)>()
-  for from in 0..13 {
-    for to in from + 1..min(from + 4, 13) {
-      if not gaps.has((from, to)) { grids.push((from, to, errors.get((from, to)) else 0)) }
-    }
-  }
-
-  for grid, standing in standings_of(sample(grids)) {
-    if grids[grid].0 == 6 or grids[grid].1 == 6 { expect standing == :doubtful }
+  pairs = run_pairs(13, 3).filter(pair => not gaps.has(pair))
+  cell = sample_over(pairs, (from, to) => errors.get((from, to)) else 0)
+  for grid, standing in standings_of(cell) {
+    if pairs[grid].0 == 6 or pairs[grid].1 == 6 { expect standing == :doubtful }
   }
 }
 
