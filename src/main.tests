@@ -15,14 +15,26 @@ import ./trust
 import ./corrections
 import ./network { Change }
 
-const example: Str = embed "../example/pluit.txt"
+// The TEXT of a stack, and the options that it's packed with.
+data Input { text: Text, options: Text }
 
-// Runs a test's commands with the example packed as `stack`, in tiles that cut through its patch.
-fn with_stack(scene: fn()) {
-  scenarios.run(main, autostart: false, files: [("text", example)], () => {
-    expect run_command("pack text stack --step 27.733 --tile 3") == CommandResult {}
+const example_text: Str = embed "../example/pluit.txt"
+
+// Its tiles cut through its patch.
+const example = Input { text: example_text, options: "--step 27.733 --tile 3" }
+
+// Runs a test's commands with the input saved as `text`, and packed as `stack`.
+fn with_stack(input: Input, scene: fn()) {
+  scenarios.run(main, autostart: false, files: [("text", input.text)], () => {
+    expect run_command("pack text stack {input.options}") == CommandResult {}
     scene()
   })
+}
+
+// Packs another stack from standard input, and returns its bytes.
+fn pack_as(name: Str, input: Input) -> List<u8> {
+  expect run_command("pack - {name} {input.options}", input: input.text) == CommandResult {}
+  bytes_of(name)
 }
 
 fn bytes_of(path: Str) -> List<u8> { read_file_bytes(path) else panic("there's no {path}") }
@@ -32,15 +44,15 @@ fn refused(message: Str) -> CommandResult {
 }
 
 test "pack reads standard input, and its tolerance is a quarter of a step" with scenarios {
-  with_stack(() => {
+  with_stack(example, () => {
     command = "pack - other --step 27.733 --tolerance 6.933 --tile 3"
-    expect run_command(command, input: example) == CommandResult {}
+    expect run_command(command, input: example.text) == CommandResult {}
     expect bytes_of("other") == bytes_of("stack")
   })
 }
 
 test "pack never replaces a file, and makes none from bad input" with scenarios {
-  with_stack(() => {
+  with_stack(example, () => {
     before = bytes_of("stack")
     expect run_command("pack text stack --step 5") == refused(`"stack": it already exists`)
     expect bytes_of("stack") == before
@@ -55,7 +67,7 @@ test "pack never replaces a file, and makes none from bad input" with scenarios 
 }
 
 test "whatever fails, pack makes the whole stack or none of it" with scenarios {
-  with_stack(() => check_all_or_nothing("pack text other --step 5"))
+  with_stack(example, () => check_all_or_nothing("pack text other --step 5"))
 }
 
 const example_report = """
@@ -69,7 +81,7 @@ const example_report = """
   """
 
 test "check locates the example's patches, and changes nothing" with scenarios {
-  with_stack(() => {
+  with_stack(example, () => {
     before = bytes_of("stack")
     expect run_command("check stack") == CommandResult {
       exit_code: 1,
@@ -81,7 +93,7 @@ test "check locates the example's patches, and changes nothing" with scenarios {
 }
 
 test "check passes a stack that no loop speaks against" with scenarios {
-  with_stack(() => {
+  with_stack(example, () => {
     _ = run_command("pack - lone --step 5", input: "grid 2026-01-05 2026-01-17\n-3 nan")
     outcome = run_command("check lone")
     expect outcome.exit_code == 0
@@ -90,7 +102,7 @@ test "check passes a stack that no loop speaks against" with scenarios {
 }
 
 test "history starts again where no grid crosses a gap" with scenarios {
-  with_stack(() => {
+  with_stack(example, () => {
     expect run_command("history stack --row 3 --column 0").stdout == """
       row,column,date,since,height_mm,checked
       3,0,2026-01-05,2026-01-05,0.000,yes
@@ -104,7 +116,7 @@ test "history starts again where no grid crosses a gap" with scenarios {
 }
 
 test "history has every cell and date in order, however the tiles are cut" with scenarios {
-  with_stack(() => {
+  with_stack(example, () => {
     var expected = copy Form.heights.heading
     for cell in 0..24 {
       one = run_command("history stack --row {cell / 6} --column {cell % 6}").stdout
@@ -121,7 +133,7 @@ test "history has every cell and date in order, however the tiles are cut" with 
 }
 
 test "history refuses to write over its stack, or to look outside it" with scenarios {
-  with_stack(() => {
+  with_stack(example, () => {
     expect run_command("history stack --out ./stack") == refused("--out is the stack itself")
     expect run_command("history stack --row 0 --column 6")
       == refused("the last cell is row 3, column 5")
@@ -131,7 +143,7 @@ test "history refuses to write over its stack, or to look outside it" with scena
 }
 
 test "history refuses to write over another stack" with scenarios {
-  with_stack(() => {
+  with_stack(example, () => {
     _ = run_command("pack - other --step 28", input: "grid 2026-01-05 2026-01-17\n-4.5\n")
     expect run_command("history stack --out other") == refused("--out is a stack")
     expect run_command("history other").stdout == """
@@ -153,7 +165,7 @@ test "--out is refused just when it leads to a file that begins as a stack does"
   )
   out = each("other", "link")
   cell = each("", "--row 0 --column 0")
-  with_stack(() => {
+  with_stack(example, () => {
     _ = run_command("pack text other --step 27.733")
     if is_corrected { _ = run_command("correct other") }
     before = copy bytes_of("other").first_items(kept)
@@ -170,7 +182,7 @@ test "--out is refused just when it leads to a file that begins as a stack does"
 }
 
 test "an --out that can't be read may be a stack, so it's refused" with scenarios {
-  with_stack(() => {
+  with_stack(example, () => {
     write_file("other", bytes_of("stack"))
     main_host()
       .run_function(() => file_details.set_metadata(io.open_to_write("other"), mode: 0o200))
@@ -180,7 +192,7 @@ test "an --out that can't be read may be a stack, so it's refused" with scenario
 
 test "history doesn't replace a stack that's packed while it works" with scenarios {
   cell = each("", "--row 0 --column 0")
-  with_stack(() => {
+  with_stack(example, () => {
     expect main_host().edit_disk(disk => disk.stall("stack"))
     slow = scenarios.start_command("history stack --out other {cell}")
     scenarios.wait(1s)
@@ -205,7 +217,7 @@ type Act =
   | append(FileName, to: FileName)
 
 test "no command changes the measured values of any stack" (acts: [Act; 8]) with scenarios {
-  with_stack(() => {
+  with_stack(example, () => {
     _ = run_command("pack text other --step 5")
 
     // Each file that has measured values, up to where the last of them ends.
@@ -265,17 +277,17 @@ fn expect_damage_refused(position: fn(Int, Int) -> Int, flipped_bit: u8?) {
 
 test "a stack with a changed byte or a lost end is refused" (position: u16, flipped_bit: u8?)
     with scenarios {
-  with_stack(() => expect_damage_refused((_, size) => Int(position) % size, flipped_bit))
+  with_stack(example, () => expect_damage_refused((_, size) => Int(position) % size, flipped_bit))
 }
 
 test "so is one that's damaged on either side of the last tile's end" with scenarios {
   offset = each(-5, -1, 0, 4, 12, 135)
   flipped_bit: u8? = each(none, 0, 7)
-  with_stack(() => expect_damage_refused((end, _) => end + offset, flipped_bit))
+  with_stack(example, () => expect_damage_refused((end, _) => end + offset, flipped_bit))
 }
 
 test "correct replaces whatever follows the tiles, even if that's longer" with scenarios {
-  with_stack(() => {
+  with_stack(example, () => {
     _ = run_command("correct stack")
     corrected = bytes_of("stack")
     write_file("stack", concat([corrected, "more"]))
@@ -300,12 +312,11 @@ fn expect_second_stack_refused(bytes: [u8]) {
 // A stack with one value, in micrometers.
 fn tiny_stack(value: Int) -> List<u8> {
   text = "grid 2026-01-27 2026-02-08\n{length_text(value)}"
-  expect run_command("pack - tiny{value} --step 27.733 --tile 22", input: text) == CommandResult {}
-  bytes_of("tiny{value}")
+  pack_as("tiny{value}", Input { text, options: "--step 27.733 --tile 22" })
 }
 
 test "two stacks in one file are refused" with scenarios {
-  with_stack(() => {
+  with_stack(example, () => {
     one = tiny_stack(70)
     expect_second_stack_refused(one + one)
   })
@@ -316,7 +327,7 @@ test "a second stack is refused after any part of the corrections, and whatever 
   between: List<u8>,
   after: List<u8>,
 ) with scenarios {
-  with_stack(() => {
+  with_stack(example, () => {
     measured = bytes_of("stack")
     _ = run_command("correct stack")
     corrected = bytes_of("stack")
@@ -329,7 +340,7 @@ test "a second stack is refused after any part of the corrections, and whatever 
 
 // The lost byte is the one that a stack begins with, so the last tile still seems sound.
 test "a second stack is refused even if it begins inside the first one's checksum" with scenarios {
-  with_stack(() => {
+  with_stack(example, () => {
     one = tiny_stack(110)
     expect one.ends_with("S")
     expect_second_stack_refused(concat([one[..one.size - 1], one]))
@@ -338,7 +349,7 @@ test "a second stack is refused even if it begins inside the first one's checksu
 
 test "correct replaces what only looks like a second stack" with scenarios {
   tail = each("SINKSTK", "INKSTK1", "SINKSTK2", "SINK STK1")
-  with_stack(() => {
+  with_stack(example, () => {
     measured = bytes_of("stack")
     _ = run_command("correct stack")
     corrected = bytes_of("stack")
@@ -348,7 +359,7 @@ test "correct replaces what only looks like a second stack" with scenarios {
 }
 
 test "measured values that spell SINKSTK1 aren't a second stack" with scenarios {
-  with_stack(() => {
+  with_stack(example, () => {
     text = "grid 2026-01-05 2026-01-17\n1263421.779 827020.371"
     _ = run_command("pack - other --step 5", input: text)
     expect bytes_of("other")[8..].contains("SINKSTK1")
@@ -357,7 +368,7 @@ test "measured values that spell SINKSTK1 aren't a second stack" with scenarios 
 }
 
 test "one cell's history is refused if its own tile is damaged" with scenarios {
-  with_stack(() => {
+  with_stack(example, () => {
     var bytes = bytes_of("stack")
     bytes[bytes.size - 5] ^= 1
     write_file("stack", bytes)
@@ -366,7 +377,7 @@ test "one cell's history is refused if its own tile is damaged" with scenarios {
 }
 
 test "correct adds one section, and a second run changes nothing" with scenarios {
-  with_stack(() => {
+  with_stack(example, () => {
     measured = bytes_of("stack")
     expect run_command("correct stack")
       == CommandResult { stdout: "{example_report}the corrections are stored\n" }
@@ -380,15 +391,15 @@ test "correct adds one section, and a second run changes nothing" with scenarios
 }
 
 test "correct writes only to a stack" with scenarios {
-  with_stack(() => {
+  with_stack(example, () => {
     expect run_command("correct text") == refused("this isn't a stack file")
     expect run_command("correct absent") == refused(`"absent": no such file or folder`)
-    expect read_file("text") == example and read_file("absent") is none
+    expect read_file("text") == example.text and read_file("absent") is none
   })
 }
 
 test "history goes around a wrong grid until its correction is stored" with scenarios {
-  with_stack(() => {
+  with_stack(example, () => {
     before = run_command("history stack --row 1 --column 1")
     expect before.stdout.contains("2026-04-11,2026-01-05,-18.800,yes")  // -9.5 and then -9.3
     expect before.stderr.contains("hasn't been corrected")
@@ -421,6 +432,11 @@ fn grids_text(cells: [Sample], columns: Int) -> Text {
   text
 }
 
+// Packs generated cells with the step and the tolerance of `samples.scale`.
+fn generated(cells: [Sample], columns: Int, tile: Int) -> Input {
+  Input { text: grids_text(cells, columns), options: "--step 0.1 --tolerance 0.01 --tile {tile}" }
+}
+
 test "what's stored and printed for a cell is what the rules give it alone" (seed: u32)
     with scenarios {
   var rng = random.new(seed)
@@ -448,9 +464,7 @@ test "what's stored and printed for a cell is what the rules give it alone" (see
     }
   }
 
-  scenarios.run(main, autostart: false, () => {
-    write_file("text", grids_text(cells, columns))
-    expect run_command("pack text stack --step 0.1 --tolerance 0.01 --tile {tile}").exit_code == 0
+  with_stack(generated(cells, columns, tile), () => {
     measured = bytes_of("stack")
     expect run_command("correct stack").exit_code == 0
     corrected = bytes_of("stack")
@@ -468,9 +482,7 @@ test "a step in all of the year-long grids is noticed, and isn't chained" with s
     sample_over(pairs, (from, to) => -10 * (to - from) + if to - from == 30 { lost } else { 0 })
   })
 
-  scenarios.run(main, autostart: false, () => {
-    write_file("text", grids_text(cells[..], 2))
-    expect run_command("pack text stack --step 0.1").exit_code == 0
+  with_stack(Input { text: grids_text(cells[..], 2), options: "--step 0.1" }, () => {
     expect run_command("correct stack").exit_code == 0
     expect run_command("history stack --row 0 --column 0").stdout
       .ends_with("{date_text(89)},{date_text(0)},-0.890,yes\n")
@@ -518,8 +530,7 @@ const noisy_text = """
 
 test "such a step isn't chained where noise has opened a loop, either" with scenarios {
   column = each(0, 1)
-  scenarios.run(main, autostart: false, files: [("text", noisy_text)], () => {
-    expect run_command("pack text stack --step 28") == CommandResult {}
+  with_stack(Input { text: noisy_text, options: "--step 28" }, () => {
     var blank = copy Form.heights.heading
     for date in 0..13 {
       blank.add("0,{column},{Date.from_day_number(20_458 + 12 * date)},,,\n")
@@ -531,7 +542,7 @@ test "such a step isn't chained where noise has opened a loop, either" with scen
 }
 
 test "a stored correction of a value that wasn't measured is refused" with scenarios {
-  with_stack(() => {
+  with_stack(example, () => {
     forged = Map.of_pairs([((3, 0), List.filled(1, corrections.Correction { grid: 1, steps: 1 }))])
     write_file("stack", bytes_of("stack") + encoding.encode_corrections(forged))
     expect run_command("history stack --out csv") == refused("{encoding.Damage.corrections}")
@@ -542,9 +553,7 @@ test "a stored correction of a value that wasn't measured is refused" with scena
 test "a stored correction that the loops don't single out is refused" with scenarios {
   cell = samples.planted("1-2=-1 1-3 1-4 2-3 2-4 3-4 3-5=1 3-6 4-5 4-6=-1").cell
   guess = Map.of_pairs([((0, 0), List.filled(1, corrections.Correction { grid: 0, steps: 1 }))])
-  scenarios.run(main, autostart: false, () => {
-    write_file("text", grids_text([cell], 1))
-    _ = run_command("pack text stack --step 0.1")
+  with_stack(Input { text: grids_text([cell], 1), options: "--step 0.1" }, () => {
     write_file("stack", bytes_of("stack") + encoding.encode_corrections(guess))
     for options in ["--out csv", "--row 0 --column 0"] {
       expect run_command("history stack {options}") == refused("{encoding.Damage.corrections}")
@@ -557,7 +566,7 @@ test "a stored correction that the loops don't single out is refused" with scena
 
 test "whatever stops correct, the measured values survive and a second run finishes"
     with scenarios {
-  with_stack(() => {
+  with_stack(example, () => {
     measured = bytes_of("stack")
     write_file("spare", measured)
     _ = run_command("correct spare")
@@ -580,7 +589,7 @@ test "two commands at once act as if one ran after the other" (
   first: Concurrent,
   second: Concurrent,
 ) with scenarios {
-  with_stack(() => check_concurrent(first.arguments, second.arguments))
+  with_stack(example, () => check_concurrent(first.arguments, second.arguments))
 }
 
 // Each grid has an offset of its own. The third is also a step off in two cells.
@@ -608,12 +617,7 @@ const offset_text = """
   4 3 2
   """
 
-fn with_offsets(scene: fn()) {
-  scenarios.run(main, autostart: false, files: [("text", offset_text)], () => {
-    expect run_command("pack text stack --step 28 --tile 1") == CommandResult {}
-    scene()
-  })
-}
+const offset_grids = Input { text: offset_text, options: "--step 28 --tile 1" }
 
 // The reference is in a wrong patch, so the rest of that grid looks wrong.
 const corner_report = """
@@ -633,7 +637,7 @@ const corner_report = """
   """
 
 test "check tries out a reference, and changes nothing" with scenarios {
-  with_offsets(() => {
+  with_stack(offset_grids, () => {
     before = bytes_of("stack")
     expect run_command("check stack --reference 1,2")
       == CommandResult { exit_code: 1, stdout: corner_report }
@@ -646,7 +650,7 @@ test "an area that's malformed, backward, outside the grids or empty is refused"
   most = Int.max_value()
   area = each("0", "0,x", "-1,0", "1-0,0", "0-2,0", "0,3", "0,1-{most}", "{most},0", "0-{most},0")
   command = each("check", "correct")
-  with_offsets(() => {
+  with_stack(offset_grids, () => {
     _ = run_command("pack - gap --step 5", input: "grid 2026-01-05 2026-01-17\nnan nan 1")
     _ = run_command("correct stack --reference 0,0-1")
     before = ["stack", "gap"].map(name => bytes_of(name))
@@ -706,7 +710,7 @@ const offset_history = """
   """
 
 test "correct stores the area, and later commands use it" with scenarios {
-  with_offsets(() => {
+  with_stack(offset_grids, () => {
     stored = CommandResult { stdout: "{offset_report}the corrections are stored\n" }
     expect run_command("correct stack --reference 0,0-1") == stored
     corrected = bytes_of("stack")
@@ -727,7 +731,7 @@ test "correct stores the area, and later commands use it" with scenarios {
 
 test "a new area, or none, leaves no trace of the one before" with scenarios {
   (before, after) = (each("none", "0,0-1", "1,2"), each("none", "0,0-1", "1,2"))
-  with_offsets(() => {
+  with_stack(offset_grids, () => {
     write_file("fresh", bytes_of("stack"))
     _ = run_command(
       if after == "none" { "correct fresh" } else { "correct fresh --reference {after}" }
@@ -740,7 +744,7 @@ test "a new area, or none, leaves no trace of the one before" with scenarios {
 
 test "check asks for another area to be stored, even if it finds nothing wrong" with scenarios {
   (stored, given) = (each("none", "0,0", "0,1"), each("none", "0,0", "0,1"))
-  with_offsets(() => {
+  with_stack(offset_grids, () => {
     _ = run_command("pack - flat --step 5", input: "grid 2026-01-05 2026-01-17\n3 3")
     _ = run_command("correct flat --reference {stored}")
     outcome = run_command("check flat --reference {given}")
@@ -754,7 +758,7 @@ test "check asks for another area to be stored, even if it finds nothing wrong" 
 }
 
 test "stored offsets that aren't the area's are out of date" with scenarios {
-  with_offsets(() => {
+  with_stack(offset_grids, () => {
     _ = run_command("pack - other --step 28 --tile 1", input: offset_text.replace("9 9.4", "9 9.6"))
     size = bytes_of("other").size
     _ = run_command("correct other --reference 0,0-1")
@@ -771,7 +775,7 @@ test "a damaged area is refused and replaced, and a sound one outlives damaged c
     with scenarios {
   at = each(0, 4, 12, 20, 47, 48, 60, 92, 150, 191)  // The area's section has 48 bytes, of 192.
   flipped_bit: u8? = each(none, 0)
-  with_offsets(() => {
+  with_stack(offset_grids, () => {
     measured = bytes_of("stack")
     _ = run_command("correct stack")
     without_area = bytes_of("stack")
@@ -801,7 +805,7 @@ test "a damaged area is refused and replaced, and a sound one outlives damaged c
 
 // Stops `correct` in every way, on a stack that has this area stored.
 fn expect_correct_resumes(stored: Str, option: Str) {
-  with_offsets(() => {
+  with_stack(offset_grids, () => {
     (measured, uncorrected) = (bytes_of("stack"), run_command("history stack"))
     _ = run_command("correct stack --reference {stored}")
     write_file("spare", bytes_of("stack"))
@@ -832,7 +836,7 @@ test "whatever stops correct, a second run stores the area that it's given" with
 }
 
 test "one cell's history needs no tile of the area" with scenarios {
-  with_offsets(() => {
+  with_stack(offset_grids, () => {
     size = bytes_of("stack").size
     _ = run_command("correct stack --reference 1,2")
     before = run_command("history stack --row 0 --column 1")
@@ -849,7 +853,7 @@ test "one cell's history needs no tile of the area" with scenarios {
 }
 
 test "offsets that spell SINKSTK1 aren't a second stack" with scenarios {
-  with_offsets(() => {
+  with_stack(offset_grids, () => {
     text = "grid 2026-01-05 2026-01-17\n1263421.779\ngrid 2026-01-17 2026-01-29\n827020.371"
     _ = run_command("pack - other --step 5", input: text)
     expect run_command("correct other --reference 0,0").exit_code == 0
@@ -898,18 +902,16 @@ test "a reference acts as if the offsets were taken off first, whatever's added 
 
   added = pairs.map(_ => some((rng.below(4_000_000_000) - 2_000_000_000) >> rng.below(32)))
   taken_off = offsets.map(offset => offset.map(amount => -amount))
-  scenarios.run(main, autostart: false, () => {
-    pack_as = "--step 0.1 --tolerance 0.01 --tile {tile}"
-    _ = run_command("pack - plain {pack_as}", input: grids_text(shifted(cells, taken_off), columns))
-    _ = run_command("pack - moved {pack_as}", input: grids_text(shifted(cells, added), columns))
+  with_stack(generated(shifted(cells, added), columns, tile), () => {
+    _ = pack_as("plain", generated(shifted(cells, taken_off), columns, tile))
     plain = run_command("correct plain")
-    moved = run_command("correct moved --reference {top}-{bottom},{left}-{right}")
+    moved = run_command("correct stack --reference {top}-{bottom},{left}-{right}")
     expect (plain.exit_code, moved.exit_code) == (0, 0)
     expect moved.stdout.lines().filter(line => not line.contains("reference"))
       == plain.stdout.lines()
     expect moved.stdout.count("no value in the reference") == offsets.count(each => each is none)
     for cell in ["", "--row {rows - 1} --column {columns - 1}"] {
-      expect run_command("history moved {cell}") == run_command("history plain {cell}")
+      expect run_command("history stack {cell}") == run_command("history plain {cell}")
     }
   })
 }
@@ -939,12 +941,7 @@ const rates_text = """
 
   """
 
-fn with_rates(scene: fn()) {
-  scenarios.run(main, autostart: false, files: [("text", rates_text)], () => {
-    expect run_command("pack text stack --step 28 --tile 2") == CommandResult {}
-    scene()
-  })
-}
+const rate_grids = Input { text: rates_text, options: "--step 28 --tile 2" }
 
 const uncorrected_rates = """
   row,column,first,last,dates,mm_per_year,checked
@@ -960,7 +957,7 @@ const uncorrected_rates = """
   """
 
 test "--rates gives each cell a line, and stores nothing" with scenarios {
-  with_rates(() => {
+  with_stack(rate_grids, () => {
     before = bytes_of("stack")
     remark = "sinkstack: this stack hasn't been corrected, so wrong patches were left out\n"
     expect run_command("history stack --rates")
@@ -984,7 +981,7 @@ const referred_rates = """
   """
 
 test "a rate follows the stored corrections and area" with scenarios {
-  with_rates(() => {
+  with_stack(rate_grids, () => {
     expect run_command("correct stack").exit_code == 0
     expect run_command("history stack --rates --row 0 --column 2")
       == CommandResult { stdout: "{Form.rates.heading}0,2,2022-01-08,2022-02-13,4,-129.968,yes\n" }
@@ -996,7 +993,7 @@ test "a rate follows the stored corrections and area" with scenarios {
 
 // This cell sinks steadily. A line through all five of its heights would give -17.197.
 test "a rate doesn't reach across a gap that no grid crosses" with scenarios {
-  with_stack(() => {
+  with_stack(example, () => {
     expect run_command("history stack --rates --row 3 --column 0").stdout
       == "{Form.rates.heading}3,0,2026-04-11,2026-07-16,3,-43.373,yes\n"
   })
@@ -1039,9 +1036,7 @@ test "each rate is the slope of heights that history writes for that cell" (seed
   pairs = realistic_pairs(edit rng, 12)
   cells = List.filled_by(rows * columns, _ => plant_errors(edit rng, pairs).cell)
   before = ["check stack", "correct stack", "correct stack --reference 0,0"][rng.below(3)]
-  scenarios.run(main, autostart: false, () => {
-    write_file("text", grids_text(cells, columns))
-    expect run_command("pack text stack --step 0.1 --tolerance 0.01 --tile {tile}").exit_code == 0
+  with_stack(generated(cells, columns, tile), () => {
     _ = run_command(before)
     for cell in ["", "--row {rows - 1} --column {columns - 1}"] {
       heights = run_command("history stack {cell}")
@@ -1062,9 +1057,7 @@ test "steady ground gets its true rate or none, whichever grids are missing" (
     if is_missing[grid] { value = none }
   }
 
-  text = grids_text([cell], 1)
-  scenarios.run(main, autostart: false, () => {
-    expect run_command("pack - stack --step 28", input: text) == CommandResult {}
+  with_stack(Input { text: grids_text([cell], 1), options: "--step 28" }, () => {
     expect run_command("history stack --rates").stdout.lines()[1].split(',').get(5)
       == if is_missing.has(false) { "-1.461" } else { "" }
   })
@@ -1084,7 +1077,7 @@ test "history refuses the same things with --rates" with scenarios {
     "forged --out csv",
     "both",
   )
-  with_rates(() => {
+  with_stack(rate_grids, () => {
     measured = bytes_of("stack")
     var torn = copy measured
     torn[torn.size - 5] ^= 1
@@ -1099,12 +1092,10 @@ test "history refuses the same things with --rates" with scenarios {
   })
 }
 
-// Packs 2 by 2 cells that all sink by this many millimeters from one date to the next.
-fn sinking_stack(name: Str, dates: Int, speed: Int) -> List<u8> {
+// 2 by 2 cells, in a tile each, that all sink by `speed` millimeters from one date to the next.
+fn sinking(dates: Int, speed: Int) -> Input {
   cell = sample_over(run_pairs(dates, 2), (from, to) => -1000 * speed * (to - from))
-  text = grids_text(List.filled(4, cell), 2)
-  expect run_command("pack - {name} --step 28 --tile 1", input: text) == CommandResult {}
-  bytes_of(name)
+  Input { text: grids_text(List.filled(4, cell), 2), options: "--step 28 --tile 1" }
 }
 
 // Runs a command, and copies these bytes over `stack` just before one of its file operations.
@@ -1127,9 +1118,8 @@ const changed = "the stack changed while it was being read"
 
 test "correct leaves a stack that's copied over its own as it was copied" with scenarios {
   (dates, option) = each((5, ""), (4, "--reference 0,0"))
-  scenarios.run(main, autostart: false, () => {
-    _ = sinking_stack("stack", 4, 1)
-    newer = sinking_stack("newer", dates, 2)
+  with_stack(sinking(4, 1), () => {
+    newer = pack_as("newer", sinking(dates, 2))
     outcome = run_with_copy("correct stack {option}", 12, newer)
     expect bytes_of("stack") == newer and outcome == refused(changed)
   })
@@ -1137,9 +1127,9 @@ test "correct leaves a stack that's copied over its own as it was copied" with s
 
 // Either stack alone gives 0.000 everywhere.
 test "history doesn't mix its stack with one that's copied over it" with scenarios {
-  scenarios.run(main, autostart: false, () => {
-    for (name, speed) in [("stack", 1), ("newer", 2)] {
-      _ = sinking_stack(name, 4, speed)
+  with_stack(sinking(4, 1), () => {
+    _ = pack_as("newer", sinking(4, 2))
+    for name in ["stack", "newer"] {
       expect run_command("correct {name} --reference 0,0").exit_code == 0
     }
 
@@ -1160,7 +1150,7 @@ fn arrival_bytes(arrival: Arrival) -> List<u8> {
     :other_area => (4, 1, "1,1")
   }
 
-  _ = sinking_stack("newer", dates, speed)
+  _ = pack_as("newer", sinking(dates, speed))
   expect run_command("correct newer --reference {area}").exit_code == 0
   bytes = bytes_of("newer")
   if arrival == :half_copied { copy bytes[..bytes.size / 2] } else { bytes }
@@ -1191,8 +1181,7 @@ test "whenever a stack is copied in, a command acts on one whole stack or says t
     "history stack --row 1 --column 1 --out csv",
   )
   arrival = each(Arrival.all)
-  scenarios.run(main, autostart: false, () => {
-    _ = sinking_stack("stack", 4, 1)
+  with_stack(sinking(4, 1), () => {
     expect run_command("correct stack --reference 0,0").exit_code == 0
     (older, newer) = (bytes_of("stack"), arrival_bytes(arrival))
     start_with(newer)
@@ -1235,8 +1224,7 @@ fn five_years_text() -> Text {
 
 test "trouble in one place leaves a cell its rate" with scenarios {
   before = each("check", "correct")
-  scenarios.run(main, autostart: false, () => {
-    expect run_command("pack - stack --step 28", input: five_years_text()) == CommandResult {}
+  with_stack(Input { text: five_years_text(), options: "--step 28" }, () => {
     _ = run_command("{before} stack")
     rates = run_command("history stack --rates").stdout.lines()[1..].map(line => copy line)
     expect rates.map(line => line.ends_with(",-30.438,yes")) == [true; 4]
