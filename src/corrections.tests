@@ -37,7 +37,7 @@ test "one loop can't single out any of its grids" {
   expect found(sample([(0, 1, 100), (0, 2, 0), (1, 2, 0)])) == []
 }
 
-test "two loops of four dates can" {
+test "two loops of four dates can single out the grid that they share" {
   cell = sample([(0, 1, 300), (0, 2, 0), (2, 3, 0), (1, 3, 0), (0, 4, 0), (4, 5, 0), (1, 5, 0)])
   expect found(cell) == [(0, -3)]
 }
@@ -152,7 +152,7 @@ test "in a long and noisy run of dates, nothing is corrected or trusted on a gue
   for max_dates in [8, 10, 12, 14, 30] { expect_no_guesses(realistic(edit rng, max_dates)) }
 }
 
-test "nor is anything in a run with a bad date or two" (seed: u32) {
+test "in a run with a bad date or two, nothing is corrected or trusted on a guess" (seed: u32) {
   var rng = random.new(seed)
   (date_count, gap_percent) = (12 + rng.below(14), rng.below(20))
   pairs = run_pairs(date_count, 2)
@@ -185,7 +185,7 @@ test "no loop of trusted grids is off by a step, however long it is" (seed: u32)
   expect_trusted_loops_close(samples.lost_step(edit rng))
 }
 
-test "nor is one where noise has opened a loop" (seed: u32) {
+test "where noise has opened a loop, no loop of trusted grids is off by a step" (seed: u32) {
   var rng = random.new(seed)
   for max_year in List.filled(20, 8) + [12, 30] {
     quiet = samples.lost_step(edit rng, max_year, spacing: 1 + rng.below(3), max_noise: 0)
@@ -201,8 +201,9 @@ test "where noise has opened a loop, nothing is corrected or trusted on a guess"
   for quiet in [scattered, lost] { expect_no_guesses(samples.with_loud_noise(edit rng, quiet)) }
 }
 
-// The two together stay under half a step. With more, a loop that's a step off can look like noise.
-test "nor is anything among 13 dates, whichever two grids have the noise" {
+// The two grids' noise stays under half a step in all. With more, a loop that's a step off can look
+// like noise.
+test "whichever two grids of 13 dates have noise, nothing is corrected or trusted on a guess" {
   text = each(
     "0-1 0-6=1 1-2 2-3 2-8=1 3-4 4-5 4-10=1 5-6 6-7 6-12=1 7-8 8-9 9-10 10-11 11-12",
     "0-1 0-6 1-2=1 2-3 2-8 3-4 4-5 4-10=-1 5-6 6-7 6-12 7-8 8-9 9-10 10-11=1 11-12",

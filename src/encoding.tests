@@ -13,7 +13,7 @@ fn read_header(file: [u8]) -> Header {
   decode_header(file[magic.size..magic.size + header_size(file, file.size)], file.size)
 }
 
-test "the format, worked by hand" {
+test "a stack's bytes are those that were worked out by hand" {
   header = Header { ..header_of(1, 2, 2), grids: [grid_between(-1, 12)] }
   file = encode_stack(header, (_, column, _) => if column == 0 { -2 } else { none })
   expected = """
@@ -104,7 +104,7 @@ fn one_correction() -> ByCell {
   Map.of_pairs([((0, 2), List.filled(1, Correction { grid: 0, steps: -1 }))])
 }
 
-test "a stored reference, worked by hand" {
+test "a stored reference's bytes are those that were worked out by hand" {
   expected = """
     41524541 2000000000000000
     0300000000000000 0300000000000000 0100000000000000 0200000000000000 c06ca0d1
@@ -146,7 +146,7 @@ test "an impossible area or offset is refused, even with the right checksums" {
   expect decode_stored(header_of(2, 3, 1), bytes) fails :corrections
 }
 
-test "so are too few offsets" {
+test "stored corrections with too few offsets are refused" {
   bytes = encode_stored(reference_at(0, 0, [5]), Map())
   expect decode_stored(header_of(2, 3, 1), bytes) fails :corrections
 }

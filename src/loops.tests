@@ -56,7 +56,9 @@ test "refitting gives the same loops as a fresh search" (first: Flaws, second: F
 }
 
 // The answers depend on which of the shortest routes is taken, so they have to be the very same.
-test "it does so with any gaps, on long, dense or ragged networks" (seed: u32) {
+test "refitting matches a fresh search on long, dense or ragged networks with any gaps" (
+  seed: u32,
+) {
   var rng = random.new(seed)
   (date_count, reach) = [(14, 13), (30, 10), (70, 4), (135, 2)][rng.below(4)]
   (kept_percent, long_count) = ([100, 100, 60][rng.below(3)], rng.below(2) * rng.below(20))

@@ -280,7 +280,7 @@ test "a stack with a changed byte or a lost end is refused" (position: u16, flip
   with_stack(example, () => expect_damage_refused((_, size) => Int(position) % size, flipped_bit))
 }
 
-test "so is one that's damaged on either side of the last tile's end" with scenarios {
+test "a stack that's damaged on either side of the last tile's end is refused" with scenarios {
   offset = each(-5, -1, 0, 4, 12, 135)
   flipped_bit: u8? = each(none, 0, 7)
   with_stack(example, () => expect_damage_refused((end, _) => end + offset, flipped_bit))
@@ -528,7 +528,7 @@ const noisy_text = """
   5 -3
   """
 
-test "such a step isn't chained where noise has opened a loop, either" with scenarios {
+test "a step in all of the long grids isn't chained where noise has opened a loop" with scenarios {
   column = each(0, 1)
   with_stack(Input { text: noisy_text, options: "--step 28" }, () => {
     var blank = copy Form.heights.heading
@@ -1114,26 +1114,37 @@ fn run_with_copy(command: Str, operation: Int, bytes: [u8]) -> CommandResult? {
   copied.map(_ => outcome)
 }
 
+// The number of the file operation that's a command's `nth` read of a stack, once it's open.
+// Opening it takes nine operations, and each read is followed by a look for a change.
+fn at_read(nth: Int) -> Int { 9 + 2 * nth - 1 }
+
 const changed = "the stack changed while it was being read"
 
 test "correct leaves a stack that's copied over its own as it was copied" with scenarios {
   (dates, option) = each((5, ""), (4, "--reference 0,0"))
   with_stack(sinking(4, 1), () => {
     newer = pack_as("newer", sinking(dates, 2))
-    outcome = run_with_copy("correct stack {option}", 12, newer)
+
+    // It has read the stored area, or made one pass over the given one, and is about to read a
+    // tile.
+    outcome = run_with_copy("correct stack {option}", at_read(2), newer)
     expect bytes_of("stack") == newer and outcome == refused(changed)
   })
 }
 
 // Either stack alone gives 0.000 everywhere.
 test "history doesn't mix its stack with one that's copied over it" with scenarios {
+  // It reads what follows the tiles twice, then the area's tile four times, and then the cells.
+  (after_first_read_of_area, before_first_cell) = (at_read(3) + 1, at_read(7))
+  moment = each(after_first_read_of_area, before_first_cell)
   with_stack(sinking(4, 1), () => {
     _ = pack_as("newer", sinking(4, 2))
     for name in ["stack", "newer"] {
       expect run_command("correct {name} --reference 0,0").exit_code == 0
     }
 
-    outcome = run_with_copy("history stack --rates", 15, bytes_of("newer")) else panic("it ended")
+    outcome =
+      run_with_copy("history stack --rates", moment, bytes_of("newer")) else panic("it ended")
     expect not outcome.stdout.contains("-30.438")
     expect CommandResult { ..outcome, stdout: "" } == refused(changed)
   })

@@ -25,7 +25,7 @@ test "the largest values have a median too" {
 }
 
 // Values that are close together share their buckets until the last pass.
-test "it's the middle of the sorted values" (
+test "the median is the middle of the sorted values" (
   center: Change,
   spreads: List<(i32, u8)>,
   step: Change,

@@ -36,7 +36,7 @@ test "where the chain is broken, the rate rests on the part with the most dates"
   expect rate_of("0:0 1:0 1:-40 1:-80 0:900") == checked(1, 3, 3, -10)
 }
 
-test "of parts with as many dates, it rests on the earliest" {
+test "of parts with as many dates, the rate rests on the earliest" {
   expect rate_of("0:0 0:-40 2:0 2:-400") == checked(0, 1, 2, -10)
   expect rate_of("0:0 1:0 0:-80 1:-800") == checked(0, 2, 2, -10)
 }

@@ -10,12 +10,12 @@ test "a year is 365.25 days, and sinking is negative" {
   expect slope_of([(-3, 7), (0, 7), (50, 7)]) == 0
 }
 
-test "every height counts, and not just the ends" {
+test "every height counts toward a slope, and not just the ends" {
   expect slope_of([(0, 0), (12, -4000), (24, -9500), (36, -12_000)]) == -126_316
   expect slope_of([(0, 0), (1, 400), (3, 0)]) == -10_436
 }
 
-test "halves go away from zero" {
+test "a slope's halves are rounded away from zero" {
   sign = each(-1, 1)
   expect slope_of([(0, 0), (1461, 2 * sign)]) == sign
   expect slope_of([(0, 0), (1461, 10 * sign)]) == 3 * sign
@@ -30,7 +30,10 @@ test "the largest change on every day of a long run doesn't overflow" {
 
 // The slope is also a mean of the slopes between every two points, which shares no sum with the
 // code.
-test "it's the exact slope, rounded" (first: DayNumber, changes: List<(DayNumber, Change)>) {
+test "a yearly rate is the exact slope, rounded" (
+  first: DayNumber,
+  changes: List<(DayNumber, Change)>,
+) {
   var points: List<Point> = [Point { day: first, micrometers: 0 }]
   for (day, change) in changes.sorted() {
     points.push(Point { day, micrometers: points[points.size - 1].micrometers + change })

@@ -22,7 +22,7 @@ test "nothing is safe in a stretch that a grid passes over" {
 }
 
 // Changing the grid from 3 to 4 is simpler than changing both wrong ones.
-test "nor is a grid that could stand in for the trouble at one end" {
+test "a grid that could stand in for the trouble at one end of a stretch isn't safe" {
   expect not safe_grids(planted("0-1 0-2 0-4=1 1-2 1-3 1-4=1 2-3 3-4 4-5 4-6 5-6")).has(7)
 }
 
