@@ -3,7 +3,7 @@ part lemmas/corrections
 
 import ./blame { Blame }
 import ./closure { OpenLoop, Scale }
-import ./estimate { Fit }
+import ./trial_repair { Fit }
 import ./evidence { Evidence, is_settled }
 import ./loops { Loops, uses_of }
 import ./network { Change, Leg, Network, true_change, value_of }
@@ -27,8 +27,8 @@ pub fn find(network: Network, loops: Loops, scale: Scale, measured: [Change?]) -
   claim are_in_order(result)
   claim keeps_loops_closed(apply(scale, measured, result), loops, scale, measured)
 
-  // Each is part of every repair that's no larger than the one that's worked out here. That there
-  // really is a repair of that size is only tested.
+  // Each is part of every repair that's no larger than the trial one. That there really
+  // is a repair of that size is only tested.
   claim if loops.are_sound(network) {
     proposed = propose(loops, scale, measured, closure.open_loops(loops, scale, measured))
     every each in result {
@@ -37,8 +37,8 @@ pub fn find(network: Network, loops: Loops, scale: Scale, measured: [Change?]) -
     }
   }
 
-  // If one correction would close every loop and leave the estimate nothing to change, and its grid
-  // has two detours, it's the one that's made.
+  // If one correction would close every loop and leave the trial repair nothing to change, and its
+  // grid has two detours, it's the one that's made.
   claim every cure: Correction {
     if cure.is_cure(network, loops, scale, measured) { result == [cure] }
   }
@@ -105,7 +105,7 @@ spec fn Correction.is_cure(
     and @steps != 0
     and @can_be_made(scale, measured)
     and closure.all_close(loops, scale, @made_to(scale, measured))
-    and estimate.changes_nothing(network, scale, @made_to(scale, measured))
+    and trial_repair.changes_nothing(network, scale, @made_to(scale, measured))
 }
 
 spec fn Correction.can_be_made(self, scale: Scale, measured: [Change?]) -> Bool {
@@ -134,7 +134,7 @@ spec fn keeps_loops_closed(
   }
 }
 
-// The grids that would change if these corrections were made, and then the rest were repaired.
+// The grids of a trial repair that begins with these corrections.
 fn complete_repair(
   network: Network,
   loops: Loops,
@@ -157,7 +157,8 @@ fn complete_repair(
 
   values = apply(scale, measured, corrections)
   still_open = closure.open_loops(loops, scale, values)
-  corrections.map(each => each.grid) + estimate.grids_to_change(network, scale, values, still_open)
+  corrections.map(each => each.grid)
+    + trial_repair.grids_to_change(network, scale, values, still_open)
 }
 
 fn propose(loops: Loops, scale: Scale, measured: [Change?], open: [OpenLoop]) -> List<Correction> {

@@ -2,7 +2,8 @@ import random
 import ./trust
 import ./repairs { every_loop_closes, simplest_repairs }
 import ./samples {
-  Flaw, Flaws, Planted, Sample, flawed, planted, realistic, run_pairs, sample, sample_over, scale,
+  Flaw, Flaws, Planted, Sample, flawed, read_planted, realistic, run_pairs, sample, sample_over,
+  scale,
 }
 
 fn found(cell: Sample) -> List<(Int, Int)> {
@@ -66,10 +67,10 @@ test "a correction whose result wouldn't fit isn't made" {
 }
 
 // Every simplest repair has to agree about each grid that's corrected or trusted.
-fn expect_no_guesses(trial: Planted) {
-  (cell, loops) = (trial.cell, trial.cell.loops())
+fn expect_no_guesses(planted: Planted) {
+  (cell, loops) = (planted.cell, planted.cell.loops())
   made = find(cell.network, loops, scale, cell.values)
-  simplest = simplest_repairs(cell.network, trial.errors)
+  simplest = simplest_repairs(cell.network, planted.errors)
   for grid, standing in trust.assess(cell.network, loops, scale, apply(scale, cell.values, made)) {
     steps = made.first_where(each => each.grid == grid)?.steps else 0
     is_left_out = steps == 0 and not standing.is_trusted
@@ -111,7 +112,7 @@ test "a loop that closes through a doubtful grid confirms nothing" {
 
 // In each of these, a grid wins its vote, but a repair that's as simple leaves it alone.
 test "a rival repair stops a correction, even if it lies away from the grid's own loops" {
-  trial = planted(
+  planted = read_planted(
     each(
       "1-2=-1 1-3 1-4 2-3 2-4 3-4 3-5=1 3-6 4-5 4-6=-1",
       "1-2 1-4 2-3 2-4=-1 2-5 2-6=-1 3-4 4-5=1 4-6 5-6",
@@ -119,31 +120,31 @@ test "a rival repair stops a correction, even if it lies away from the grid's ow
       "0-2 0-6 1-3 1-7=-1 2-3 3-4=-2 3-5 4-5 4-6 5-6 6-8 7-8 7-9 8-9=1",
     )
   )
-  expect_no_guesses(trial)
+  expect_no_guesses(planted)
 }
 
 // In each of these, a grid wins its vote and lies on a closed loop, but a repair as simple moves
 // it.
 test "a rival repair puts a grid in doubt, even if it lies away from the grid's own loops" {
-  trial = planted(
+  planted = read_planted(
     each(
       "0-1 0-2 0-5 1-2 1-6 2-4 2-7 4-5 4-6=1 5-6=1 6-7",
       "0-1 0-4 1-2 1-3 1-4 1-5 2-4=-1 3-4=1 3-5 4-5=-1",
       "1-2 1-3 2-3=-2 2-4=-1 3-5 4-5 4-6 5-6 5-7=1 6-8 7-8 7-9 8-9=-1",
     )
   )
-  expect_no_guesses(trial)
+  expect_no_guesses(planted)
 }
 
 // The first has no open loop among the detours. The second has none once 2-8 is wrongly corrected.
 test "a step isn't missed because it only shows around a loop that's no grid's detour" {
-  trial = planted(
+  planted = read_planted(
     each(
       "0-1 0-6 1-2 2-3 2-8 3-4 4-5=-1 4-10 5-6 6-7 6-12=1 7-8 8-9 9-10 10-11 11-12",
       "0-1 0-6 1-2=1 2-3 2-8 3-4 4-5 4-10=-1 5-6 6-7 6-12 7-8 8-9 9-10 10-11=1 11-12",
     )
   )
-  expect_no_guesses(trial)
+  expect_no_guesses(planted)
 }
 
 // A guess is rare, so after a change to the rules, run this with `--for 5m`.
@@ -165,10 +166,10 @@ test "in a run with a bad date or two, nothing is corrected or trusted on a gues
   expect_no_guesses(samples.measure(edit rng, pairs, errors, 1))
 }
 
-fn expect_trusted_loops_close(trial: Planted) {
-  (cell, loops) = (trial.cell, trial.cell.loops())
+fn expect_trusted_loops_close(planted: Planted) {
+  (cell, loops) = (planted.cell, planted.cell.loops())
   made = find(cell.network, loops, scale, cell.values)
-  var errors = copy trial.errors
+  var errors = copy planted.errors
   for each in made {
     errors[each.grid] = errors[each.grid].map(error => error + each.steps)
   }
@@ -211,12 +212,12 @@ test "whichever two grids of 13 dates have noise, nothing is corrected or truste
   first = each(0..16)
   noise = each((24, 24), (24, -24), (-24, 24), (-24, -24))
   for second in first + 1..16 {
-    var trial = planted(text)
+    var planted = read_planted(text)
     for (grid, amount) in [(first, noise.0), (second, noise.1)] {
-      trial.cell.values[grid] = trial.cell.values[grid].map(value => Change(value + amount))
+      planted.cell.values[grid] = planted.cell.values[grid].map(value => Change(value + amount))
     }
 
-    expect_no_guesses(trial)
+    expect_no_guesses(planted)
   }
 }
 

@@ -1,8 +1,8 @@
 // Checks a verdict on one grid against the rest of its cell.
 //
 // Open loops that share no grid each hold a wrong one. If the verdict were mistaken, so would each
-// route that agrees with it. If that makes more wrong grids than a known repair changes, then none
-// of the simplest repairs disagrees with the verdict.
+// route that agrees with it. If that makes more wrong grids than the trial repair changes, then
+// none of the simplest repairs disagrees with the verdict.
 part lemmas/evidence
 
 import ./closure { OpenLoop, Scale }
@@ -16,7 +16,7 @@ spec fn share_no_grid(open: [OpenLoop]) -> Bool {
   every grid: Int { open.count(each => each.crosses(grid)) <= 1 }
 }
 
-// `to_change` has the grids that one repair of the cell would change.
+// `to_change` has the grids that the trial repair changes.
 pub fn Evidence.new(open: [OpenLoop], to_change: [Size]) -> Evidence {
   claim result.repair_size == to_change.size and every each in result.separate { open.has(each) }
 

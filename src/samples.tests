@@ -52,7 +52,7 @@ pub fn flawed(flaws: Flaws) -> Sample {
 pub data Planted { cell: Sample, errors: List<Int?> }
 
 // Reads grids such as `0-1 0-2=-1`, the second of which is a step too low. The ground is still.
-pub fn planted(text: Str) -> Planted {
+pub fn read_planted(text: Str) -> Planted {
   grids = text.words().map(word => {
     (dates, error) = word.cut('=')
     (from, to) = dates.cut('-')
@@ -142,16 +142,16 @@ pub fn lost_step(
 
 // Gives up to four grids enough noise to open a loop. All of it together is under half a step, so
 // in a cell that had none before, it can't pass for a step or hide one.
-pub fn with_loud_noise(edit rng: random.Rng, take trial: Planted) -> Planted {
+pub fn with_loud_noise(edit rng: random.Rng, take planted: Planted) -> Planted {
   count = 1 + rng.below(4)
   most = (scale.step / 2 - 1) / count
   for _ in 0..count {
     noise = [-1, 1][rng.below(2)] * (scale.tolerance + 1 + rng.below(most - scale.tolerance))
-    grid = rng.below(trial.errors.size)
-    trial.cell.values[grid] = trial.cell.values[grid].map(value => Change(value + noise))
+    grid = rng.below(planted.errors.size)
+    planted.cell.values[grid] = planted.cell.values[grid].map(value => Change(value + noise))
   }
 
-  trial
+  planted
 }
 
 // Measures sinking ground, with these errors in steps, and up to this much noise in each grid.

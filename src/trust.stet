@@ -1,7 +1,7 @@
 // Decides which of one cell's values a history may be built on.
 import ./blame { Blame }
 import ./closure { OpenLoop, Scale, is_off_by_a_step }
-import ./estimate { Fit, Truth }
+import ./trial_repair { Fit, Truth }
 import ./evidence { Evidence, is_settled }
 import ./loops { Detour, Loops }
 import ./network { Change, Network }
@@ -47,13 +47,13 @@ pub fn assess(network: Network, loops: Loops, scale: Scale, values: [Change?]) -
     }
   }
 
-  // Either no repair that's as small as the estimate moves a confirmed value by a step, or no
-  // simplest one changes it. That the estimate really is a repair is only tested.
+  // Either no repair that's as small as the trial one moves a confirmed value by a step, or no
+  // simplest one changes it. That the trial repair really is a repair is only tested.
   claim if loops.suit(network, values) {
     found = closure.open_loops(loops, scale, values)
     are_settled(
       result,
-      estimate.grids_to_change(network, scale, values, found),
+      trial_repair.grids_to_change(network, scale, values, found),
       network,
       loops,
       scale,
@@ -61,9 +61,9 @@ pub fn assess(network: Network, loops: Loops, scale: Scale, values: [Change?]) -
     )
   }
 
-  // Where every loop closes and the estimate changes no grid, nothing is doubted.
+  // Where every loop closes and the trial repair changes no grid, nothing is doubted.
   claim if closure.all_close(loops, scale, values)
-      and estimate.changes_nothing(network, scale, values) {
+      and trial_repair.changes_nothing(network, scale, values) {
     not result.has(:doubtful)
   }
 
@@ -87,7 +87,7 @@ pub fn assess(network: Network, loops: Loops, scale: Scale, values: [Change?]) -
     follow_loops(standings, loops, scale, values)
   }
 
-  to_change = estimate.grids_to_change(network, scale, values, open)
+  to_change = trial_repair.grids_to_change(network, scale, values, open)
   if open.is_empty() and to_change.is_empty() { return standings }
   doubt_unexplained(loops, scale, values, open, open_counts, edit standings)
   doubt_each(to_change, edit standings)

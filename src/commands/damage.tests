@@ -118,7 +118,7 @@ test "a stored correction of a value that wasn't measured is refused" with scena
 
 // An earlier version of `correct` stored this one, though a repair that's as simple leaves it out.
 test "a stored correction that the loops don't single out is refused" with scenarios {
-  cell = samples.planted("1-2=-1 1-3 1-4 2-3 2-4 3-4 3-5=1 3-6 4-5 4-6=-1").cell
+  cell = samples.read_planted("1-2=-1 1-3 1-4 2-3 2-4 3-4 3-5=1 3-6 4-5 4-6=-1").cell
   guess = Map.of_pairs([((0, 0), List.filled(1, corrections.Correction { grid: 0, steps: 1 }))])
   with_stack(Input { text: grids_text([cell], 1), options: "--step 0.1" }, () => {
     write_file("stack", bytes_of("stack") + encoding.encode_corrections(guess))

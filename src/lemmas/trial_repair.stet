@@ -1,4 +1,4 @@
-part of estimate
+part of trial_repair
 
 // Whether the queue has each date that a spared grid joins to a placed one, and no other but
 // `first`.

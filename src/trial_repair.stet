@@ -1,6 +1,9 @@
-// Works out one way to repair a whole cell. It's a guess, so it's never applied. It only shows how
-// many wrong grids are enough to account for the loops.
-part lemmas/estimate
+// Works out the trial repair of a cell: it fits a height to each date, and would change each grid
+// that's over half a step from those. It's a guess, so it's never applied, but it has three uses:
+// - Its size shows how many wrong grids are enough to account for the loops (evidence.stet).
+// - The grids that it changes are doubted (trust.stet).
+// - Their dates mark where the sound stretches end (stretch.stet).
+part lemmas/trial_repair
 
 import ./closure { OpenLoop, Scale }
 import ./network { Change, Leg, Network, true_change }
