@@ -44,14 +44,14 @@ pub fn Analysis.new(header: Header) -> Analysis {
 }
 
 fn Analysis.each_cell<E>(self, cells: [Cell], visit: fn(Cell, Loops) fails E) {
-  require every cell in cells { cell.measured.size == @network.pairs.size }
+  require every cell in cells { cell.values.size == @network.pairs.size }
 
   var loops = copy @complete
   for cell in cells {
     invariant loops.are_sound(@network)
 
-    loops.refit(@network, @complete, cell.measured.map(value => value is not none))
-    prove loops.suit(@network, cell.measured)
+    loops.refit(@network, @complete, cell.values.map(value => value is not none))
+    prove loops.suit(@network, cell.values)
     visit(cell, loops)
   }
 }
@@ -70,12 +70,12 @@ pub fn Analysis.examine(self, cells: [Cell]) -> Findings {
   @each_cell(cells, (cell, loops) => {
     invariant parts.size <= cells.size and @reports_all(cells[..parts.size], parts, findings.list)
 
-    made = corrections.find(@network, loops, @scale, cell.measured)
-    values = corrections.apply(@scale, cell.measured, made)
-    standings = trust.assess(@network, loops, @scale, values)
+    made = corrections.find(@network, loops, @scale, cell.values)
+    corrected = corrections.apply(@scale, cell.values, made)
+    standings = trust.assess(@network, loops, @scale, corrected)
     for standing in standings { findings.standing_counts[Int(standing)] += 1 }
     list = findings_in(cell, made, standings)
-    prove Work { loops, made, values, standings }.reports(cell, list, self)
+    prove Work { loops, made, corrected, standings }.reports(cell, list, self)
     prove @reports(cell, list) and cell == cells[parts.size]
     spec parts = parts + [list]
     findings.list.append(list)
@@ -112,14 +112,14 @@ pub fn Analysis.histories(self, cells: [Cell], stored: ByCell, form: Form) -> Te
     made = stored.get((cell.row, cell.column)) else []
     if not made.is_empty() {
       // Another version of the program may have stored them, by rules that allowed a guess.
-      found = corrections.find(@network, loops, @scale, cell.measured)
+      found = corrections.find(@network, loops, @scale, cell.values)
       if not made.all(each => found.has(each)) { fail Damage.corrections }
     }
 
-    values = corrections.apply(@scale, cell.measured, made)
-    standings = trust.assess(@network, loops, @scale, values)
-    lines = @lines(form, cell, history.chain(@network, values, standings))
-    prove Work { loops, made, values, standings }.prints(cell, stored, form, lines, self)
+    corrected = corrections.apply(@scale, cell.values, made)
+    standings = trust.assess(@network, loops, @scale, corrected)
+    lines = @lines(form, cell, history.chain(@network, corrected, standings))
+    prove Work { loops, made, corrected, standings }.prints(cell, stored, form, lines, self)
     prove @prints(cell, stored, form, lines) and cell == cells[parts.size]
     spec parts = parts + [lines]
     csv.add(lines)
@@ -191,27 +191,32 @@ spec fn Analysis.prints(self, cell: Cell, stored: ByCell, form: Form, lines: Str
 }
 
 // What's worked out on the way to a cell's findings or heights. Only claims use this.
-data Work { loops: Loops, made: List<Correction>, values: List<Change?>, standings: List<Standing> }
+data Work {
+  loops: Loops,
+  made: List<Correction>,
+  corrected: List<Change?>,
+  standings: List<Standing>,
+}
 
 // The loops suit the cell, which is all that the claims of `find` and `assess` ask for.
 spec fn Work.assesses(self, cell: Cell, rules: Analysis) -> Bool {
-  @loops.suit(rules.network, cell.measured)
-    and @loops.suit(rules.network, @values)
-    and corrections.apply(rules.scale, cell.measured, @made) returns _
-    and @values == corrections.apply(rules.scale, cell.measured, @made)
-    and trust.assess(rules.network, @loops, rules.scale, @values) returns _
-    and @standings == trust.assess(rules.network, @loops, rules.scale, @values)
+  @loops.suit(rules.network, cell.values)
+    and @loops.suit(rules.network, @corrected)
+    and corrections.apply(rules.scale, cell.values, @made) returns _
+    and @corrected == corrections.apply(rules.scale, cell.values, @made)
+    and trust.assess(rules.network, @loops, rules.scale, @corrected) returns _
+    and @standings == trust.assess(rules.network, @loops, rules.scale, @corrected)
 }
 
 // Whether the cell's loops single out this correction, whoever stored it.
 spec fn Work.finds(self, correction: Correction, cell: Cell, rules: Analysis) -> Bool {
-  corrections.find(rules.network, @loops, rules.scale, cell.measured) returns _
-    and corrections.find(rules.network, @loops, rules.scale, cell.measured).has(correction)
+  corrections.find(rules.network, @loops, rules.scale, cell.values) returns _
+    and corrections.find(rules.network, @loops, rules.scale, cell.values).has(correction)
 }
 
 spec fn Work.reports(self, cell: Cell, list: [Finding], rules: Analysis) -> Bool {
-  corrections.find(rules.network, @loops, rules.scale, cell.measured) returns _
-    and @made == corrections.find(rules.network, @loops, rules.scale, cell.measured)
+  corrections.find(rules.network, @loops, rules.scale, cell.values) returns _
+    and @made == corrections.find(rules.network, @loops, rules.scale, cell.values)
     and @assesses(cell, rules)
     and are_findings(list, cell, @made, @standings)
 }
@@ -227,9 +232,9 @@ spec fn Work.prints(
   @made == (stored.get((cell.row, cell.column)) else [])
     and (every each in @made { @finds(each, cell, rules) })
     and @assesses(cell, rules)
-    and history.chain(rules.network, @values, @standings) returns _
-    and rules.lines(form, cell, history.chain(rules.network, @values, @standings)) returns _
-    and lines == rules.lines(form, cell, history.chain(rules.network, @values, @standings))
+    and history.chain(rules.network, @corrected, @standings) returns _
+    and rules.lines(form, cell, history.chain(rules.network, @corrected, @standings)) returns _
+    and lines == rules.lines(form, cell, history.chain(rules.network, @corrected, @standings))
 }
 
 spec fn are_findings(

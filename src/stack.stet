@@ -18,8 +18,8 @@ pub type Stack { file: io.File, opened: Stamp, pub readonly header: Header }
 // back, but not `changed`, which some disks don't keep.
 data Stamp { size: Int, modified: FileTime, changed: FileTime }
 
-// With a reference, `measured` has the values less their offsets.
-pub data Cell { row: Int, column: Int, measured: List<Change?> }
+// `values` has what was measured in each grid, less that grid's offset if there's a reference.
+pub data Cell { row: Int, column: Int, values: List<Change?> }
 
 // Whether the path leads to a regular file that begins as a stack does, however damaged the rest
 // is.
@@ -130,13 +130,13 @@ fn Stack.tile(self, number: Int, reference: Reference?) -> List<Cell> {
 
   proof encoding.tiles_lie_within_measured_size(@header, number)
   (start, size) = encoding.tile_place(@header, number)
-  values = encoding.decode_tile(number, read(@file, @opened, start, size))
+  measured = encoding.decode_tile(number, read(@file, @opened, start, size))
   area = @header.area(number)
   grid_count = @header.grids.size
   List.filled_by(area.rows * area.columns, i => Cell {
     row: area.top + i / area.columns,
     column: area.left + i % area.columns,
-    measured: values_from(reference, values[i * grid_count..(i + 1) * grid_count]),
+    values: values_from(reference, measured[i * grid_count..(i + 1) * grid_count]),
   })
 }
 
@@ -184,7 +184,7 @@ pub fn Stack.measure(self, area: Area) -> Reference {
       var cells = List<List<Change?>>()
       for place in area.left / side..=area.right() / side {
         for cell in take @tile(band * @header.tiles_across() + place, none) {
-          if area.has(cell.row, cell.column) { cells.push(cell.measured) }
+          if area.has(cell.row, cell.column) { cells.push(cell.values) }
         }
       }
 

@@ -1,27 +1,25 @@
 part of corrections
 
-proof fn noise_adds_up(legs: [Leg], measured: [Change?], ground: [Int], noise: Int) {
+proof fn noise_adds_up(legs: [Leg], values: [Change?], ground: [Int], noise: Int) {
   require every leg in legs {
-    (leg.rise(measured) - true_change(ground, leg.from, leg.to)).abs() <= noise
+    (leg.rise(values) - true_change(ground, leg.from, leg.to)).abs() <= noise
   }
 
   require every i in 1..legs.size { legs[i - 1].to == legs[i].from }
 
   claim if legs.size > 0 {
     change = true_change(ground, legs[0].from, legs[legs.size - 1].to)
-    (legs.sum(leg => leg.rise(measured)) - change).abs() <= legs.size * noise
+    (legs.sum(leg => leg.rise(values)) - change).abs() <= legs.size * noise
   }
 
-  if legs.size > 1 {
-    noise_adds_up(legs[..legs.size - 1], measured, ground, noise)
-  }
+  if legs.size > 1 { noise_adds_up(legs[..legs.size - 1], values, ground, noise) }
 }
 
 proof fn only_one_has_a_majority(
   network: Network,
   loops: Loops,
   scale: Scale,
-  measured: [Change?],
+  values: [Change?],
   wrong: Int,
 ) {
   require loops.are_sound(network)
@@ -29,16 +27,16 @@ proof fn only_one_has_a_majority(
     every detour in detours {
       grid == wrong
         or detour.crosses(wrong)
-        or not closure.is_off_by_a_step(grid, detour, scale, measured)
+        or not closure.is_off_by_a_step(grid, detour, scale, values)
     }
   }
 
   claim every correction: Correction {
     if correction.grid != wrong and correction.grid < loops.detours.size {
-      not correction.has_majority(loops, scale, measured)
+      not correction.has_majority(loops, scale, values)
     }
   } by {
-    one_detour_is_no_majority(correction, loops, scale, measured, wrong)
+    one_detour_is_no_majority(correction, loops, scale, values, wrong)
   }
 }
 
@@ -46,16 +44,16 @@ proof fn one_detour_is_no_majority(
   correction: Correction,
   loops: Loops,
   scale: Scale,
-  measured: [Change?],
+  values: [Change?],
   wrong: Int,
 ) {
   require correction.grid < loops.detours.size
   require uses_of(wrong, loops.detours[correction.grid]) <= 1
   require every detour in loops.detours[correction.grid] {
-    detour.crosses(wrong) or not closure.is_off_by_a_step(correction.grid, detour, scale, measured)
+    detour.crosses(wrong) or not closure.is_off_by_a_step(correction.grid, detour, scale, values)
   }
 
-  claim not correction.has_majority(loops, scale, measured)
+  claim not correction.has_majority(loops, scale, values)
 }
 
 // What the open loops show when a correction is a cure.
@@ -64,10 +62,10 @@ spec fn Correction.is_sole_cause(
   open: [OpenLoop],
   loops: Loops,
   scale: Scale,
-  measured: [Change?],
+  values: [Change?],
 ) -> Bool {
-  @has_majority(loops, scale, measured)
-    and @can_be_made(scale, measured)
+  @has_majority(loops, scale, values)
+    and @can_be_made(scale, values)
     and open.count(each => each.grid == @grid) >= 2
     and every each in open {
       each.crosses(@grid) and if each.grid == @grid { each.steps == @steps }
@@ -79,43 +77,43 @@ proof fn cure_has_no_rival(
   network: Network,
   loops: Loops,
   scale: Scale,
-  measured: [Change?],
+  values: [Change?],
   open: [OpenLoop],
 ) {
-  require cure.is_cure(network, loops, scale, measured)
-  require every each in open { each.is_real(loops, scale, measured) }
-  require closure.are_listed(open, cure.grid, loops.detours[cure.grid], scale, measured)
+  require cure.is_cure(network, loops, scale, values)
+  require every each in open { each.is_real(loops, scale, values) }
+  require closure.are_listed(open, cure.grid, loops.detours[cure.grid], scale, values)
 
-  claim cure.is_sole_cause(open, loops, scale, measured)
+  claim cure.is_sole_cause(open, loops, scale, values)
   claim every detour in loops.detours[cure.grid] {
-    scale.is_near(closure.total(cure.grid, detour, measured), cure.steps)
+    scale.is_near(closure.total(cure.grid, detour, values), cure.steps)
   }
 
   claim every other: Correction {
-    if other.has_majority(loops, scale, measured) { other.grid == cure.grid }
+    if other.has_majority(loops, scale, values) { other.grid == cure.grid }
   }
 
-  cured = cure.made_to(scale, measured)
+  cured = cure.made_to(scale, values)
   own = loops.detours[cure.grid]
   prove every grid, detours in loops.detours {
     every detour in detours {
       if not detour.crosses(cure.grid) {
         scale.is_near(
-          closure.total(grid, detour, measured),
+          closure.total(grid, detour, values),
           if grid == cure.grid { cure.steps } else { 0 },
         )
       }
     }
   } by {
-    closure.unchanged_legs_add_up_alike(detour, cured, measured)
+    closure.unchanged_legs_add_up_alike(detour, cured, values)
     prove closure.closes(grid, detour, scale, cured)
   }
 
   prove every detour in own {
-    scale.is_near(closure.total(cure.grid, detour, measured), cure.steps)
+    scale.is_near(closure.total(cure.grid, detour, values), cure.steps)
   }
 
-  only_one_has_a_majority(network, loops, scale, measured, cure.grid)
+  only_one_has_a_majority(network, loops, scale, values, cure.grid)
 }
 
 // Whether these are all of one grid's open loops.
