@@ -113,7 +113,7 @@ pub fn Analysis.histories(self, cells: [Cell], stored: ByCell, form: Form) -> Te
     if not made.is_empty() {
       // Another version of the program may have stored them, by rules that allowed a guess.
       found = corrections.find(@network, loops, @scale, cell.values)
-      if not made.all(each => found.has(each)) { fail Damage.corrections }
+      if not made.all(each => found.has(each)) { fail Damage.out_of_date }
     }
 
     corrected = corrections.apply(@scale, cell.values, made)

@@ -21,7 +21,8 @@ pub type Damage =
   | cut_short
   | header
   | tile(Int)
-  | corrections
+  | stored       // The area or the corrections can't be read, or don't belong together.
+  | out_of_date  // They can be read, but hold offsets or corrections that the tiles don't give.
   | second_stack
   | changed
 
@@ -32,7 +33,8 @@ pub Damage is Shown {
       :cut_short => "the stack is cut short"
       :header => "the stack's header is damaged"
       :tile(number) => "tile {number} is damaged"
-      :corrections => "the corrections are damaged, unfinished or out of date, so run correct again"
+      :stored | :out_of_date =>
+        "the corrections are damaged, unfinished or out of date, so run correct again"
       :second_stack => "this file holds more than one stack"
       :changed => "the stack changed while it was being read"
     }
@@ -265,15 +267,15 @@ pub fn decode_stored(header: Header, bytes: [u8]) -> Stored {
 
   area = decode_area(header, bytes)
     else return Stored { corrections: decode_corrections(header, bytes) }
-  body = body_of("RCOR", bytes[area_size..]) else fail Damage.corrections
+  body = body_of("RCOR", bytes[area_size..]) else fail Damage.stored
   records_start = bounds_size + 8 * header.grids.size
   if body.size < records_start or body[..bounds_size] != bytes[prefix_size..area_size - 4] {
-    fail Damage.corrections
+    fail Damage.stored
   }
 
   var offsets = List<Change?>()
   for record in body[bounds_size..records_start].chunks(8) {
-    number = i32.of(Int.wrap(record.load_le64(0))) else fail Damage.corrections
+    number = i32.of(Int.wrap(record.load_le64(0))) else fail Damage.stored
     offsets.push(Change.of(number))
   }
 
@@ -298,19 +300,19 @@ fn encode_records(by_cell: ByCell) -> List<u8> {
 pub fn decode_corrections(header: Header, bytes: [u8]) -> ByCell {
   claim if succeeds { is_section("CORR", bytes) }
 
-  body = body_of("CORR", bytes) else fail Damage.corrections
+  body = body_of("CORR", bytes) else fail Damage.stored
   decode_records(header, body)
 }
 
 fn decode_records(header: Header, body: [u8]) -> ByCell {
-  if body.size % correction_size != 0 { fail Damage.corrections }
+  if body.size % correction_size != 0 { fail Damage.stored }
   var by_cell: ByCell = Map(), previous = (-1, 0, 0)
   for record in body.chunks(correction_size) {
     place = (Int(record.load_le32(0)), Int(record.load_le32(4)), Int(record.load_le32(8)))
     (row, column, grid) = place
     steps = Int.wrap(record.load_le64(12))
     is_inside = row < header.rows and column < header.columns and grid < header.grids.size
-    if not is_inside or place <= previous or steps == 0 { fail Damage.corrections }
+    if not is_inside or place <= previous or steps == 0 { fail Damage.stored }
     by_cell.get_or_insert((row, column), []).push(Correction { grid, steps })
     previous = place
   }

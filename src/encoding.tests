@@ -93,7 +93,7 @@ test "a correction that's outside the stack, empty or repeated is refused" {
   (row, column, grid, steps, copies) =
     each((2, 0, 0, 1, 1), (0, 3, 0, 1, 1), (0, 0, 2, 1, 1), (0, 0, 0, 0, 1), (0, 0, 0, 1, 2))
   by_cell: ByCell = Map.of_pairs([((row, column), List.filled(copies, Correction { grid, steps }))])
-  expect decode_corrections(header_of(2, 3, 1), encode_corrections(by_cell)) fails :corrections
+  expect decode_corrections(header_of(2, 3, 1), encode_corrections(by_cell)) fails :stored
 }
 
 fn reference_at(top: Int, left: Int, take offsets: List<Change?>) -> Reference {
@@ -133,7 +133,7 @@ test "corrections aren't read with another area, or without their own" {
     copy mine[area_size..],
     copy mine[..area_size],
   ] {
-    expect decode_stored(header_of(2, 3, 1), bytes) fails :corrections
+    expect decode_stored(header_of(2, 3, 1), bytes) fails :stored
   }
 }
 
@@ -143,10 +143,10 @@ test "an impossible area or offset is refused, even with the right checksums" {
   var body = copy sound[area_size + prefix_size..sound.size - 4]
   body.store_le64(at, u64.wrap(number))
   bytes = section("AREA", body[..bounds_size]) + section("RCOR", body)
-  expect decode_stored(header_of(2, 3, 1), bytes) fails :corrections
+  expect decode_stored(header_of(2, 3, 1), bytes) fails :stored
 }
 
 test "stored corrections with too few offsets are refused" {
   bytes = encode_stored(reference_at(0, 0, [5]), Map())
-  expect decode_stored(header_of(2, 3, 1), bytes) fails :corrections
+  expect decode_stored(header_of(2, 3, 1), bytes) fails :stored
 }

@@ -202,7 +202,7 @@ fn write_history(stack: Stack, stored: Stored, options: History) {
   } else {
     // One cell takes the stored offsets on trust, since the area may be large.
     if stored.reference is some(reference) and stack.measure(reference.area) != reference {
-      fail Damage.corrections
+      fail Damage.out_of_date
     }
 
     write_csv(out, add => {

@@ -71,7 +71,7 @@ test "correct replaces whatever follows the tiles, even if that's longer" with s
     _ = run_command("correct stack")
     corrected = bytes_of("stack")
     write_file("stack", concat([corrected, "more"]))
-    expect run_command("history stack") == refused("{Damage.corrections}")
+    expect run_command("history stack") == refused("{Damage.stored}")
     expect run_command("correct stack").exit_code == 0 and bytes_of("stack") == corrected
   })
 }
@@ -97,7 +97,7 @@ test "a damaged area is refused and replaced, and a sound one outlives damaged c
     if bytes == measured { return }
     write_file("stack", bytes)
     for options in ["check", "check --reference 1,2", "history", "history --row 0 --column 0"] {
-      expect run_command("{options} stack") == refused("{Damage.corrections}")
+      expect run_command("{options} stack") == refused("{Damage.stored}")
     }
 
     expect run_command("correct stack").exit_code == 0
@@ -112,7 +112,7 @@ test "a stored correction of a value that wasn't measured is refused" with scena
   with_stack(example, () => {
     forged = Map.of_pairs([((3, 0), List.filled(1, corrections.Correction { grid: 1, steps: 1 }))])
     write_file("stack", bytes_of("stack") + encoding.encode_corrections(forged))
-    expect run_command("history stack --out csv") == refused("{Damage.corrections}")
+    expect run_command("history stack --out csv") == refused("{Damage.out_of_date}")
   })
 }
 
@@ -123,7 +123,7 @@ test "a stored correction that the loops don't single out is refused" with scena
   with_stack(Input { text: grids_text([cell], 1), options: "--step 0.1" }, () => {
     write_file("stack", bytes_of("stack") + encoding.encode_corrections(guess))
     for options in ["--out csv", "--row 0 --column 0"] {
-      expect run_command("history stack {options}") == refused("{Damage.corrections}")
+      expect run_command("history stack {options}") == refused("{Damage.out_of_date}")
     }
 
     expect run_command("correct stack").exit_code == 0

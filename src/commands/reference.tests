@@ -174,7 +174,7 @@ test "stored offsets that aren't the area's are out of date" with scenarios {
     size = bytes_of("other").size
     _ = run_command("correct other --reference 0,0-1")
     write_file("stack", concat([bytes_of("stack"), bytes_of("other")[size..]]))
-    expect run_command("history stack") == refused("{Damage.corrections}")
+    expect run_command("history stack") == refused("{Damage.out_of_date}")
     expect run_command("check stack") == CommandResult {
       exit_code: 1,
       stdout: "{offset_report}run correct to store the corrections\n",

@@ -36,7 +36,7 @@ fn expect_correct_resumes(stored: Str, option: Str) {
     // In the meantime, no corrections are used with an area that isn't theirs.
     expect bytes_of("stack").starts_with(measured)
     outcome = run_command("history stack")
-    expect outcome == refused("{Damage.corrections}")
+    expect outcome == refused("{Damage.stored}")
       or sound.has(outcome)
       or (option != "" and outcome == uncorrected)
 
