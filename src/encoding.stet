@@ -144,10 +144,10 @@ pub fn measured_size(header: Header) -> Int {
 
 // Where a tile's section starts, and its size.
 pub fn tile_place(header: Header, tile: Int) -> (Int, Int) {
-  area = header.area(tile)
-  cells_before = area.top * header.columns + area.rows * area.left
+  box = header.tile_box(tile)
+  cells_before = box.top * header.columns + box.rows * box.left
   start = size_with(header, tile, cells_before)
-  (start, size_with(header, tile + 1, cells_before + area.rows * area.columns) - start)
+  (start, size_with(header, tile + 1, cells_before + box.rows * box.columns) - start)
 }
 
 // Every byte that's read as part of a tile comes before the place where the corrections are
@@ -203,20 +203,20 @@ pub fn encode_stack(header: Header, value_at: fn(Int, Int, Int) -> Change?) -> L
     }
 
     proof header.tiles_follow_on(tile)
-    area = header.area(tile)
+    box = header.tile_box(tile)
     var values = List<Change?>()
-    for row in area.top..area.top + area.rows {
-      invariant values.size == (row - area.top) * area.columns * header.grids.size
+    for row in box.top..box.top + box.rows {
+      invariant values.size == (row - box.top) * box.columns * header.grids.size
 
-      for column in area.left..area.left + area.columns {
+      for column in box.left..box.left + box.columns {
         invariant values.size
-          == ((row - area.top) * area.columns + column - area.left) * header.grids.size
+          == ((row - box.top) * box.columns + column - box.left) * header.grids.size
 
         for grid in 0..header.grids.size { values.push(value_at(row, column, grid)) }
       }
     }
 
-    spec cells += area.rows * area.columns
+    spec cells += box.rows * box.columns
 
     // The proof is much slower without this step.
     prove tile + 1 < header.tile_count() or cells == header.rows * header.columns

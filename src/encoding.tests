@@ -33,9 +33,9 @@ test "every value reads back, however the tiles are cut" {
   for row in 0..header.rows {
     for column in 0..header.columns {
       tile = header.tile_at(row, column)
-      area = header.area(tile)
+      box = header.tile_box(tile)
       (start, size) = tile_place(header, tile)
-      cell = (row - area.top) * area.columns + column - area.left
+      cell = (row - box.top) * box.columns + column - box.left
       values = decode_tile(tile, file[start..start + size])
       expect values[2 * cell + 1] == Change.of(100 * row - 10 * column + 1)
     }

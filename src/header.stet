@@ -17,7 +17,7 @@ pub data Header {
   grids: List<Grid>,
 }
 
-// The cells that a tile or a reference covers.
+// The cells that a reference covers.
 pub data Area { top: Int, left: Int, rows: Int, columns: Int }
 
 pub fn Area.bottom(self) -> Int { @top + (@rows - 1) }
@@ -73,7 +73,10 @@ pub fn Header.tile_at(self, row: Int, column: Int) -> Int {
   row / @tile_side * @tiles_across() + column / @tile_side
 }
 
-pub fn Header.area(self, tile: Int) -> Area {
+// The cells that a tile covers.
+pub data TileBox { top: Int, left: Int, rows: Int, columns: Int }
+
+pub fn Header.tile_box(self, tile: Int) -> TileBox {
   claim if tile >= 0 {
     result.top * @columns + result.rows * result.left == @cells_before(tile)
       and result.rows == @tile_rows(tile)
@@ -82,7 +85,12 @@ pub fn Header.area(self, tile: Int) -> Area {
 
   top = tile / @tiles_across() * @tile_side
   left = tile % @tiles_across() * @tile_side
-  Area { top, left, rows: min(@tile_side, @rows - top), columns: min(@tile_side, @columns - left) }
+  TileBox {
+    top,
+    left,
+    rows: min(@tile_side, @rows - top),
+    columns: min(@tile_side, @columns - left),
+  }
 }
 
 pub spec fn Header.tile_rows(self, tile: Int) -> Int {

@@ -131,11 +131,11 @@ fn Stack.tile(self, number: Int, reference: Reference?) -> List<Cell> {
   proof encoding.tiles_lie_within_measured_size(@header, number)
   (start, size) = encoding.tile_place(@header, number)
   measured = encoding.decode_tile(number, read(@file, @opened, start, size))
-  area = @header.area(number)
+  box = @header.tile_box(number)
   grid_count = @header.grids.size
-  List.filled_by(area.rows * area.columns, i => Cell {
-    row: area.top + i / area.columns,
-    column: area.left + i % area.columns,
+  List.filled_by(box.rows * box.columns, i => Cell {
+    row: box.top + i / box.columns,
+    column: box.left + i % box.columns,
     values: values_from(reference, measured[i * grid_count..(i + 1) * grid_count]),
   })
 }
@@ -162,10 +162,10 @@ pub fn Stack.each_row<T: Owned, E>(
   across = @header.tiles_across()
   for band in 0..@header.tile_count() / across {
     first = band * across
-    area = @header.area(first)
-    var rows = List.filled(area.rows, List<Cell>())
+    box = @header.tile_box(first)
+    var rows = List.filled(box.rows, List<Cell>())
     for number in first..first + across {
-      for cell in take @tile(number, reference) { rows[cell.row - area.top].push(cell) }
+      for cell in take @tile(number, reference) { rows[cell.row - box.top].push(cell) }
     }
 
     for outcome in parallel.map(rows, cells => work(cells)) { emit(outcome) }
