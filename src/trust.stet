@@ -91,15 +91,8 @@ pub fn assess(network: Network, loops: Loops, scale: Scale, values: [Change?]) -
   if open.is_empty() and to_change.is_empty() { return standings }
   doubt_unexplained(loops, scale, values, open, open_counts, edit standings)
   doubt_each(to_change, edit standings)
-  doubt_unsettled(
-    Evidence(open, to_change),
-    to_change,
-    network,
-    loops,
-    scale,
-    values,
-    edit standings,
-  )
+  unsettled = unsettled_grids(Evidence(open, to_change), loops, scale, values, standings)
+  doubt_within_reach(unsettled, network, loops.has_value, to_change, edit standings)
   doubt_unsupported(loops, scale, values, edit standings)
   standings
 }
@@ -221,24 +214,21 @@ fn doubt_each(grids: [Size], edit standings: [Standing]) {
   for grid in grids { standings[grid] = :doubtful }
 }
 
-// A grid's own loops may confirm it, and yet one of the cell's simplest repairs may change it.
-// Counting what a rival would change takes in the whole cell, so trouble anywhere can unsettle a
-// grid. It's kept if that trouble is out of reach.
-fn doubt_unsettled(
+// Returns the grids that their own loops confirm, but that a repair as small as the trial one might
+// change.
+fn unsettled_grids(
   evidence: Evidence,
-  to_change: [Size],
-  network: Network,
   loops: Loops,
   scale: Scale,
   values: [Change?],
-  edit standings: [Standing],
-) {
-  claim only_doubts(old standings, standings)
-  claim if evidence.applies(loops, scale, values)
-      and evidence.repair_size == to_change.size
-      and loops.suit(network, values)
-      and standings.size == loops.detours.size {
-    are_settled(standings, to_change, network, loops, scale, values)
+  standings: [Standing],
+) -> List<Size> {
+  claim if evidence.applies(loops, scale, values) and standings.size == loops.detours.size {
+    every grid, standing in standings {
+      standing != :confirmed
+        or result.has(grid)
+        or is_settled(grid, 0, evidence.repair_size, loops, scale, values)
+    }
   }
 
   var unsettled = List<Size>()
@@ -256,8 +246,27 @@ fn doubt_unsettled(
     }
   }
 
-  safe = stretch.out_of_reach(network, loops.has_value, to_change, unsettled)
-  doubt_each(unsettled.filter(grid => not safe.has(grid)), edit standings)
+  unsettled
+}
+
+// Doubts each suspect, unless it's in a stretch that the trial repair's changes can't reach.
+fn doubt_within_reach(
+  suspects: [Size],
+  network: Network,
+  has_value: [Bool],
+  to_change: [Size],
+  edit standings: [Standing],
+) {
+  claim only_doubts(old standings, standings)
+  claim if has_value.size == network.pairs.size {
+    every grid in suspects {
+      standings.get(grid) is some(:doubtful)
+        or stretch.is_left_alone(grid, network, has_value, to_change)
+    }
+  }
+
+  safe = stretch.out_of_reach(network, has_value, to_change, suspects)
+  doubt_each(suspects.filter(grid => not safe.has(grid)), edit standings)
 }
 
 spec fn are_settled(
