@@ -94,7 +94,11 @@ pub spec fn is_settled(
   }
 }
 
-// A repair closes every loop. It may change a grid by any amount.
+// Whether these values close every loop that was found, to within the tolerance, and differ from
+// the cell's in at most `size` grids, each by any amount.
+//
+// Unlike `stretch.Rival`, this keeps the noise, and says nothing of the loops that weren't found,
+// since the evidence counts only those that were.
 pub spec fn is_repair(
   repaired: [Change?],
   size: Int,

@@ -57,6 +57,10 @@ pub fn out_of_reach(
 
 // Another way to repair a cell. It moves each date from its trial height, and changes each grid
 // that doesn't then fit. `misfits` has how far each grid is from the trial heights, noise apart.
+//
+// Unlike `evidence.is_repair`, this is made of heights, which leveling needs. So it closes every
+// loop exactly, found or not, and takes the grids that the trial repair leaves alone as free of
+// noise. It's compared with the other rivals, and not with the trial repair's size.
 spec data Rival { misfits: List<Int>, moves: Moves }
 
 spec data Moves { amounts: List<Int> }

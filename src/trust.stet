@@ -1,4 +1,13 @@
 // Decides which of one cell's values a history may be built on.
+//
+// A grid's own loops vote first, but they only see what's near it. Four modules look further:
+// - blame.stet says whether one grid is the simplest cause of the open loops around it.
+// - trial_repair.stet guesses at a repair of the whole cell, for the next two to start from.
+// - evidence.stet counts the grids that a rival repair would have to change. If that's more than
+//   the trial repair changes, a verdict is settled. Trouble anywhere in the cell can upset this.
+// - stretch.stet clears the unsettled grids that lie far from all that the trial repair changes.
+//
+// corrections.stet asks the first three before it corrects a grid. It doesn't use stretches.
 import ./blame { Blame }
 import ./closure { OpenLoop, Scale, is_off_by_a_step }
 import ./trial_repair { Fit, Truth }
@@ -77,6 +86,7 @@ pub fn assess(network: Network, loops: Loops, scale: Scale, values: [Change?]) -
     open_counts[each.grid] += 1
   }
 
+  // The vote catches a grid that's wrong among sound neighbors. Later steps only add doubt.
   var standings = List.filled_by(values.size, grid => {
     if values[grid] is none { return Standing.missing }
     vote(loops.detours[grid].size, open_counts[grid])
@@ -89,10 +99,19 @@ pub fn assess(network: Network, loops: Loops, scale: Scale, values: [Change?]) -
 
   to_change = trial_repair.grids_to_change(network, scale, values, open)
   if open.is_empty() and to_change.is_empty() { return standings }
+
+  // A loop may be off by a step with no grid plainly the cause, and its grids still win their
+  // votes. This step rests on no guess about the rest of the cell.
   doubt_unexplained(loops, scale, values, open, open_counts, edit standings)
+
+  // A step may only show around a long loop that's no grid's detour, so that no vote sees it.
   doubt_each(to_change, edit standings)
+
+  // The trial repair is only one of the ways to close the loops, and another may be the true one.
   unsettled = unsettled_grids(Evidence(open, to_change), loops, scale, values, standings)
   doubt_within_reach(unsettled, network, loops.has_value, to_change, edit standings)
+
+  // A grid may owe its closed loops to grids that are now doubted, so this has to come last.
   doubt_unsupported(loops, scale, values, edit standings)
   standings
 }
@@ -269,6 +288,8 @@ fn doubt_within_reach(
   doubt_each(suspects.filter(grid => not safe.has(grid)), edit standings)
 }
 
+// Each of these two tests has its own idea of a repair, and neither implies the other. See
+// `evidence.is_repair` and `stretch.Rival`.
 spec fn are_settled(
   standings: [Standing],
   to_change: [Size],
