@@ -1,4 +1,6 @@
 // Runs the rules for one cell over a row of cells.
+part lemmas/analysis
+
 import time { DayNumber }
 import ./closure { Scale }
 import ./corrections { ByCell, Correction }
@@ -156,100 +158,4 @@ fn Analysis.rate_line(self, cell: Cell, heights: [Height?]) -> Text {
   dates = "{@dates[found.first]},{@dates[found.last]},{found.date_count}"
   checked = if found.is_checked { "yes" } else { "no" }
   "{cell.row},{cell.column},{dates},{Millimeters.units(found.micrometers_a_year)},{checked}\n"
-}
-
-spec data Split { parts: List<List<Finding>> }
-
-// Whether the list is made of one part for each cell, in order.
-spec fn Analysis.reports_all(self, cells: [Cell], parts: [List<Finding>], list: [Finding]) -> Bool {
-  parts.size == cells.size
-    and list == parts.flat_map(part => part)
-    and every i, cell in cells { @reports(cell, parts[i]) }
-}
-
-spec fn Analysis.prints_all(
-  self,
-  cells: [Cell],
-  stored: ByCell,
-  form: Form,
-  parts: [Text],
-  csv: [u8],
-) -> Bool {
-  parts.size == cells.size
-    and csv == parts.flat_map(part => part.bytes)
-    and every i, cell in cells { @prints(cell, stored, form, parts[i]) }
-}
-
-spec fn Analysis.reports(self, cell: Cell, list: [Finding]) -> Bool {
-  opaque
-  any work: Work { work.reports(cell, list, self) }
-}
-
-spec fn Analysis.prints(self, cell: Cell, stored: ByCell, form: Form, lines: Str) -> Bool {
-  opaque
-  any work: Work { work.prints(cell, stored, form, lines, self) }
-}
-
-// What's worked out on the way to a cell's findings or heights. Only claims use this.
-data Work {
-  loops: Loops,
-  made: List<Correction>,
-  corrected: List<Change?>,
-  standings: List<Standing>,
-}
-
-// The loops suit the cell, which is all that the claims of `find` and `assess` ask for.
-spec fn Work.assesses(self, cell: Cell, rules: Analysis) -> Bool {
-  @loops.suit(rules.network, cell.values)
-    and @loops.suit(rules.network, @corrected)
-    and corrections.apply(rules.scale, cell.values, @made) returns _
-    and @corrected == corrections.apply(rules.scale, cell.values, @made)
-    and trust.assess(rules.network, @loops, rules.scale, @corrected) returns _
-    and @standings == trust.assess(rules.network, @loops, rules.scale, @corrected)
-}
-
-// Whether the cell's loops single out this correction, whoever stored it.
-spec fn Work.finds(self, correction: Correction, cell: Cell, rules: Analysis) -> Bool {
-  corrections.find(rules.network, @loops, rules.scale, cell.values) returns _
-    and corrections.find(rules.network, @loops, rules.scale, cell.values).has(correction)
-}
-
-spec fn Work.reports(self, cell: Cell, list: [Finding], rules: Analysis) -> Bool {
-  corrections.find(rules.network, @loops, rules.scale, cell.values) returns _
-    and @made == corrections.find(rules.network, @loops, rules.scale, cell.values)
-    and @assesses(cell, rules)
-    and are_findings(list, cell, @made, @standings)
-}
-
-spec fn Work.prints(
-  self,
-  cell: Cell,
-  stored: ByCell,
-  form: Form,
-  lines: Str,
-  rules: Analysis,
-) -> Bool {
-  @made == (stored.get((cell.row, cell.column)) else [])
-    and (every each in @made { @finds(each, cell, rules) })
-    and @assesses(cell, rules)
-    and history.chain(rules.network, @corrected, @standings) returns _
-    and rules.lines(form, cell, history.chain(rules.network, @corrected, @standings)) returns _
-    and lines == rules.lines(form, cell, history.chain(rules.network, @corrected, @standings))
-}
-
-spec fn are_findings(
-  list: [Finding],
-  cell: Cell,
-  made: [Correction],
-  standings: [Standing],
-) -> Bool {
-  every finding: Finding {
-    is_called_for = match finding.verdict {
-      :needs(steps) => made.has(Correction { grid: finding.grid, steps })
-      :doubtful => standings.get(finding.grid) is some(:doubtful)
-    }
-
-    list.has(finding)
-      == (finding.row == cell.row and finding.column == cell.column and is_called_for)
-  }
 }

@@ -193,12 +193,12 @@ fn write_history(stack: Stack, stored: Stored, options: History) {
   claim before Stack.each_row(_, used, _, _) { used == stored.reference }
 
   out = options.out?.path()
-  rules = Analysis(stack.header)
+  analysis = Analysis(stack.header)
   form = if options.rates { Form.rates } else { Form.heights }
   if (options.row, options.column) is (some(row), some(column)) {
     cell = stack.cell(stored.reference, row, column)
       else fail Refusal { message: last_cell(stack.header) }
-    write_csv(out, add => add(form.heading + rules.histories([cell], stored.corrections, form)))
+    write_csv(out, add => add(form.heading + analysis.histories([cell], stored.corrections, form)))
   } else {
     // One cell takes the stored offsets on trust, since the area may be large.
     if stored.reference is some(reference) and stack.measure(reference.area) != reference {
@@ -209,7 +209,7 @@ fn write_history(stack: Stack, stored: Stored, options: History) {
       add(form.heading)
       stack.each_row(
         stored.reference,
-        cells => rules.histories(cells, stored.corrections, form),
+        cells => analysis.histories(cells, stored.corrections, form),
         csv => add(csv),
       )
     })

@@ -18,9 +18,9 @@ pub fn Survey.of(stack: Stack, reference: Reference?) -> Survey {
   claim before Stack.each_row(_, used, _, _) { used == reference }
   claim if succeeds { result.reference == reference }
 
-  rules = Analysis(stack.header)
+  analysis = Analysis(stack.header)
   var survey = Survey { reference }
-  stack.each_row(reference, cells => rules.examine(cells), findings => survey.add(findings))
+  stack.each_row(reference, cells => analysis.examine(cells), findings => survey.add(findings))
   survey
 }
 
