@@ -7,32 +7,24 @@ import ./corrections { ByCell, Correction }
 import ./encoding { Damage }
 import ./header { Header }
 import ./history { Height }
+import ./layout { Layout }
 import ./loops { Loops }
-import ./millimeters { Millimeters }
 import ./network { Change, Network }
 import ./patches { Finding }
 import ./rate
 import ./stack { Cell }
 import ./trust { Standing }
 
-// What the CSV says of each cell.
-pub table Form | heading: Str {
-  heights      | "row,column,date,since,height_mm,checked\n"
-  rates        | "row,column,first,last,dates,mm_per_year,checked\n"
-}
-
 pub type Analysis {
   network: Network,
-  complete: Loops,
+  complete: Loops,  // those of a cell with no gaps
   scale: Scale,
-  dates: List<Text>,
-  days: List<DayNumber>,
+  days: List<DayNumber>,  // each date, for fitting rates
 }
   claim @complete.are_sound(@network) and not @complete.has_value.has(false)
 
 pub fn Analysis.new(header: Header) -> Analysis {
   claim result.network == header.network() and result.scale == header.scale
-  claim result.dates == header.dates().map(date => "{date}")
   claim result.days == header.dates().map(date => date.day_number())
 
   network = header.network()
@@ -40,7 +32,6 @@ pub fn Analysis.new(header: Header) -> Analysis {
     complete: Loops(network, List.filled(header.grids.size, true)),
     network,
     scale: header.scale,
-    dates: header.dates().map(date => "{date}"),
     days: header.dates().map(date => date.day_number()),
   }
 }
@@ -100,16 +91,16 @@ fn findings_in(cell: Cell, made: [Correction], standings: [Standing]) -> List<Fi
 }
 
 // Returns the lines of CSV for each cell.
-pub fn Analysis.histories(self, cells: [Cell], stored: ByCell, form: Form) -> Text {
+pub fn Analysis.histories(self, cells: [Cell], stored: ByCell, layout: Layout) -> Text {
   claim if succeeds {
-    any parts: List<Text> { @prints_all(cells, stored, form, parts, result) }
+    any parts: List<Text> { @prints_all(cells, stored, layout, parts, result) }
   }
 
   var csv = ""
   spec var parts: List<Text> = []
   @each_cell(cells, (cell, loops) => {
     invariant parts.size <= cells.size
-      and @prints_all(cells[..parts.size], stored, form, parts, csv)
+      and @prints_all(cells[..parts.size], stored, layout, parts, csv)
 
     made = stored.get((cell.row, cell.column)) else []
     if not made.is_empty() {
@@ -120,42 +111,20 @@ pub fn Analysis.histories(self, cells: [Cell], stored: ByCell, form: Form) -> Te
 
     corrected = corrections.apply(@scale, cell.values, made)
     standings = trust.assess(@network, loops, @scale, corrected)
-    lines = @lines(form, cell, history.chain(@network, corrected, standings))
-    prove Work { loops, made, corrected, standings }.prints(cell, stored, form, lines, self)
-    prove @prints(cell, stored, form, lines) and cell == cells[parts.size]
+    lines = @lines(layout, cell, history.chain(@network, corrected, standings))
+    prove Work { loops, made, corrected, standings }.prints(cell, stored, layout, lines, self)
+    prove @prints(cell, stored, layout, lines) and cell == cells[parts.size]
     spec parts = parts + [lines]
     csv.add(lines)
   })
 
-  prove @prints_all(cells, stored, form, parts, csv)
+  prove @prints_all(cells, stored, layout, parts, csv)
   csv
 }
 
-fn Analysis.lines(self, form: Form, cell: Cell, heights: [Height?]) -> Text {
-  match form {
-    :heights => @height_lines(cell, heights)
-    :rates => @rate_line(cell, heights)
+fn Analysis.lines(self, layout: Layout, cell: Cell, heights: [Height?]) -> Text {
+  match layout.form {
+    :heights => layout.height_lines(cell, heights)
+    :rates => layout.rate_line(cell, rate.fit(@days, heights))
   }
-}
-
-fn Analysis.height_lines(self, cell: Cell, heights: [Height?]) -> Text {
-  var csv = ""
-  for date, entry in heights {
-    csv.add("{cell.row},{cell.column},{@dates[date]},")
-    if entry is some(height) {
-      checked = if height.is_checked { "yes" } else { "no" }
-      csv.add("{@dates[height.since]},{Millimeters.units(height.micrometers)},{checked}\n")
-    } else {
-      csv.add(",,\n")
-    }
-  }
-
-  csv
-}
-
-fn Analysis.rate_line(self, cell: Cell, heights: [Height?]) -> Text {
-  found = rate.fit(@days, heights) else return "{cell.row},{cell.column},,,,,\n"
-  dates = "{@dates[found.first]},{@dates[found.last]},{found.date_count}"
-  checked = if found.is_checked { "yes" } else { "no" }
-  "{cell.row},{cell.column},{dates},{Millimeters.units(found.micrometers_a_year)},{checked}\n"
 }

@@ -1,10 +1,11 @@
 import cli
 import io
 import system
-import ./analysis { Analysis, Form }
+import ./analysis { Analysis }
 import ./closure { Scale }
 import ./encoding { Damage, Stored }
 import ./header { Area, Extent, Header }
+import ./layout { Form, Layout }
 import ./millimeters { Millimeters }
 import ./reference { Choice, Reference }
 import ./stack { Stack, is_stack }
@@ -195,10 +196,14 @@ fn write_history(stack: Stack, stored: Stored, options: History) {
   out = options.out?.path()
   analysis = Analysis(stack.header)
   form = if options.rates { Form.rates } else { Form.heights }
+  layout = Layout(stack.header, form)
   if (options.row, options.column) is (some(row), some(column)) {
     cell = stack.cell(stored.reference, row, column)
       else fail Refusal { message: last_cell(stack.header) }
-    write_csv(out, add => add(form.heading + analysis.histories([cell], stored.corrections, form)))
+    write_csv(
+      out,
+      add => add(form.heading + analysis.histories([cell], stored.corrections, layout)),
+    )
   } else {
     // One cell takes the stored offsets on trust, since the area may be large.
     if stored.reference is some(reference) and stack.measure(reference.area) != reference {
@@ -209,7 +214,7 @@ fn write_history(stack: Stack, stored: Stored, options: History) {
       add(form.heading)
       stack.each_row(
         stored.reference,
-        cells => analysis.histories(cells, stored.corrections, form),
+        cells => analysis.histories(cells, stored.corrections, layout),
         csv => add(csv),
       )
     })

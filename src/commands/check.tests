@@ -1,9 +1,9 @@
 // Reporting wrong patches with `check`, and storing their corrections with `correct`.
 import random
 import server/scenarios { CommandResult, read_file, run_command }
-import ../analysis { Form }
 import ../corrections
 import ../history
+import ../layout { Form }
 import ../main { bytes_of, refused, with_stack }
 import ../samples { plant_errors, realistic_pairs, scale }
 import ../trust

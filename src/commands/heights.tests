@@ -1,7 +1,7 @@
 // The heights that `history` writes.
 import time { Date }
 import server/scenarios { read_file, run_command }
-import ../analysis { Form }
+import ../layout { Form }
 import ../main { with_stack }
 import ../samples { sample_over, year_pairs }
 import ./inputs { Input, date_text, example, grids_text }

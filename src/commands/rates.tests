@@ -2,9 +2,9 @@
 import random
 import time { Date }
 import server/scenarios { CommandResult, read_file, run_command, write_file }
-import ../analysis { Form }
 import ../corrections
 import ../encoding
+import ../layout { Form }
 import ../main { bytes_of, with_stack }
 import ../millimeters { Millimeters }
 import ../samples { plant_errors, realistic_pairs, run_pairs, sample_over }

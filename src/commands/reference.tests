@@ -1,8 +1,8 @@
 // Measuring from stable ground, with `--reference`.
 import random
 import server/scenarios { CommandResult, run_command, write_file }
-import ../analysis { Form }
 import ../encoding { Damage }
+import ../layout { Form }
 import ../main { bytes_of, pack_as, refused, with_stack }
 import ../network { Change }
 import ../samples { Sample, plant_errors, realistic_pairs, scale }

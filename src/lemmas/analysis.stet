@@ -13,13 +13,13 @@ spec fn Analysis.prints_all(
   self,
   cells: [Cell],
   stored: ByCell,
-  form: Form,
+  layout: Layout,
   parts: [Text],
   csv: [u8],
 ) -> Bool {
   parts.size == cells.size
     and csv == parts.flat_map(part => part.bytes)
-    and every i, cell in cells { @prints(cell, stored, form, parts[i]) }
+    and every i, cell in cells { @prints(cell, stored, layout, parts[i]) }
 }
 
 spec fn Analysis.reports(self, cell: Cell, list: [Finding]) -> Bool {
@@ -27,9 +27,9 @@ spec fn Analysis.reports(self, cell: Cell, list: [Finding]) -> Bool {
   any work: Work { work.reports(cell, list, self) }
 }
 
-spec fn Analysis.prints(self, cell: Cell, stored: ByCell, form: Form, lines: Str) -> Bool {
+spec fn Analysis.prints(self, cell: Cell, stored: ByCell, layout: Layout, lines: Str) -> Bool {
   opaque
-  any work: Work { work.prints(cell, stored, form, lines, self) }
+  any work: Work { work.prints(cell, stored, layout, lines, self) }
 }
 
 // What's worked out on the way to a cell's findings or heights. Only claims use this.
@@ -67,7 +67,7 @@ spec fn Work.prints(
   self,
   cell: Cell,
   stored: ByCell,
-  form: Form,
+  layout: Layout,
   lines: Str,
   analysis: Analysis,
 ) -> Bool {
@@ -76,11 +76,12 @@ spec fn Work.prints(
     and @assesses(cell, analysis)
     and history.chain(analysis.network, @corrected, @standings) returns _
     and analysis.lines(
-      form,
+      layout,
       cell,
       history.chain(analysis.network, @corrected, @standings),
     ) returns _
-    and lines == analysis.lines(form, cell, history.chain(analysis.network, @corrected, @standings))
+    and lines
+      == analysis.lines(layout, cell, history.chain(analysis.network, @corrected, @standings))
 }
 
 spec fn are_findings(
