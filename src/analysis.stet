@@ -1,4 +1,4 @@
-// Runs the rules for one cell over a row of cells.
+// Runs the rules over a row of cells, to give either their findings or their lines of CSV.
 part lemmas/analysis
 
 import time { DayNumber }
@@ -49,6 +49,18 @@ fn Analysis.each_cell<E>(self, cells: [Cell], visit: fn(Cell, Loops) fails E) {
   }
 }
 
+fn Analysis.corrections_for(self, cell: Cell, loops: Loops) -> List<Correction> {
+  corrections.find(@network, loops, @scale, cell.values)
+}
+
+// A cell's values after some corrections, and the standing of each.
+data Judged { corrected: List<Change?>, standings: List<Standing> }
+
+fn Analysis.judge(self, cell: Cell, loops: Loops, made: [Correction]) -> Judged {
+  corrected = corrections.apply(@scale, cell.values, made)
+  Judged { standings: trust.assess(@network, loops, @scale, corrected), corrected }
+}
+
 pub data Findings {
   list: List<Finding> = [],
   standing_counts: List<Int> = List.filled(Standing.all.size, 0),
@@ -63,12 +75,11 @@ pub fn Analysis.examine(self, cells: [Cell]) -> Findings {
   @each_cell(cells, (cell, loops) => {
     invariant parts.size <= cells.size and @reports_all(cells[..parts.size], parts, findings.list)
 
-    made = corrections.find(@network, loops, @scale, cell.values)
-    corrected = corrections.apply(@scale, cell.values, made)
-    standings = trust.assess(@network, loops, @scale, corrected)
-    for standing in standings { findings.standing_counts[Int(standing)] += 1 }
-    list = findings_in(cell, made, standings)
-    prove Work { loops, made, corrected, standings }.reports(cell, list, self)
+    made = @corrections_for(cell, loops)
+    judged = @judge(cell, loops, made)
+    for standing in judged.standings { findings.standing_counts[Int(standing)] += 1 }
+    list = findings_in(cell, made, judged.standings)
+    prove Work { loops, made, judged }.reports(cell, list, self)
     prove @reports(cell, list) and cell == cells[parts.size]
     spec parts = parts + [list]
     findings.list.append(list)
@@ -105,14 +116,13 @@ pub fn Analysis.histories(self, cells: [Cell], stored: ByCell, layout: Layout) -
     made = stored.get((cell.row, cell.column)) else []
     if not made.is_empty() {
       // Another version of the program may have stored them, by rules that allowed a guess.
-      found = corrections.find(@network, loops, @scale, cell.values)
+      found = @corrections_for(cell, loops)
       if not made.all(each => found.has(each)) { fail Damage.out_of_date }
     }
 
-    corrected = corrections.apply(@scale, cell.values, made)
-    standings = trust.assess(@network, loops, @scale, corrected)
-    lines = @lines(layout, cell, history.chain(@network, corrected, standings))
-    prove Work { loops, made, corrected, standings }.prints(cell, stored, layout, lines, self)
+    judged = @judge(cell, loops, made)
+    lines = @lines(layout, cell, history.chain(@network, judged.corrected, judged.standings))
+    prove Work { loops, made, judged }.prints(cell, stored, layout, lines, self)
     prove @prints(cell, stored, layout, lines) and cell == cells[parts.size]
     spec parts = parts + [lines]
     csv.add(lines)

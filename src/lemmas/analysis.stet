@@ -33,21 +33,17 @@ spec fn Analysis.prints(self, cell: Cell, stored: ByCell, layout: Layout, lines:
 }
 
 // What's worked out on the way to a cell's findings or heights. Only claims use this.
-data Work {
-  loops: Loops,
-  made: List<Correction>,
-  corrected: List<Change?>,
-  standings: List<Standing>,
-}
+data Work { loops: Loops, made: List<Correction>, judged: Judged }
 
 // The loops suit the cell, which is all that the claims of `find` and `assess` ask for.
 spec fn Work.assesses(self, cell: Cell, analysis: Analysis) -> Bool {
   @loops.suit(analysis.network, cell.values)
-    and @loops.suit(analysis.network, @corrected)
+    and @loops.suit(analysis.network, @judged.corrected)
     and corrections.apply(analysis.scale, cell.values, @made) returns _
-    and @corrected == corrections.apply(analysis.scale, cell.values, @made)
-    and trust.assess(analysis.network, @loops, analysis.scale, @corrected) returns _
-    and @standings == trust.assess(analysis.network, @loops, analysis.scale, @corrected)
+    and @judged.corrected == corrections.apply(analysis.scale, cell.values, @made)
+    and trust.assess(analysis.network, @loops, analysis.scale, @judged.corrected) returns _
+    and @judged.standings
+      == trust.assess(analysis.network, @loops, analysis.scale, @judged.corrected)
 }
 
 // Whether the cell's loops single out this correction, whoever stored it.
@@ -60,7 +56,7 @@ spec fn Work.reports(self, cell: Cell, list: [Finding], analysis: Analysis) -> B
   corrections.find(analysis.network, @loops, analysis.scale, cell.values) returns _
     and @made == corrections.find(analysis.network, @loops, analysis.scale, cell.values)
     and @assesses(cell, analysis)
-    and are_findings(list, cell, @made, @standings)
+    and are_findings(list, cell, @made, @judged.standings)
 }
 
 spec fn Work.prints(
@@ -74,14 +70,23 @@ spec fn Work.prints(
   @made == (stored.get((cell.row, cell.column)) else [])
     and (every each in @made { @finds(each, cell, analysis) })
     and @assesses(cell, analysis)
-    and history.chain(analysis.network, @corrected, @standings) returns _
-    and analysis.lines(
-      layout,
+    and history.chain(analysis.network, @judged.corrected, @judged.standings) returns _
+    and analysis.lays_out(
+      history.chain(analysis.network, @judged.corrected, @judged.standings),
       cell,
-      history.chain(analysis.network, @corrected, @standings),
-    ) returns _
-    and lines
-      == analysis.lines(layout, cell, history.chain(analysis.network, @corrected, @standings))
+      layout,
+      lines,
+    )
+}
+
+spec fn Analysis.lays_out(
+  self,
+  heights: [Height?],
+  cell: Cell,
+  layout: Layout,
+  lines: Str,
+) -> Bool {
+  @lines(layout, cell, heights) returns _ and lines == @lines(layout, cell, heights)
 }
 
 spec fn are_findings(
