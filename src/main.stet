@@ -11,6 +11,7 @@ import ./reference { Choice, Reference }
 import ./stack { Stack, is_stack }
 import ./survey { Survey }
 import ./text_grids
+import ./watched_file { WatchedFile }
 
 // No command has any other way to change a file.
 claim never uses files except [
@@ -25,7 +26,7 @@ claim never uses files except [
 claim never uses write_history except [history]
 
 // What's read from a stack is used only if the file is found unchanged afterward.
-claim never uses io.File.read_exact except [stack.read, is_stack]
+claim never uses io.File.read_exact except [WatchedFile.read, is_stack]
 
 // Checks a stack of ground movement grids around loops of dates, and chains the trustworthy ones
 // into a history for each cell.

@@ -1,22 +1,17 @@
 // An open stack file. It's read a row of tiles at a time, so it needn't fit in memory.
-import file_details
 import io
 import parallel
-import system { FileTime }
 import ./corrections { ByCell }
 import ./encoding { Damage, Stored }
 import ./header { Area, Header }
 import ./median
 import ./network { Change }
 import ./reference { Reference, values_from }
+import ./watched_file { WatchedFile }
 
 const piece_size = 1 << 16  // How much of a file is searched at a time.
 
-pub type Stack { file: io.File, opened: Stamp, pub readonly header: Header }
-
-// Tells one state of a file from the next, since `cp` takes no lock. `cp -p` can put `modified`
-// back, but not `changed`, which some disks don't keep.
-data Stamp { size: Int, modified: FileTime, changed: FileTime }
+pub type Stack { watched: WatchedFile, pub readonly header: Header }
 
 // `values` has what was measured in each grid, less that grid's offset if there's a reference.
 pub data Cell { row: Int, column: Int, values: List<Change?> }
@@ -61,27 +56,27 @@ pub fn Stack.open_to_correct(path: Path) -> Stack {
 
 // The file has to be locked first, or the `correct` that it waits for would count as a change.
 fn Stack.of(take file: io.File) -> Stack {
-  opened = stamp_of(file)
-  size = file.size()
-  start = read(file, opened, 0, min(size, encoding.magic.size + encoding.prefix_size))
-  bytes = read(file, opened, encoding.magic.size, encoding.header_size(start, size))
+  watched = WatchedFile(file)
+  size = watched.file.size()
+  start = watched.read(0, min(size, encoding.magic.size + encoding.prefix_size))
+  bytes = watched.read(encoding.magic.size, encoding.header_size(start, size))
   header = encoding.decode_header(bytes, size)
-  refuse_second_stack(file, opened, encoding.measured_size(header))
-  Stack { file, opened, header }
+  refuse_second_stack(watched, encoding.measured_size(header))
+  Stack { watched, header }
 }
 
 // `end` is where the first stack's tiles end. What follows may be too large to hold in memory.
-fn refuse_second_stack(file: io.File, opened: Stamp, end: Int) {
+fn refuse_second_stack(watched: WatchedFile, end: Int) {
   claim every contents: List<u8> {
-    if succeeds and io.holds(file.name, contents) { starts_no_stack_past(contents, end) }
+    if succeeds and io.holds(watched.file.name, contents) { starts_no_stack_past(contents, end) }
   }
 
   // Each piece reaches back, to see the first bytes of a stack even if they lie across its start.
-  size = file.size()
+  size = watched.file.size()
   var done = end
   while done < size {
     invariant every contents: List<u8> {
-      if io.holds(file.name, contents) {
+      if io.holds(watched.file.name, contents) {
         contents.size == size and every at: Int {
           if appears_at(contents, encoding.magic, at) { at + 8 <= end or at + 8 > done }
         }
@@ -90,33 +85,8 @@ fn refuse_second_stack(file: io.File, opened: Stamp, end: Int) {
 
     start = done - (encoding.magic.size - 1)
     done = min(done + piece_size, size)
-    if read(file, opened, start, done - start).contains(encoding.magic) { fail Damage.second_stack }
+    if watched.read(start, done - start).contains(encoding.magic) { fail Damage.second_stack }
   }
-}
-
-fn stamp_of(file: io.File) -> Stamp {
-  found = file_details.metadata_of(file)
-  Stamp { size: found.size, modified: found.modified, changed: found.changed }
-}
-
-fn refuse_change(file: io.File, opened: Stamp) {
-  claim if succeeds {
-    last file_details.metadata_of returned now
-      and (now.size, now.modified, now.changed) == (opened.size, opened.modified, opened.changed)
-  }
-
-  if stamp_of(file) != opened { fail Damage.changed }
-}
-
-// Every read of a stack comes through here, so no byte of another one is used, or taken for damage.
-fn read(file: io.File, opened: Stamp, at: Int, size: Int) -> List<u8> {
-  claim after io.File.read_exact(_, _, _) returned _ {
-    if succeeds { refuse_change(_, opened) returned _ }
-  }
-
-  bytes = file.read_exact(at, size)
-  refuse_change(file, opened)
-  bytes else fail Damage.cut_short
 }
 
 fn Stack.tile(self, number: Int, reference: Reference?) -> List<Cell> {
@@ -130,7 +100,7 @@ fn Stack.tile(self, number: Int, reference: Reference?) -> List<Cell> {
 
   proof encoding.tiles_lie_within_measured_size(@header, number)
   (start, size) = encoding.tile_place(@header, number)
-  measured = encoding.decode_tile(number, read(@file, @opened, start, size))
+  measured = encoding.decode_tile(number, @watched.read(start, size))
   box = @header.tile_box(number)
   grid_count = @header.grids.size
   List.filled_by(box.rows * box.columns, i => Cell {
@@ -191,6 +161,8 @@ pub fn Stack.measure(self, area: Area) -> Reference {
       visit(cells)
     }
   }) catch median.Unsteady(_) {
+    // A copy of the same size gets past the stamp if it comes within one tick of the disk's clock.
+    // It may still show here, as values that differ from one pass to the next.
     fail Damage.changed
   }
 
@@ -200,19 +172,15 @@ pub fn Stack.measure(self, area: Area) -> Reference {
 // Returns none if the stack hasn't been corrected.
 pub fn Stack.stored(self) -> Stored? {
   start = encoding.measured_size(@header)
-  size = @opened.size - start
-  if size == 0 {
-    none
-  } else {
-    encoding.decode_stored(@header, read(@file, @opened, start, size))
-  }
+  size = @watched.opened.size - start
+  if size == 0 { none } else { encoding.decode_stored(@header, @watched.read(start, size)) }
 }
 
 // Returns none if there's no area or it's damaged, whatever state the corrections are in.
 pub fn Stack.stored_area(self) -> Area? {
   start = encoding.measured_size(@header)
-  size = min(@opened.size - start, encoding.area_size)
-  encoding.decode_area(@header, read(@file, @opened, start, size))
+  size = min(@watched.opened.size - start, encoding.area_size)
+  encoding.decode_area(@header, @watched.read(start, size))
 }
 
 // Whether cutting the file off here would take no byte of the 8 that a stack begins with.
@@ -230,11 +198,11 @@ pub fn Stack.store(self, reference: Reference?, by_cell: ByCell, keeps_area: Boo
   claim before io.File.resize(_, size) { size == kept_end }
   claim before io.File.resize(_, size) {
     every contents: List<u8> {
-      if io.holds(@file.name, contents) { starts_no_stack_past(contents, size) }
+      if io.holds(@watched.file.name, contents) { starts_no_stack_past(contents, size) }
     }
   }
 
-  claim before io.File.resize(_, _) { refuse_change(_, @opened) returned _ }
+  claim before io.File.resize(_, _) { WatchedFile.refuse_change(@watched) returned _ }
   claim before io.File.write_at(_, at, _) { at == kept_end }
   claim before io.File.write_at(_, at, written) {
     written == encoding.encode_stored(reference, by_cell)[at - encoding.measured_size(@header)..]
@@ -248,12 +216,16 @@ pub fn Stack.store(self, reference: Reference?, by_cell: ByCell, keeps_area: Boo
   kept = if keeps_area { encoding.area_size } else { 0 }
   bytes = encoding.encode_stored(reference, by_cell)
 
-  // Neither `cat` nor `cp` takes a lock, so a stack may have arrived since the last read.
-  refuse_second_stack(@file, @opened, start)
-  refuse_change(@file, @opened)
+  // The stamp can miss a write that keeps the size, so the bytes that are about to be cut off are
+  // searched again. Only this shows that no other stack begins there.
+  refuse_second_stack(@watched, start)
+
+  // That search reads nothing if the file ends with its tiles, and a stack that's been copied in
+  // needn't show there at all. Only the stamp notices that, so it's looked at last.
+  @watched.refuse_change()
 
   // The old section is cut off first, since writing over one whose sync failed may not last.
-  @file.resize(start + kept)
-  @file.write_at(start + kept, bytes[kept..])
-  @file.sync()
+  @watched.file.resize(start + kept)
+  @watched.file.write_at(start + kept, bytes[kept..])
+  @watched.file.sync()
 }

@@ -35,3 +35,12 @@ test "a copy is noticed even if it keeps the size and the time, as cp -p can" {
   file_details.set_times("stack", before.modified, before.accessed)
   expect stack.cell(none, 0, 0) fails Damage.changed
 }
+
+// No time passes here, so the write leaves the stamp as it was.
+test "a second stack that the stamp misses isn't cut off" {
+  Fs.files["both"] = one_value() + List.filled(one_value().size, u8(0))
+  stack = Stack.open_to_correct("both")
+  io.open_to_write("both").write_at(one_value().size, one_value())
+  expect stack.store(none, Map(), keeps_area: false) fails Damage.second_stack
+  expect io.read("both") == one_value() + one_value()
+}
