@@ -1,126 +1,182 @@
 #!/usr/bin/env python3
-"""Runs $PROGRAM on a noisy stack with planted errors, and compares what it finds with the truth.
-
-The arguments are the side of a grid in cells, the number of dates, the share of missing values
-and, if there are to be any, the number of year-long grids. With --reference, each grid has an
-offset of its own, and is measured from the first 5 rows and columns.
-"""
-import datetime
+"""Runs $PROGRAM on a noisy stack with planted errors, and compares what it finds with the truth."""
+import argparse
 import itertools
-import os
+import pathlib
 import random
 import statistics
 import struct
-import subprocess
-import sys
 import time
 
-has_offsets = "--reference" in sys.argv
-if has_offsets:
-    sys.argv.remove("--reference")
-side, date_count, gap_share = sys.argv[1:4] or (70, 60, 0.02)
-side, date_count, gap_share = int(side), int(date_count), float(gap_share)
-year_long = int(sys.argv[4]) if sys.argv[4:] else 0
+from common import DAYS_APART, day, grid_text, run, run_pairs
+
+REACH = 3  # Each date is joined to this many later ones.
 YEAR = 30  # in dates
 STEP = 27.733
 NOISE = 0.5
+AREA_SIDE = 5  # The reference is a square at the top left corner.
 
-random.seed(1)
-dates = [datetime.date(2023, 1, 2) + datetime.timedelta(12 * i) for i in range(date_count)]
-pairs = [(a, b) for a in range(date_count) for b in range(a + 1, min(a + 4, date_count))]
-pairs = sorted(pairs + [(a, a + YEAR) for a in random.sample(range(date_count - YEAR), year_long)])
-
-
-def height(row, column, date):
-    return -date * (1 + 4 * (side - row) / side + column / side)
+# Sizes in bytes, from FORMAT.md.
+PREFIX_SIZE = 4 + 8  # a section's name, and the size of its body
+CHECKSUM_SIZE = 4
+BOUNDS_SIZE = 4 * 8  # an area's first and last rows and columns
+OFFSET_SIZE = 8
 
 
-def relative_height(row, column, date):
-    return height(row, column, date) - (height(2, 2, date) if has_offsets else 0)
+def read_options():
+    parser = argparse.ArgumentParser(description=__doc__)
+    parser.add_argument("side", nargs="?", type=int, default=70, help="a grid's side, in cells")
+    parser.add_argument("dates", nargs="?", type=int, default=60, help="the number of dates")
+    parser.add_argument("gaps", nargs="?", type=float, default=0.02, help="the share that's missing")
+    parser.add_argument("years", nargs="?", type=int, default=0, help="how many grids span a year")
+    parser.add_argument(
+        "--reference",
+        action="store_true",
+        help="give each grid an offset of its own, and measure it from the top left corner",
+    )
+    return parser.parse_intermixed_args()
 
 
-def run(*arguments):
+class City:
+    """Ground that sinks steadily, and the grids that measure it."""
+
+    def __init__(self, options):
+        self.side, self.date_count = options.side, options.dates
+        self.gap_share, self.has_offsets = options.gaps, options.reference
+        starts = random.sample(range(self.date_count - YEAR), options.years)
+        self.pairs = sorted(run_pairs(self.date_count, REACH) + [(a, a + YEAR) for a in starts])
+        self.positions = {str(day(date)): date for date in range(self.date_count)}
+        self.planted = {}  # the steps that each wrong value is off by, by row, column and grid
+
+    def height(self, row, column, date):
+        return -date * (1 + 4 * (self.side - row) / self.side + column / self.side)
+
+    def relative_height(self, row, column, date):
+        middle = AREA_SIDE // 2
+        reference = self.height(middle, middle, date) if self.has_offsets else 0
+        return self.height(row, column, date) - reference
+
+    def measure(self, grid):
+        """Returns a grid's TEXT. One in ten has a square patch that's off by whole steps."""
+        first, second = self.pairs[grid]
+        steps = random.choice([-2, -1, 1]) if random.random() < 0.1 else 0
+        top, left = random.randrange(self.side), random.randrange(self.side)
+        patch_side = self.side // 4
+        offset = random.gauss(0, 20) if self.has_offsets else 0
+        if self.has_offsets:
+            top = max(top, AREA_SIDE)  # The reference is clear of wrong patches.
+
+        def value_at(row, column):
+            if random.random() < self.gap_share:
+                return None
+            change = self.height(row, column, second) - self.height(row, column, first) + offset
+            if steps and 0 <= row - top < patch_side and 0 <= column - left < patch_side:
+                change += steps * STEP
+                self.planted[row, column, grid] = steps
+            return change + random.uniform(-NOISE, NOISE)
+
+        return grid_text(self.pairs[grid], self.side, value_at)
+
+
+def run_timed(*arguments):
     start = time.monotonic()
-    subprocess.run([os.environ["PROGRAM"], *arguments], check=True, stdout=subprocess.DEVNULL)
+    run(*arguments)
     print(f"{arguments[0]} took {time.monotonic() - start:.1f} s")
 
 
-# One grid in ten has a square patch that's off by whole steps.
-planted = {}
-with open("city.txt", "w") as text:
-    for grid, (a, b) in enumerate(pairs):
-        print("grid", dates[a], dates[b], file=text)
-        steps = random.choice([-2, -1, 1]) if random.random() < 0.1 else 0
-        top, left = random.randrange(side), random.randrange(side)
-        offset = random.gauss(0, 20) if has_offsets else 0
-        if has_offsets:
-            top = max(top, 5)  # The reference is clear of wrong patches.
-        for row in range(side):
-            words = []
-            for column in range(side):
-                if random.random() < gap_share:
-                    words.append("nan")
-                    continue
-                change = height(row, column, b) - height(row, column, a) + offset
-                if steps and 0 <= row - top < side // 4 and 0 <= column - left < side // 4:
-                    change += steps * STEP
-                    planted[row, column, grid] = steps
-                words.append(f"{change + random.uniform(-NOISE, NOISE):.3f}")
-            print(*words, file=text)
+def csv_rows(path):
+    with open(path) as csv:
+        next(csv)
+        yield from (line.strip().split(",") for line in csv)
 
-run("pack", "city.txt", "city.stack", "--step", str(STEP))
-with open("city.stack", "rb") as file:
-    measured = file.read()
 
-run("correct", "city.stack", *(["--reference", "0-4,0-4"] if has_offsets else []))
-records_start = 48 + 12 + 32 + 8 * len(pairs) if has_offsets else 12
-with open("city.stack", "rb") as file:
-    assert file.read(len(measured)) == measured, "the measured values changed"
-    corrections = list(struct.iter_unpack("<IIIq", file.read()[records_start:-4]))
+def pack(city):
+    with open("city.txt", "w") as text:
+        text.writelines(city.measure(grid) for grid in range(len(city.pairs)))
+    run_timed("pack", "city.txt", "city.stack", "--step", str(STEP))
 
-for row, column, grid, steps in corrections:
-    assert planted.get((row, column, grid)) == -steps, f"a false correction at {row, column, grid}"
 
-# The rest lie beside a gap or another error, where the loops don't single them out.
-print(f"corrected {len(corrections)} of {len(planted)} wrong values")
-assert len(corrections) >= 0.95 * len(planted)
+def records_in(stored, city):
+    """The row, column, grid and steps of each correction, given all that follows the tiles."""
+    start = PREFIX_SIZE
+    if city.has_offsets:
+        # AREA comes first. Then RCOR repeats the bounds, and has the offsets before its records.
+        area_section = PREFIX_SIZE + BOUNDS_SIZE + CHECKSUM_SIZE
+        start = area_section + PREFIX_SIZE + BOUNDS_SIZE + OFFSET_SIZE * len(city.pairs)
+    return list(struct.iter_unpack("<IIIq", stored[start:-CHECKSUM_SIZE]))
 
-run("history", "city.stack", "--out", "city.csv")
-positions = {str(date): i for i, date in enumerate(dates)}
-joined = 0
-with open("city.csv") as csv:
-    next(csv)
-    for line in csv:
-        row, column, date, since, found, checked = line.strip().split(",")
+
+def check_corrections(city):
+    stack = pathlib.Path("city.stack")
+    measured = stack.read_bytes()
+    area = f"0-{AREA_SIDE - 1},0-{AREA_SIDE - 1}"
+    run_timed("correct", "city.stack", *(["--reference", area] if city.has_offsets else []))
+    corrected = stack.read_bytes()
+    assert corrected.startswith(measured), "the measured values changed"
+
+    corrections = records_in(corrected[len(measured):], city)
+    for row, column, grid, steps in corrections:
+        place = row, column, grid
+        assert city.planted.get(place) == -steps, f"a false correction at {place}"
+
+    # The rest lie beside a gap or another error, where the loops don't single them out.
+    print(f"corrected {len(corrections)} of {len(city.planted)} wrong values")
+    assert len(corrections) >= 0.95 * len(city.planted)
+
+
+def check_heights(city):
+    run_timed("history", "city.stack", "--out", "city.csv")
+    joined = 0
+    for fields in csv_rows("city.csv"):
+        row, column, date, since, found, checked = fields
         if checked != "yes":
             continue
-        row, column, date, since = int(row), int(column), positions[date], positions[since]
-        expected = relative_height(row, column, date) - relative_height(row, column, since)
-        assert abs(float(found) - expected) < STEP / 2, f"a height is off by a step: {line}"
+        cell, date, since = (int(row), int(column)), city.positions[date], city.positions[since]
+        expected = city.relative_height(*cell, date) - city.relative_height(*cell, since)
+        assert abs(float(found) - expected) < STEP / 2, f"a height is off by a step: {fields}"
         joined += since == 0
 
-assert joined >= 0.99 * side * side * date_count, f"only {joined} heights reach the first date"
+    height_count = city.side * city.side * city.date_count
+    assert joined >= 0.99 * height_count, f"only {joined} heights reach the first date"
 
-# Each rate is compared with Python's own fit of the heights, and with the truth.
-run("history", "city.stack", "--rates", "--out", "rates.csv")
-with open("city.csv") as csv, open("rates.csv") as rates:
-    next(csv), next(rates)
-    cells = itertools.groupby((line.strip().split(",") for line in csv), lambda fields: fields[:2])
-    for (cell, lines), line in zip(cells, rates, strict=True):
-        lines = [fields for fields in lines if fields[3]]
-        fields = line.strip().split(",")
-        if not lines:
-            assert fields == cell + [""] * 5, f"a rate with no heights: {line}"
-            continue
-        since = statistics.mode(each[3] for each in lines)
-        used = [each for each in lines if each[3] == since]
-        checked = "yes" if all(each[5] == "yes" for each in used) else "no"
-        found = float(fields.pop(5))
-        assert fields == cell + [since, used[-1][2], str(len(used)), checked], line
-        years = [12 * positions[each[2]] / 365.25 for each in used]
-        fitted = statistics.linear_regression(years, [float(each[4]) for each in used]).slope
-        assert abs(found - fitted) < 0.000501, f"a rate isn't the heights' slope: {line}"
-        if checked == "yes":
-            true_rate = relative_height(*map(int, cell), 1) * 365.25 / 12
-            drift = (found - true_rate) * (years[-1] - years[0])
-            assert abs(drift) < STEP / 2, f"a rate is off by a step over its dates: {line}"
+
+def check_rates(city):
+    """Runs after check_heights, whose CSV it reads."""
+    run_timed("history", "city.stack", "--rates", "--out", "rates.csv")
+    cells = itertools.groupby(csv_rows("city.csv"), lambda fields: fields[:2])
+    for (cell, heights), rate in zip(cells, csv_rows("rates.csv"), strict=True):
+        check_rate(city, cell, [fields for fields in heights if fields[3]], rate)
+
+
+def check_rate(city, cell, heights, rate):
+    """Compares one cell's rate with Python's own fit of its heights, and with the truth."""
+    if not heights:
+        assert rate == cell + [""] * 5, f"a rate with no heights: {rate}"
+        return
+
+    since = statistics.mode(each[3] for each in heights)
+    used = [each for each in heights if each[3] == since]
+    checked = "yes" if all(each[5] == "yes" for each in used) else "no"
+    assert rate[:5] + rate[6:] == cell + [since, used[-1][2], str(len(used)), checked], rate
+
+    found = float(rate[5])
+    years = [DAYS_APART * city.positions[each[2]] / 365.25 for each in used]
+    fitted = statistics.linear_regression(years, [float(each[4]) for each in used]).slope
+    assert abs(found - fitted) < 0.000501, f"a rate isn't the heights' slope: {rate}"
+    if checked == "yes":
+        true_rate = city.relative_height(*map(int, cell), 1) * 365.25 / DAYS_APART
+        drift = (found - true_rate) * (years[-1] - years[0])
+        assert abs(drift) < STEP / 2, f"a rate is off by a step over its dates: {rate}"
+
+
+def main():
+    random.seed(1)
+    city = City(read_options())
+    pack(city)
+    check_corrections(city)
+    check_heights(city)
+    check_rates(city)
+
+
+if __name__ == "__main__":
+    main()

@@ -3,38 +3,28 @@
 
 It compares processor time with that for the same stack with no gaps, so the machine doesn't matter.
 """
-import datetime
-import os
 import random
 import resource
-import subprocess
+
+from common import grid_text, run, run_pairs
 
 SIDE, DATES, REACH = 40, 150, 10
 MOST_TIMES_SLOWER = 20
 
 
-def day(i):
-    return datetime.date(2020, 1, 1) + datetime.timedelta(12 * i)
+def noisy_grid(pair, gap_share, noise):
+    def value_at(_row, _column):
+        value = pair[0] - pair[1] + random.gauss(0, noise)
+        return None if random.random() < gap_share else value
 
-
-def run(*arguments, text=None):
-    command = [os.environ["PROGRAM"], *arguments]
-    return subprocess.run(command, input=text, stdout=subprocess.PIPE, text=True, check=True).stdout
+    return grid_text(pair, SIDE, value_at)
 
 
 def seconds_for(gap_share, noise):
     random.seed(1)
-    lines = []
-    for a in range(DATES):
-        for b in range(a + 1, min(a + REACH + 1, DATES)):
-            lines.append(f"grid {day(a)} {day(b)}")
-            for _ in range(SIDE):
-                values = (a - b + random.gauss(0, noise) for _ in range(SIDE))
-                words = ("nan" if random.random() < gap_share else f"{v:.3f}" for v in values)
-                lines.append(" ".join(words))
-
+    text = "".join(noisy_grid(pair, gap_share, noise) for pair in run_pairs(DATES, REACH))
     stack = f"{gap_share}-{noise}.stack"
-    run("pack", "-", stack, "--step", "28", text="\n".join(lines))
+    run("pack", "-", stack, "--step", "28", text=text)
     start = resource.getrusage(resource.RUSAGE_CHILDREN).ru_utime
     assert " 0 doubtful" in run("correct", stack)
     rates = run("history", stack, "--rates").splitlines()[1:]
