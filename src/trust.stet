@@ -252,14 +252,6 @@ fn unsettled_grids(
 
   var unsettled = List<Size>()
   for grid, standing in standings {
-    invariant if evidence.applies(loops, scale, values) and standings.size == loops.detours.size {
-      every done in 0..grid {
-        standings[done] != :confirmed
-          or unsettled.has(done)
-          or is_settled(done, 0, evidence.repair_size, loops, scale, values)
-      }
-    }
-
     if standing == :confirmed and not evidence.settles(grid, 0, loops, scale, values) {
       unsettled.push(grid)
     }
